@@ -1,0 +1,37 @@
+// The one task that owns the socket and the state, and handles datagrams in turn.
+import net
+import ./oar { Oar, Probe }
+import ./protocol { OarNumber }
+
+type Server { socket: read net.Socket, oars: Map<OarNumber, Oar> = Map() }
+
+// Runs until it's canceled or the socket fails.
+pub fn serve(socket: net.Socket) {
+  var server = Server { socket }
+  loop {
+    var datagram = List<u8>()
+    match Udp.receive(server.socket, edit datagram, protocol.max_request_size) {
+      :ok(_, sender) => server.handle(datagram, sender)
+      :refused | :timed_out => {}
+      :closed | :canceled | :malformed => return
+    }
+  }
+}
+
+fn Server.handle(edit self, datagram: [u8], sender: net.Peer) {
+  // Two servers that answered each other's replies would never stop.
+  request = protocol.parse(datagram) else return
+  match request {
+    :hello(number) => @probe(number, sender)
+  }
+}
+
+fn Server.probe(edit self, number: OarNumber, sensor: net.Peer) {
+  token = Random.below(Int.max_value())
+  @oars.get_or_insert(number, Oar())
+    .record_probe(Probe { token, sent_at: Clock.monotonic_micros() })
+  @send(sensor, protocol.probe(token))
+}
+
+// A frame that can't be sent is as good as lost, which the protocol allows for.
+fn Server.send(self, peer: net.Peer, frame: Str) { _ = Udp.reply(@socket, peer, frame) }
