@@ -4,7 +4,7 @@ import server/scenarios { checkpoint, send_sigterm, udp_connect_to, write_bytes_
 with scenarios
 
 fn with_server(scenario: fn()) {
-  scenarios.run(main, settings: ["--listen", "127.0.0.1:8090"], scenario)
+  scenarios.run(main, settings: ["--listen", "127.0.0.1:8090", "--drift-ppm", "100"], scenario)
 }
 
 // Sends a frame, unless it's empty, and returns the next one that arrives within the time limit.

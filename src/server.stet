@@ -1,13 +1,14 @@
 // The one task that owns the socket and the state, and handles datagrams in turn.
 import net
+import ./clock { Drift }
 import ./oar { Oar, Probe }
 import ./protocol { OarNumber }
 
-type Server { socket: read net.Socket, oars: Map<OarNumber, Oar> = Map() }
+type Server { socket: read net.Socket, drift: Drift, oars: Map<OarNumber, Oar> = Map() }
 
 // Runs until it's canceled or the socket fails.
-pub fn serve(socket: net.Socket) {
-  var server = Server { socket }
+pub fn serve(socket: net.Socket, drift: Drift) {
+  var server = Server { socket, drift }
   loop {
     var datagram = List<u8>()
     match Udp.receive(server.socket, edit datagram, protocol.max_request_size) {
@@ -21,14 +22,18 @@ pub fn serve(socket: net.Socket) {
 fn Server.handle(edit self, datagram: [u8], sender: net.Peer) {
   // Two servers that answered each other's replies would never stop.
   request = protocol.parse(datagram) else return
+  now = Clock.monotonic_micros()
   match request {
     :hello(number) => @probe(number, sender)
+    :echo(number, reading, token) => {
+      _ = @oars.get_or_insert(number, Oar(@drift)).record_echo(token, reading, now)
+    }
   }
 }
 
 fn Server.probe(edit self, number: OarNumber, sensor: net.Peer) {
   token = Random.below(Int.max_value())
-  @oars.get_or_insert(number, Oar())
+  @oars.get_or_insert(number, Oar(@drift))
     .record_probe(Probe { token, sent_at: Clock.monotonic_micros() })
   @send(sensor, protocol.probe(token))
 }
