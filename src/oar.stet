@@ -1,22 +1,40 @@
 // What the server knows about one oar's sensor.
-import ./clock { Drift, Reading, ServerTime, Sync }
+import ./clock { Drift, Estimate, Reading, ServerTime, Sync }
 
 const max_probes = 32
 const max_syncs = 16
+pub const max_catches = 4096  // over two hours at 32 strokes a minute
 
 // A random number that ties an echo to its probe.
 pub type Token = Int where it >= 0
 
 pub data Probe { token: Token, sent_at: ServerTime }
 
+// A catch that counts. Its `time` was worked out from `sync` when it arrived, and never changes.
+pub data Catch { reading: Reading, sync: Sync, time: Estimate }
+
+pub type Receipt = counted | unsynchronized | in_future
+
 // No boot is treated as the current one. Each reading is only ever used with syncs from its own
 // boot, so a late frame from before a restart does no harm.
 pub type Oar {
   pub readonly drift: Drift,
-  pub readonly probes: List<Probe> = [],  // the unanswered ones, oldest first
-  pub readonly syncs: List<Sync> = [],    // oldest first
+  pub readonly probes: List<Probe> = [],   // the unanswered ones, oldest first
+  pub readonly syncs: List<Sync> = [],     // oldest first
+  pub readonly catches: List<Catch> = [],  // in order of time
 }
-  claim @probes.size <= max_probes and @syncs.size <= max_syncs
+  claim @probes.size <= max_probes and @syncs.size <= max_syncs and @catches.size <= max_catches
+
+  // Each catch was timed by a probe that was answered in the same boot.
+  claim every caught in @catches {
+    caught.reading.boot == caught.sync.reading.boot
+      and caught.time == caught.sync.estimate(caught.reading, @drift)
+  }
+
+  // No catch is counted twice.
+  claim every i in 0..@catches.size {
+    every j in 0..i { @catches[i].reading != @catches[j].reading }
+  }
 
 pub fn Oar.new(drift: Drift) -> Oar { Oar { drift } }
 
@@ -58,4 +76,36 @@ fn Oar.best_sync(self, reading: Reading) -> Sync? {
   @syncs
     .filter(sync => sync.reading.boot == reading.boot)
     .min_by(sync => sync.estimate(reading, @drift).uncertainty)
+}
+
+pub fn Oar.has_catch(self, reading: Reading) -> Bool {
+  @catches.any(caught => caught.reading == reading)
+}
+
+pub fn Oar.record_catch(edit self, reading: Reading, now: ServerTime) -> Receipt {
+  spec is_repeat = (old @catches).any(caught => caught.reading == reading)
+  spec is_synchronized = (old @syncs).any(sync => sync.reading.boot == reading.boot)
+  claim (result == :unsynchronized) == (not is_repeat and not is_synchronized)
+  claim if is_repeat or result != :counted { identical(self, old self) }
+
+  // A catch that's acknowledged is kept, while there's room, and no other is made up.
+  claim if result == :counted and (old @catches).size < max_catches {
+    @catches.any(caught => caught.reading == reading)
+  }
+
+  claim every caught in @catches {
+    (old @catches).has(caught) or (caught.reading == reading and @syncs.has(caught.sync))
+  }
+
+  if @has_catch(reading) { return :counted }
+  sync = @best_sync(reading) else return :unsynchronized
+  time = sync.estimate(reading, @drift)
+
+  // Only a clock that has jumped can report this, and it would be paired with a stroke to come.
+  if time.at - time.uncertainty > now { return :in_future }
+
+  index = @catches.find_where(caught => caught.time.at > time.at) else @catches.size
+  @catches.insert(index, Catch { reading, sync, time })
+  if @catches.size > max_catches { _ = @catches.remove(0) }
+  :counted
 }

@@ -44,3 +44,49 @@ test "a sync is no use to another boot" {
   oar.synchronize(0, 2000, boot: 1)
   expect oar.best_sync(reading(101 * second, boot: 2)) is none
 }
+
+fn Oar.catch_times(self) -> List<Int> { @catches.map(caught => caught.time.at) }
+
+test "catches are kept in order of time, and once each, however they arrive" {
+  var oar = Oar(100)
+  oar.synchronize(0, 2000)
+  for at in [103, 101, 103, 102, 101] {
+    expect oar.record_catch(reading(at * second), 5 * second) == :counted
+  }
+
+  expect oar.catch_times() == [second, 2 * second, 3 * second]
+}
+
+test "after a restart, a catch counts only once the new boot is synchronized" {
+  var oar = Oar(100)
+  oar.synchronize(0, 2000, boot: 1)
+  expect oar.record_catch(reading(102 * second, boot: 2), 3 * second) == :unsynchronized
+  expect oar.catches.is_empty()
+
+  oar.synchronize(4 * second, 2000, boot: 2)
+  expect oar.record_catch(reading(102 * second, boot: 2), 5 * second) == :counted
+
+  // A late frame from before the restart is still timed by its own boot.
+  expect oar.record_catch(reading(101 * second, boot: 1), 5 * second) == :counted
+  expect oar.catches.map(caught => caught.sync.sent_at) == [0, 4 * second]
+}
+
+test "a catch can't have happened after it arrived" {
+  var oar = Oar(0)
+  oar.synchronize(0, 2000)
+  expect oar.record_catch(reading(101 * second + 1001), second) == :in_future
+  expect oar.record_catch(reading(101 * second + 1000), second) == :counted
+}
+
+test "a full history drops its oldest catch" {
+  var oar = Oar(0)
+  oar.synchronize(0, 0)
+  now = (max_catches + 1) * second
+  for at in 0..=max_catches {
+    expect oar.record_catch(reading((100 + at) * second), now) == :counted
+  }
+
+  // A late repeat of the dropped catch doesn't push out a newer one.
+  expect oar.record_catch(reading(100 * second), now) == :counted
+  expect oar.catch_times() == List.filled_by(max_catches, at => (at + 1) * second)
+}

@@ -1,13 +1,14 @@
 // The frames on the wire. Each is one datagram of text, and README.md lists them.
 import ./clock { Reading, SensorTime }
-import ./oar { Token }
+import ./crew { OarNumber }
+import ./oar { Receipt, Token }
 
 pub const max_request_size = 256
-pub const max_oars = 16  // as many as an eight would have if everyone sculled
 
-pub type OarNumber = Int where 1 <= it <= max_oars
-
-pub type Request = hello(oar: OarNumber) | echo(oar: OarNumber, reading: Reading, token: Token)
+pub type Request =
+  | hello(oar: OarNumber)
+  | echo(oar: OarNumber, reading: Reading, token: Token)
+  | caught(oar: OarNumber, reading: Reading)
 
 // Returns none for anything that isn't a request.
 pub fn parse(datagram: [u8]) -> Request? {
@@ -15,6 +16,7 @@ pub fn parse(datagram: [u8]) -> Request? {
     ["hello", oar] => :hello(try parse_oar(oar))
     ["echo", oar, boot, time, token] =>
       :echo(try parse_oar(oar), try parse_reading(boot, time), try token.parse_digits(10))
+    ["catch", oar, boot, time] => :caught(try parse_oar(oar), try parse_reading(boot, time))
     else => none
   }
 }
@@ -26,3 +28,12 @@ fn parse_reading(boot: Str, time: Str) -> Reading? {
 }
 
 pub fn probe(token: Token) -> Text { "probe {token}\n" }
+
+pub fn receipt(reading: Reading, outcome: Receipt) -> Text {
+  Reading { boot, micros } = reading
+  match outcome {
+    :counted => "ack {boot} {micros}\n"
+    :unsynchronized => "retry {boot} {micros} unsynchronized\n"
+    :in_future => "retry {boot} {micros} future\n"
+  }
+}

@@ -1,14 +1,15 @@
 // The one task that owns the socket and the state, and handles datagrams in turn.
 import net
 import ./clock { Drift }
-import ./oar { Oar, Probe }
-import ./protocol { OarNumber }
+import ./crew { Crew, OarNumber }
+import ./oar { Probe }
+import ./protocol
 
-type Server { socket: read net.Socket, drift: Drift, oars: Map<OarNumber, Oar> = Map() }
+type Server { socket: read net.Socket, crew: Crew }
 
 // Runs until it's canceled or the socket fails.
 pub fn serve(socket: net.Socket, drift: Drift) {
-  var server = Server { socket, drift }
+  var server = Server { socket, crew: Crew(drift) }
   loop {
     var datagram = List<u8>()
     match Udp.receive(server.socket, edit datagram, protocol.max_request_size) {
@@ -25,16 +26,17 @@ fn Server.handle(edit self, datagram: [u8], sender: net.Peer) {
   now = Clock.monotonic_micros()
   match request {
     :hello(number) => @probe(number, sender)
-    :echo(number, reading, token) => {
-      _ = @oars.get_or_insert(number, Oar(@drift)).record_echo(token, reading, now)
+    :echo(number, reading, token) => _ = @crew.record_echo(number, token, reading, now)
+    :caught(number, reading) => {
+      receipt = @crew.record_catch(number, reading, now)
+      @send(sender, protocol.receipt(reading, receipt))
     }
   }
 }
 
 fn Server.probe(edit self, number: OarNumber, sensor: net.Peer) {
   token = Random.below(Int.max_value())
-  @oars.get_or_insert(number, Oar(@drift))
-    .record_probe(Probe { token, sent_at: Clock.monotonic_micros() })
+  @crew.record_probe(number, Probe { token, sent_at: Clock.monotonic_micros() })
   @send(sensor, protocol.probe(token))
 }
 
