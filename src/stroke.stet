@@ -1,0 +1,110 @@
+// Decides which catches belong to one stroke, and what may be said about their timing. The lead is
+// the rower who sets the rhythm.
+import ./clock { Estimate }
+import ./oar { Catch }
+
+const shortest_stroke = 1_000_000  // in microseconds, which is 60 strokes a minute
+
+// How much later than the lead a rower was measured to be, and the two clocks' combined
+// uncertainty.
+pub data Gap { difference: Difference, uncertainty: Spread }
+pub type Difference = Int where -(1 << 55) <= it <= 1 << 55
+pub type Spread = Int where 0 <= it <= 1 << 54
+
+pub type Verdict = early(Gap) | late(Gap) | refused(Refusal)
+
+pub type Refusal =
+  | too_close(Gap)
+  | unsure_of_stroke(uncertainty: Spread)
+  | several_catches
+  | no_catch
+
+fn gap_between(lead: Estimate, rower: Estimate) -> Gap {
+  Gap { difference: rower.at - lead.at, uncertainty: lead.uncertainty + rower.uncertainty }
+}
+
+fn Gap.is_surely_under(self, limit: Int) -> Bool { @difference.abs() + @uncertainty < limit }
+
+fn Gap.may_be_under(self, limit: Int) -> Bool { @difference.abs() - @uncertainty < limit }
+
+// Whether `time` is nearer to the lead's catch than to any other that the lead could have made,
+// including those that the server never heard of.
+spec fn is_same_stroke(lead_time: Int, time: Int) -> Bool {
+  every other: Int {
+    if (other - lead_time).abs() >= 1_000_000 { (time - lead_time).abs() < (time - other).abs() }
+  }
+}
+
+// Whether the verdict is true of two catches that really happened at these times.
+pub spec fn Verdict.is_true_of(self, lead_time: Int, time: Int) -> Bool {
+  spec is_measured = match self {
+    :early(gap) | :late(gap) | :refused(:too_close(gap)) => is_same_stroke(lead_time, time)
+      and (time - lead_time - gap.difference).abs() <= gap.uncertainty
+    :refused(_) => true
+  }
+
+  is_measured
+    and (if self is :early(_) { time < lead_time })
+    and (if self is :late(_) { time > lead_time })
+}
+
+// Whether the verdict is true wherever the two catches really were within their estimates.
+pub spec fn Verdict.is_fair_to(self, lead: Estimate, rower: Estimate) -> Bool {
+  every lead_time: Int {
+    every time: Int {
+      if lead.covers(lead_time) and rower.covers(time) { @is_true_of(lead_time, time) }
+    }
+  }
+}
+
+pub spec fn Verdict.has_figures(self) -> Bool {
+  self is :early(_) | :late(_) | :refused(:too_close(_))
+}
+
+spec fn is_clearly_paired(lead: Estimate, rower: Estimate) -> Bool {
+  (rower.at - lead.at).abs() + lead.uncertainty + rower.uncertainty < 500_000
+}
+
+fn judge(gap: Gap) -> Verdict {
+  if gap.difference.abs() <= gap.uncertainty { return :refused(:too_close(gap)) }
+  if gap.difference < 0 { :early(gap) } else { :late(gap) }
+}
+
+// Compares the lead's catch with the one among a rower's `catches` that belongs to the same stroke.
+pub fn compare(lead: Estimate, catches: [Catch]) -> Verdict {
+  // Nobody is blamed for clock error, or measured against another stroke.
+  claim if result.has_figures() {
+    any caught in catches { result.is_fair_to(lead, caught.time) }
+  }
+
+  // The coach gets figures whenever just one catch is clearly from this stroke, and a verdict
+  // whenever its difference is greater than the combined uncertainty.
+  claim result.has_figures() == (catches.count(caught => is_clearly_paired(lead, caught.time)) == 1)
+  claim every caught in catches {
+    if result.has_figures() and is_clearly_paired(lead, caught.time) {
+      difference = caught.time.at - lead.at
+      uncertainty = caught.time.uncertainty + lead.uncertainty
+      gap = Gap { difference, uncertainty }
+      if difference < -uncertainty {
+        result == :early(gap)
+      } else if difference > uncertainty {
+        result == :late(gap)
+      } else {
+        result == :refused(:too_close(gap))
+      }
+    }
+  }
+
+  reach = shortest_stroke / 2
+  match catches.filter(caught => gap_between(lead, caught.time).is_surely_under(reach)) {
+    [only] => judge(gap_between(lead, only.time))
+    [_, _, ..] => :refused(:several_catches)
+    [] => {
+      doubtful = catches
+        .map(caught => gap_between(lead, caught.time))
+        .filter(gap => gap.may_be_under(reach))
+        .min_by(gap => gap.difference.abs())
+      :refused(if doubtful is some(gap) { :unsure_of_stroke(gap.uncertainty) } else { :no_catch })
+    }
+  }
+}

@@ -1,0 +1,44 @@
+import ./clock { Reading, Sync }
+
+const lead: Estimate = Estimate { at: 10_000_000, uncertainty: 1000 }
+
+// A catch that was measured to be `difference` after the lead's.
+fn caught(difference: Int, uncertainty: Int = 2000) -> Catch {
+  reading = Reading { boot: 1, micros: lead.at + difference }
+  sync = Sync { sent_at: 0, reading, received_at: 0 }
+  Catch { reading, sync, time: Estimate { at: lead.at + difference, uncertainty } }
+}
+
+fn gap(difference: Int) -> Gap { Gap { difference, uncertainty: 3000 } }
+
+test "a rower is early or late only by more than the combined uncertainty" {
+  expect compare(lead, [caught(-3001)]) == :early(gap(-3001))
+  expect compare(lead, [caught(3001)]) == :late(gap(3001))
+
+  difference = each(-3000, -1, 0, 2999, 3000)
+  expect compare(lead, [caught(difference)]) == :refused(:too_close(gap(difference)))
+}
+
+test "the catch from this stroke is picked, in any order" {
+  expect compare(lead, [caught(1_020_000), caught(20_000), caught(-980_000)]) == :late(gap(20_000))
+}
+
+test "a lost catch isn't replaced by a neighboring stroke's" {
+  expect compare(lead, [caught(-980_000), caught(1_020_000)]) == :refused(:no_catch)
+  expect compare(lead, []) == :refused(:no_catch)
+}
+
+test "a catch that may be half a second off isn't paired" {
+  side = each(-1, 1)
+  expect compare(lead, [caught(side * 496_999)]) is :early(_) | :late(_)
+  expect compare(lead, [caught(side * each(497_000, 502_999))]) == :refused(:unsure_of_stroke(3000))
+  expect compare(lead, [caught(side * 503_000)]) == :refused(:no_catch)
+}
+
+test "a very uncertain clock leaves the stroke in doubt" {
+  expect compare(lead, [caught(0, 600_000)]) == :refused(:unsure_of_stroke(601_000))
+}
+
+test "two catches in one stroke are refused" {
+  expect compare(lead, [caught(-50_000), caught(50_000)]) == :refused(:several_catches)
+}
