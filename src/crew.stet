@@ -1,10 +1,17 @@
 // Every oar that the server has heard from.
-import ./clock { Drift, Reading, ServerTime }
+import ./clock { Drift, Estimate, Reading, ServerTime }
 import ./oar { Oar, Probe, Receipt, Token }
+import ./stroke { Verdict }
 
 pub const max_oars = 16  // as many as an eight would have if everyone sculled
 
 pub type OarNumber = Int where 1 <= it <= max_oars
+
+// How each of the other oars did on the stroke that the lead began at `time`.
+pub data Report { time: Estimate, rows: List<Row> }
+pub data Row { oar: OarNumber, verdict: Verdict }
+
+pub type NoReport = no_such_stroke | crowded
 
 pub type Crew { drift: Drift, oars: Map<OarNumber, Oar> = Map() }
   claim every _, oar in @oars { oar.drift == @drift }
@@ -33,4 +40,43 @@ pub fn Crew.record_catch(
   now: ServerTime,
 ) -> Receipt {
   @oars.get_or_insert(number, Oar(@drift)).record_catch(reading, now)
+}
+
+// Reports on the stroke that's `back` strokes before the lead's latest.
+pub fn Crew.report(self, lead: OarNumber, back: Size) -> Report fails NoReport {
+  // It's about the stroke that was asked for, and is refused only for these two reasons.
+  claim match @oars.get(lead) {
+    some(oar) if back < oar.catches.size => {
+      caught = oar.catches[oar.catches.size - 1 - back]
+      if stroke.is_crowded(caught, oar.catches) {
+        fails NoReport.crowded
+      } else {
+        succeeds and result.time == caught.time
+      }
+    }
+    else => fails NoReport.no_such_stroke
+  }
+
+  // Every other oar is reported on, by its own catches.
+  claim if succeeds {
+    every number, _ in @oars { number == lead or result.rows.any(row => row.oar == number) }
+  }
+
+  claim if succeeds {
+    every row in result.rows {
+      row.oar != lead
+        and @oars.has(row.oar)
+        and row.verdict == stroke.compare(result.time, @oars[row.oar].catches)
+    }
+  }
+
+  catches = @oars.get(lead)?.catches else fail NoReport.no_such_stroke
+  caught = catches.get(catches.size - 1 - back) else fail NoReport.no_such_stroke
+  if stroke.is_crowded(caught, catches) { fail NoReport.crowded }
+
+  rows = @oars.keys()
+    .filter(number => number != lead)
+    .sorted()
+    .map(number => Row { oar: number, verdict: stroke.compare(caught.time, @oars[number].catches) })
+  Report { time: caught.time, rows }
 }

@@ -5,8 +5,8 @@ import server/scenarios {
 
 with scenarios
 
-fn with_server(scenario: fn()) {
-  scenarios.run(main, settings: ["--listen", "127.0.0.1:8090", "--drift-ppm", "100"], scenario)
+fn with_server(drift_ppm: Str = "100", scenario: fn()) {
+  scenarios.run(main, settings: ["--listen", "127.0.0.1:8090", "--drift-ppm", drift_ppm], scenario)
 }
 
 // Sends a frame, unless it's empty, and returns the next one that arrives within the time limit.
@@ -24,7 +24,8 @@ fn Sensor.clock(self) -> Int {
 
 fn Sensor.send(self, frame: Str, limit: Duration = 1ms) -> Text { send("oar-{@oar}", frame, limit) }
 
-// The probe seems to take `outward` to arrive, and its echo takes `back`.
+// The probe seems to take `outward` to arrive, and its echo takes `back`. The simulated network
+// adds another 3 ms to the round trip.
 fn Sensor.answer(self, probe: Str, outward: Duration = 1ms, back: Duration = 1ms) {
   token = probe.strip_prefix("probe ") else panic("that isn't a probe")
   wait(outward)
@@ -38,6 +39,85 @@ fn Sensor.synchronize(self, outward: Duration = 1ms, back: Duration = 1ms) {
 }
 
 fn Sensor.send_catch(self, time: Int) -> Text { @send("catch {@oar} {@boot} {time}") }
+
+// Reports a catch that really happened at `time` on the server's clock.
+fn Sensor.row(self, time: Int) {
+  expect @send_catch(time + @clock() - Clock.monotonic_micros()).starts_with("ack ")
+}
+
+// The lines of a report that follow its heading.
+fn report(query: Str) -> List<Text> {
+  lines = send("coach", query).lines().map(line => "{line}")
+  expect lines[0].starts_with("stroke of ")
+  copy lines[1..]
+}
+
+test "the coach sees who was early or late, and why the others can't be judged" {
+  with_server(drift_ppm: "0", () => {
+    for oar in [4, 1, 2] { Sensor { oar }.synchronize() }
+
+    // This probe is slow in one direction, which makes oar 3 seem 19 ms early.
+    Sensor { oar: 3 }.synchronize(outward: 39ms, back: 1ms)
+    time = Clock.monotonic_micros()
+    wait(100ms)
+    for (oar, lag) in [(1, -30_000), (2, 45_000), (3, 0), (4, 0)] { Sensor { oar }.row(time + lag) }
+
+    expect report("report 4") == [
+      "oar 1 early by 30.000 ms, uncertainty 5.000 ms",
+      "oar 2 late by 45.000 ms, uncertainty 5.000 ms",
+      "oar 3 refused: difference 19.000 ms is within uncertainty 24.000 ms",
+    ]
+  })
+}
+
+test "the uncertainty grows with age at the coach's drift rate" {
+  with_server(drift_ppm: "100", () => {
+    sensors = [Sensor { oar: 1 }, Sensor { oar: 2 }]
+    var synchronized_at = List<Int>()
+    for sensor in sensors {
+      probe = sensor.send("hello {sensor.oar}")
+      synchronized_at.push(Clock.monotonic_micros())
+      sensor.answer(probe, outward: 0s, back: 0s)
+    }
+
+    // Each clock may be 10 ms out by now, on top of half its 3 ms round trip.
+    wait(100s)
+    for index, sensor in sensors { sensor.row(synchronized_at[index] + 99_990_000) }
+    expect report("report 2")[0].ends_with("uncertainty 23.000 ms")
+  })
+}
+
+test "lost, repeated and reordered catches stay with their own strokes" {
+  with_server(() => {
+    lead = Sensor { oar: 2 }
+    bow = Sensor { oar: 1 }
+    lead.synchronize()
+    bow.synchronize()
+    time = Clock.monotonic_micros()
+    wait(4s)
+
+    // Bow is 10 ms later on each stroke. The lead's stroke 1 is lost, and so is bow's stroke 2.
+    for index in [3, 0, 2, 0] { lead.row(time + index * 1_200_000) }
+    for index in [1, 3, 3, 0] { bow.row(time + 10_000 + index * 1_210_000) }
+
+    expect report("report 2")[0].starts_with("oar 1 late by 40.000 ms")
+    expect report("report 2 1") == ["oar 1 refused: no catch in this stroke"]
+    expect report("report 2 2")[0].starts_with("oar 1 late by 10.000 ms")
+    expect send("coach", "report 2 3") == "refused: oar 2 has no stroke 3 back\n"
+  })
+}
+
+test "the coach is told why there's no report" {
+  with_server(() => {
+    expect send("coach", "report 8") == "refused: oar 8 has no stroke 0 back\n"
+    expect send("coach", "report eight") == "error: usage: report OAR [STROKES_BACK]\n"
+
+    lead = Sensor { oar: 8 }
+    lead.synchronize()
+    for ago in [300_000, 0] { lead.row(Clock.monotonic_micros() - ago) }
+    expect send("coach", "report 8") == "refused: oar 8 has two catches less than a second apart\n"
+  })
+}
 
 test "a catch is acknowledged only while its own boot is synchronized" {
   with_server(() => {

@@ -1,7 +1,8 @@
 // The frames on the wire. Each is one datagram of text, and README.md lists them.
-import ./clock { Reading, SensorTime }
-import ./crew { OarNumber }
+import ./clock { Reading, SensorTime, ServerTime }
+import ./crew { NoReport, OarNumber, Report }
 import ./oar { Receipt, Token }
+import ./stroke { Refusal, Verdict }
 
 pub const max_request_size = 256
 
@@ -9,6 +10,8 @@ pub type Request =
   | hello(oar: OarNumber)
   | echo(oar: OarNumber, reading: Reading, token: Token)
   | caught(oar: OarNumber, reading: Reading)
+  | report(lead: OarNumber, back: Size)
+  | bad_report
 
 // Returns none for anything that isn't a request.
 pub fn parse(datagram: [u8]) -> Request? {
@@ -17,8 +20,15 @@ pub fn parse(datagram: [u8]) -> Request? {
     ["echo", oar, boot, time, token] =>
       :echo(try parse_oar(oar), try parse_reading(boot, time), try token.parse_digits(10))
     ["catch", oar, boot, time] => :caught(try parse_oar(oar), try parse_reading(boot, time))
+    ["report", lead] => parse_report(lead, "0") else :bad_report
+    ["report", lead, back] => parse_report(lead, back) else :bad_report
+    ["report", ..] => :bad_report
     else => none
   }
+}
+
+fn parse_report(lead: Str, back: Str) -> Request? {
+  :report(try parse_oar(lead), try Size.of(try back.parse_digits(10)))
 }
 
 fn parse_oar(word: Str) -> OarNumber? { OarNumber.of(try word.parse_digits(10)) }
@@ -35,5 +45,45 @@ pub fn receipt(reading: Reading, outcome: Receipt) -> Text {
     :counted => "ack {boot} {micros}\n"
     :unsynchronized => "retry {boot} {micros} unsynchronized\n"
     :in_future => "retry {boot} {micros} future\n"
+  }
+}
+
+pub const report_usage = "error: usage: report OAR [STROKES_BACK]\n"
+
+pub fn report(lead: OarNumber, back: Size, found: Report, now: ServerTime) -> Text {
+  age = Seconds.units((now - found.time.at) / 1000)
+  var text = "stroke of oar {lead}, {back} back, {age} s ago\n"
+  for row in found.rows { text.add("oar {row.oar} {describe(row.verdict)}\n") }
+  text
+}
+
+pub fn no_report(lead: OarNumber, back: Size, reason: NoReport) -> Text {
+  match reason {
+    :no_such_stroke => "refused: oar {lead} has no stroke {back} back\n"
+    :crowded => "refused: oar {lead} has two catches less than a second apart\n"
+  }
+}
+
+type Seconds = Decimal(3)
+type Milliseconds = Decimal(3)
+
+fn ms(micros: Int) -> Text { "{Milliseconds.units(micros)} ms" }
+
+fn describe(verdict: Verdict) -> Text {
+  match verdict {
+    :early(gap) => "early by {ms(-gap.difference)}, uncertainty {ms(gap.uncertainty)}"
+    :late(gap) => "late by {ms(gap.difference)}, uncertainty {ms(gap.uncertainty)}"
+    :refused(refusal) => "refused: {explain(refusal)}"
+  }
+}
+
+fn explain(refusal: Refusal) -> Text {
+  match refusal {
+    // The difference has no sign here, since even that would point at someone.
+    :too_close(gap) =>
+      "difference {ms(gap.difference.abs())} is within uncertainty {ms(gap.uncertainty)}"
+    :unsure_of_stroke(uncertainty) => "can't tell which stroke, with uncertainty {ms(uncertainty)}"
+    :several_catches => "several catches in this stroke"
+    :no_catch => "no catch in this stroke"
   }
 }

@@ -1,10 +1,39 @@
+import ./clock { Estimate }
+import ./crew { Row }
+import ./stroke { Gap }
+
 expect parse("hello 1") == :hello(1)
 expect parse("hello 16\r\n") == :hello(16)
 expect parse("echo 2 7 1500 99") == :echo(2, Reading { boot: 7, micros: 1500 }, 99)
 expect parse("catch 2 7 1500") == :caught(2, Reading { boot: 7, micros: 1500 })
+expect parse("report 8") == :report(8, 0)
+expect parse("report 8 12\n") == :report(8, 12)
+expect parse(each("report", "report 17", "report 8 -1", "report 8 1 1")) == :bad_report
 
 test "a malformed frame isn't a request" {
   expect parse(each("", "hello", "hello 0", "hello 17", "hello -1", "hello 1 2")) is none
   expect parse(each("echo 1 7 1500", "echo 1 7 1.5 99", "echo 1 7 {(1 << 53) + 1} 99")) is none
   expect parse([0xff]) is none
+}
+
+test "a report words each verdict" {
+  verdicts: List<Verdict> = [
+    :early(Gap { difference: -42_005, uncertainty: 3100 }),
+    :late(Gap { difference: 900, uncertainty: 80 }),
+    :refused(:too_close(Gap { difference: -1200, uncertainty: 3100 })),
+    :refused(:unsure_of_stroke(600_000)),
+    :refused(:several_catches),
+    :refused(:no_catch),
+  ]
+  rows = List.filled_by(verdicts.size, index => Row { oar: index + 1, verdict: verdicts[index] })
+  found = Report { time: Estimate { at: 5_000_000, uncertainty: 40 }, rows }
+  expect report(16, 2, found, 9_250_000).lines() == [
+    "stroke of oar 16, 2 back, 4.250 s ago",
+    "oar 1 early by 42.005 ms, uncertainty 3.100 ms",
+    "oar 2 late by 0.900 ms, uncertainty 0.080 ms",
+    "oar 3 refused: difference 1.200 ms is within uncertainty 3.100 ms",
+    "oar 4 refused: can't tell which stroke, with uncertainty 600.000 ms",
+    "oar 5 refused: several catches in this stroke",
+    "oar 6 refused: no catch in this stroke",
+  ]
 }

@@ -108,3 +108,12 @@ pub fn compare(lead: Estimate, catches: [Catch]) -> Verdict {
     }
   }
 }
+
+// Whether another of the lead's own `catches` is too near this one to be a separate stroke. Pairing
+// by time is then unsafe.
+pub fn is_crowded(lead: Catch, catches: [Catch]) -> Bool {
+  catches.any(other => {
+    other.reading != lead.reading
+      and gap_between(lead.time, other.time).is_surely_under(shortest_stroke)
+  })
+}

@@ -42,3 +42,9 @@ test "a very uncertain clock leaves the stroke in doubt" {
 test "two catches in one stroke are refused" {
   expect compare(lead, [caught(-50_000), caught(50_000)]) == :refused(:several_catches)
 }
+
+test "a lead's catches have to be a second apart, as far as can be told" {
+  side = each(-1, 1)
+  expect is_crowded(caught(0), [caught(0), caught(side * 995_999)])
+  expect not is_crowded(caught(0), [caught(0), caught(side * 996_000)])
+}
