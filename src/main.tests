@@ -38,7 +38,12 @@ fn Sensor.synchronize(self, outward: Duration = 1ms, back: Duration = 1ms) {
   @answer(@send("hello {@oar}"), outward, back)
 }
 
-fn Sensor.send_catch(self, time: Int) -> Text { @send("catch {@oar} {@boot} {time}") }
+// Returns the receipt, and leaves unanswered any probes that come before it.
+fn Sensor.send_catch(self, time: Int) -> Text {
+  var reply = @send("catch {@oar} {@boot} {time}")
+  while reply.starts_with("probe ") { reply = @send("") }
+  reply
+}
 
 // Reports a catch that really happened at `time` on the server's clock.
 fn Sensor.row(self, time: Int) {
@@ -144,6 +149,27 @@ test "an echo of a probe from before the server restarted synchronizes nothing" 
     expect sensor.send("hello 1").starts_with("probe ")
     sensor.answer(old_probe)
     expect sensor.send_catch(sensor.clock()).ends_with("unsynchronized\n")
+  })
+}
+
+test "a sensor is probed every second, until it has been silent for ten" {
+  with_server(() => {
+    sensor = Sensor { oar: 1 }
+    sensor.synchronize()
+    since = checkpoint()
+    for _ in 0..15 { sensor.answer(sensor.send("", limit: 2s)) }
+    expect 14_500 < checkpoint().at - since.at < 15_500
+
+    // The last echo came just after a probe, so ten more are sent before it's ten seconds old.
+    for _ in 0..10 { expect sensor.send("", limit: 2s).starts_with("probe ") }
+    expect sensor.send("", limit: 5s) == ""
+  })
+}
+
+test "an address that hasn't echoed gets just the one probe" {
+  with_server(() => {
+    expect send("victim", "hello 1").starts_with("probe ")
+    expect send("victim", "echo 1 1 0 12345", limit: 5s) == ""
   })
 }
 

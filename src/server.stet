@@ -1,21 +1,41 @@
 // The one task that owns the socket and the state, and handles datagrams in turn.
 import net
+import tasks
 import ./clock { Drift, ServerTime }
 import ./crew { Crew, OarNumber }
 import ./oar { Probe }
 import ./protocol
 
-type Server { socket: read net.Socket, crew: Crew }
+const probe_interval = 1s
+const max_silence = 10s
+
+// Where an oar's last echo came from. An echo shows that the address isn't forged, so no other
+// address is ever probed unasked.
+data Contact { address: net.Peer, heard_at: MonotonicTime }
+
+type Server { socket: read net.Socket, crew: Crew, contacts: Map<OarNumber, Contact> = Map() }
 
 // Runs until it's canceled or the socket fails.
 pub fn serve(socket: net.Socket, drift: Drift) {
   var server = Server { socket, crew: Crew(drift) }
-  loop {
+  var next_round = Clock.monotonic() + probe_interval
+  while not tasks.is_canceled() {
+    time_left = next_round - Clock.monotonic()
+    if time_left <= 0s {
+      server.probe_all()
+      next_round = Clock.monotonic() + probe_interval
+      continue
+    }
+
     var datagram = List<u8>()
-    match Udp.receive(server.socket, edit datagram, protocol.max_request_size) {
+    received = tasks.limit_waits(time_left, () => {
+      Udp.receive(socket, edit datagram, protocol.max_request_size)
+    })
+
+    match received {
       :ok(_, sender) => server.handle(datagram, sender)
-      :refused | :timed_out => {}
-      :closed | :canceled | :malformed => return
+      :refused | :timed_out | :canceled => {}
+      :closed | :malformed => return
     }
   }
 }
@@ -26,7 +46,11 @@ fn Server.handle(edit self, datagram: [u8], sender: net.Peer) {
   now = Clock.monotonic_micros()
   match request {
     :hello(number) => @probe(number, sender)
-    :echo(number, reading, token) => _ = @crew.record_echo(number, token, reading, now)
+    :echo(number, reading, token) => {
+      if @crew.record_echo(number, token, reading, now) {
+        @contacts[number] = Contact { address: sender, heard_at: Clock.monotonic() }
+      }
+    }
     :caught(number, reading) => {
       receipt = @crew.record_catch(number, reading, now)
       @send(sender, protocol.receipt(reading, receipt))
@@ -39,6 +63,12 @@ fn Server.handle(edit self, datagram: [u8], sender: net.Peer) {
 fn Server.report(self, lead: OarNumber, back: Size, now: ServerTime) -> Text {
   found = @crew.report(lead, back) catch reason { return protocol.no_report(lead, back, reason) }
   protocol.report(lead, back, found, now)
+}
+
+fn Server.probe_all(edit self) {
+  now = Clock.monotonic()
+  @contacts.retain((_, contact) => now - contact.heard_at < max_silence)
+  for number, contact in copy @contacts { @probe(number, contact.address) }
 }
 
 fn Server.probe(edit self, number: OarNumber, sensor: net.Peer) {
