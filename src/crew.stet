@@ -42,6 +42,17 @@ pub fn Crew.record_catch(
   @oars.get_or_insert(number, Oar(@drift)).record_catch(reading, now)
 }
 
+fn verdict_on(oar: Oar, lead: Estimate) -> Verdict {
+  // This only ever changes the reason for a refusal.
+  spec compared = stroke.compare(lead, oar.catches)
+  claim result == compared
+    or (compared is :refused(:no_catch) and result is :refused(:unsynchronized))
+
+  verdict = stroke.compare(lead, oar.catches)
+  if verdict is :refused(:no_catch) and not oar.is_synchronized { return :refused(:unsynchronized) }
+  verdict
+}
+
 // Reports on the stroke that's `back` strokes before the lead's latest.
 pub fn Crew.report(self, lead: OarNumber, back: Size) -> Report fails NoReport {
   // It's about the stroke that was asked for, and is refused only for these two reasons.
@@ -66,7 +77,7 @@ pub fn Crew.report(self, lead: OarNumber, back: Size) -> Report fails NoReport {
     every row in result.rows {
       row.oar != lead
         and @oars.has(row.oar)
-        and row.verdict == stroke.compare(result.time, @oars[row.oar].catches)
+        and row.verdict == verdict_on(@oars[row.oar], result.time)
     }
   }
 
@@ -77,6 +88,6 @@ pub fn Crew.report(self, lead: OarNumber, back: Size) -> Report fails NoReport {
   rows = @oars.keys()
     .filter(number => number != lead)
     .sorted()
-    .map(number => Row { oar: number, verdict: stroke.compare(caught.time, @oars[number].catches) })
+    .map(number => Row { oar: number, verdict: verdict_on(@oars[number], caught.time) })
   Report { time: caught.time, rows }
 }

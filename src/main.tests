@@ -112,6 +112,29 @@ test "lost, repeated and reordered catches stay with their own strokes" {
   })
 }
 
+test "a restarted sensor is left out until it's synchronized, and its earlier strokes stand" {
+  with_server(() => {
+    lead = Sensor { oar: 2 }
+    before = Sensor { oar: 1, boot: 1 }
+    after = Sensor { oar: 1, boot: 2 }
+    lead.synchronize()
+    before.synchronize()
+    time = Clock.monotonic_micros()
+    wait(2s)
+    for at in [time, time + 1_500_000] { lead.row(at) }
+    before.row(time + 20_000)
+
+    reading = time + 1_470_000 + after.clock() - Clock.monotonic_micros()
+    expect after.send_catch(reading).ends_with("unsynchronized\n")
+    expect report("report 2") == ["oar 1 refused: sensor isn't synchronized"]
+
+    after.synchronize()
+    expect after.send_catch(reading).starts_with("ack ")
+    expect report("report 2")[0].starts_with("oar 1 early by 30.000 ms")
+    expect report("report 2 1")[0].starts_with("oar 1 late by 20.000 ms")
+  })
+}
+
 test "the coach is told why there's no report" {
   with_server(() => {
     expect send("coach", "report 8") == "refused: oar 8 has no stroke 0 back\n"

@@ -22,6 +22,9 @@ pub type Oar {
   pub readonly probes: List<Probe> = [],   // the unanswered ones, oldest first
   pub readonly syncs: List<Sync> = [],     // oldest first
   pub readonly catches: List<Catch> = [],  // in order of time
+
+  // True from an echo until a catch is turned away for want of one. It only explains a refusal.
+  pub readonly is_synchronized: Bool = false,
 }
   claim @probes.size <= max_probes and @syncs.size <= max_syncs and @catches.size <= max_catches
 
@@ -65,6 +68,7 @@ pub fn Oar.record_echo(edit self, token: Token, reading: Reading, now: ServerTim
   @probes.remove_range(0, index + 1)
   if @syncs.size == max_syncs { _ = @syncs.remove(0) }
   @syncs.push(sync)
+  @is_synchronized = true
   true
 }
 
@@ -86,7 +90,7 @@ pub fn Oar.record_catch(edit self, reading: Reading, now: ServerTime) -> Receipt
   spec is_repeat = (old @catches).any(caught => caught.reading == reading)
   spec is_synchronized = (old @syncs).any(sync => sync.reading.boot == reading.boot)
   claim (result == :unsynchronized) == (not is_repeat and not is_synchronized)
-  claim if is_repeat or result != :counted { identical(self, old self) }
+  claim if is_repeat or result != :counted { @catches == old @catches }
 
   // A catch that's acknowledged is kept, while there's room, and no other is made up.
   claim if result == :counted and (old @catches).size < max_catches {
@@ -98,7 +102,11 @@ pub fn Oar.record_catch(edit self, reading: Reading, now: ServerTime) -> Receipt
   }
 
   if @has_catch(reading) { return :counted }
-  sync = @best_sync(reading) else return :unsynchronized
+  sync = @best_sync(reading) else {
+    @is_synchronized = false
+    return :unsynchronized
+  }
+
   time = sync.estimate(reading, @drift)
 
   // Only a clock that has jumped can report this, and it would be paired with a stroke to come.

@@ -85,5 +85,6 @@ fn explain(refusal: Refusal) -> Text {
     :unsure_of_stroke(uncertainty) => "can't tell which stroke, with uncertainty {ms(uncertainty)}"
     :several_catches => "several catches in this stroke"
     :no_catch => "no catch in this stroke"
+    :unsynchronized => "sensor isn't synchronized"
   }
 }

@@ -18,6 +18,7 @@ pub type Refusal =
   | unsure_of_stroke(uncertainty: Spread)
   | several_catches
   | no_catch
+  | unsynchronized
 
 fn gap_between(lead: Estimate, rower: Estimate) -> Gap {
   Gap { difference: rower.at - lead.at, uncertainty: lead.uncertainty + rower.uncertainty }
