@@ -70,3 +70,18 @@ pub fn Sync.estimate(self, reading: Reading, drift: Drift) -> Estimate {
     uncertainty: round_trip.ceil_div(2) + drift_error(advance.abs(), drift),
   }
 }
+
+// Whether no clock that keeps within `drift` could have given both answers.
+pub fn Sync.contradicts(self, other: Sync, drift: Drift) -> Bool {
+  // A sound clock is never accused, and nor is one that has only restarted.
+  claim if result { @reading.boot == other.reading.boot }
+  claim every answered_at: Int {
+    every time in other.sent_at..=other.received_at {
+      if @allows(answered_at, other.reading, time, drift) { not result }
+    }
+  }
+
+  if @reading.boot != other.reading.boot { return false }
+  Estimate { at, uncertainty } = @estimate(other.reading, drift)
+  at + uncertainty < other.sent_at or at - uncertainty > other.received_at
+}

@@ -33,3 +33,15 @@ test "the largest times don't overflow" {
   sync = Sync { sent_at: 0, reading: Reading { boot: 1, micros: 0 }, received_at: 1 << 53 }
   expect sync.estimate(Reading { boot: 1, micros: 1 << 53 }, 100_000).at == 3 << 52
 }
+
+test "two syncs contradict each other when no allowed clock fits both" {
+  // This reading was due between 19.998 s and 20.004 s.
+  reading = Reading { boot: 1, micros: 509_999_000 }
+  (sent_at, received_at, is_contradicted) = each(
+    (19_990_000, 19_997_999, true),
+    (19_990_000, 19_998_000, false),
+    (20_004_000, 20_010_000, false),
+    (20_004_001, 20_010_000, true),
+  )
+  expect probed_in(4000).contradicts(Sync { sent_at, reading, received_at }, 100) == is_contradicted
+}

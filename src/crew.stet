@@ -11,7 +11,7 @@ pub type OarNumber = Int where 1 <= it <= max_oars
 pub data Report { time: Estimate, rows: List<Row> }
 pub data Row { oar: OarNumber, verdict: Verdict }
 
-pub type NoReport = no_such_stroke | crowded
+pub type NoReport = no_such_stroke | clock_fault | crowded
 
 pub type Crew { drift: Drift, oars: Map<OarNumber, Oar> = Map() }
   claim every _, oar in @oars { oar.drift == @drift }
@@ -55,11 +55,13 @@ fn verdict_on(oar: Oar, lead: Estimate) -> Verdict {
 
 // Reports on the stroke that's `back` strokes before the lead's latest.
 pub fn Crew.report(self, lead: OarNumber, back: Size) -> Report fails NoReport {
-  // It's about the stroke that was asked for, and is refused only for these two reasons.
+  // It's about the stroke that was asked for, and is refused only for these three reasons.
   claim match @oars.get(lead) {
     some(oar) if back < oar.catches.size => {
       caught = oar.catches[oar.catches.size - 1 - back]
-      if stroke.is_crowded(caught, oar.catches) {
+      if caught.is_discredited {
+        fails NoReport.clock_fault
+      } else if stroke.is_crowded(caught, oar.catches) {
         fails NoReport.crowded
       } else {
         succeeds and result.time == caught.time
@@ -83,6 +85,7 @@ pub fn Crew.report(self, lead: OarNumber, back: Size) -> Report fails NoReport {
 
   catches = @oars.get(lead)?.catches else fail NoReport.no_such_stroke
   caught = catches.get(catches.size - 1 - back) else fail NoReport.no_such_stroke
+  if caught.is_discredited { fail NoReport.clock_fault }
   if stroke.is_crowded(caught, catches) { fail NoReport.crowded }
 
   rows = @oars.keys()

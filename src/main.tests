@@ -16,10 +16,10 @@ fn send(peer: Str, frame: Str, limit: Duration = 1ms) -> Text {
 }
 
 // Each sensor's clock is ahead of the server's by an amount that depends on its oar and its boot.
-type Sensor { oar: Int, boot: Int = 1 }
+type Sensor { oar: Int, boot: Int = 1, jump: Int = 0 }
 
 fn Sensor.clock(self) -> Int {
-  Clock.monotonic_micros() + @oar * 77_000_000 + @boot * 5_000_000
+  Clock.monotonic_micros() + @oar * 77_000_000 + @boot * 5_000_000 + @jump
 }
 
 fn Sensor.send(self, frame: Str, limit: Duration = 1ms) -> Text { send("oar-{@oar}", frame, limit) }
@@ -132,6 +132,23 @@ test "a restarted sensor is left out until it's synchronized, and its earlier st
     expect after.send_catch(reading).starts_with("ack ")
     expect report("report 2")[0].starts_with("oar 1 early by 30.000 ms")
     expect report("report 2 1")[0].starts_with("oar 1 late by 20.000 ms")
+  })
+}
+
+test "a verdict is withdrawn when the next probe shows that the clock had jumped" {
+  with_server(() => {
+    lead = Sensor { oar: 2 }
+    lead.synchronize()
+    Sensor { oar: 1 }.synchronize()
+    jumped = Sensor { oar: 1, jump: -60_000 }
+    lead.row(Clock.monotonic_micros())
+    expect jumped.send_catch(jumped.clock()).starts_with("ack ")
+    expect report("report 2")[0].starts_with("oar 1 early by ")
+
+    jumped.synchronize()
+    why = "clock moved by more than the drift rate allows"
+    expect report("report 2") == ["oar 1 refused: {why}"]
+    expect send("coach", "report 1") == "refused: oar 1's {why}\n"
   })
 }
 

@@ -11,7 +11,12 @@ pub type Token = Int where it >= 0
 pub data Probe { token: Token, sent_at: ServerTime }
 
 // A catch that counts. Its `time` was worked out from `sync` when it arrived, and never changes.
-pub data Catch { reading: Reading, sync: Sync, time: Estimate }
+pub data Catch {
+  reading: Reading,
+  sync: Sync,
+  time: Estimate,
+  is_discredited: Bool = false,  // whether a later probe showed that `time` can't be relied on
+}
 
 pub type Receipt = counted | unsynchronized | in_future
 
@@ -66,10 +71,24 @@ pub fn Oar.record_echo(edit self, token: Token, reading: Reading, now: ServerTim
 
   // An earlier probe that's answered after this one could only have a longer round trip.
   @probes.remove_range(0, index + 1)
+  @discredit_against(sync)
   if @syncs.size == max_syncs { _ = @syncs.remove(0) }
   @syncs.push(sync)
   @is_synchronized = true
   true
+}
+
+// If the clock has jumped, or drifts faster than the coach allowed for, then its recent syncs can't
+// be relied on, and nor can the catches that they timed.
+fn Oar.discredit_against(edit self, latest: Sync) {
+  drift = @drift
+  contradicted = @syncs.filter(sync => sync.contradicts(latest, drift))
+  if contradicted.is_empty() { return }
+
+  @syncs.retain(sync => not contradicted.has(sync))
+  for edit caught in @catches {
+    if contradicted.has(caught.sync) { caught.is_discredited = true }
+  }
 }
 
 // Of the syncs from the reading's own boot, returns the one that leaves it least uncertain.

@@ -90,3 +90,24 @@ test "a full history drops its oldest catch" {
   expect oar.record_catch(reading(100 * second), now) == :counted
   expect oar.catch_times() == List.filled_by(max_catches, at => (at + 1) * second)
 }
+
+test "a clock that jumps loses its recent syncs, and the catches that they timed" {
+  var oar = Oar(100)
+  oar.synchronize(0, 2000)
+  expect oar.record_catch(reading(101 * second), second) == :counted
+  for round in 1..=max_syncs { oar.synchronize(round * second, 2000) }
+  expect oar.record_catch(reading(117 * second), 17 * second) == :counted
+  expect not oar.catches.any(caught => caught.is_discredited)
+
+  // The clock is now 50 ms out, one way or the other.
+  jump = each(-50_000, 50_000)
+  oar.record_probe(Probe { token: 1, sent_at: 18 * second })
+  expect oar.record_echo(1, reading(118 * second + 1000 + jump), 18 * second + 2000)
+  expect oar.record_catch(reading(119 * second + jump), 19 * second) == :counted
+
+  // A repeat doesn't bring a discredited catch back.
+  expect oar.record_catch(reading(117 * second), 19 * second) == :counted
+  expect oar.syncs.size == 1
+  expect oar.catch_times() == [second, 17 * second, 19 * second]
+  expect oar.catches.map(caught => caught.is_discredited) == [false, true, false]
+}

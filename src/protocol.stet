@@ -60,6 +60,7 @@ pub fn report(lead: OarNumber, back: Size, found: Report, now: ServerTime) -> Te
 pub fn no_report(lead: OarNumber, back: Size, reason: NoReport) -> Text {
   match reason {
     :no_such_stroke => "refused: oar {lead} has no stroke {back} back\n"
+    :clock_fault => "refused: oar {lead}'s clock moved by more than the drift rate allows\n"
     :crowded => "refused: oar {lead} has two catches less than a second apart\n"
   }
 }
@@ -84,6 +85,7 @@ fn explain(refusal: Refusal) -> Text {
       "difference {ms(gap.difference.abs())} is within uncertainty {ms(gap.uncertainty)}"
     :unsure_of_stroke(uncertainty) => "can't tell which stroke, with uncertainty {ms(uncertainty)}"
     :several_catches => "several catches in this stroke"
+    :clock_fault => "clock moved by more than the drift rate allows"
     :no_catch => "no catch in this stroke"
     :unsynchronized => "sensor isn't synchronized"
   }

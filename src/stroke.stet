@@ -17,6 +17,7 @@ pub type Refusal =
   | too_close(Gap)
   | unsure_of_stroke(uncertainty: Spread)
   | several_catches
+  | clock_fault
   | no_catch
   | unsynchronized
 
@@ -75,12 +76,15 @@ fn judge(gap: Gap) -> Verdict {
 pub fn compare(lead: Estimate, catches: [Catch]) -> Verdict {
   // Nobody is blamed for clock error, or measured against another stroke.
   claim if result.has_figures() {
-    any caught in catches { result.is_fair_to(lead, caught.time) }
+    any caught in catches {
+      not caught.is_discredited and result.is_fair_to(lead, caught.time)
+    }
   }
 
-  // The coach gets figures whenever just one catch is clearly from this stroke, and a verdict
-  // whenever its difference is greater than the combined uncertainty.
-  claim result.has_figures() == (catches.count(caught => is_clearly_paired(lead, caught.time)) == 1)
+  // The coach gets figures whenever just one catch is clearly from this stroke and its clock is
+  // sound, and a verdict whenever its difference is greater than the combined uncertainty.
+  spec paired = catches.filter(caught => is_clearly_paired(lead, caught.time))
+  claim result.has_figures() == (paired.size == 1 and not paired[0].is_discredited)
   claim every caught in catches {
     if result.has_figures() and is_clearly_paired(lead, caught.time) {
       difference = caught.time.at - lead.at
@@ -98,6 +102,7 @@ pub fn compare(lead: Estimate, catches: [Catch]) -> Verdict {
 
   reach = shortest_stroke / 2
   match catches.filter(caught => gap_between(lead, caught.time).is_surely_under(reach)) {
+    [only] if only.is_discredited => :refused(:clock_fault)
     [only] => judge(gap_between(lead, only.time))
     [_, _, ..] => :refused(:several_catches)
     [] => {

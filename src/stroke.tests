@@ -48,3 +48,7 @@ test "a lead's catches have to be a second apart, as far as can be told" {
   expect is_crowded(caught(0), [caught(0), caught(side * 995_999)])
   expect not is_crowded(caught(0), [caught(0), caught(side * 996_000)])
 }
+
+test "a discredited catch isn't judged" {
+  expect compare(lead, [Catch { ..caught(50_000), is_discredited: true }]) == :refused(:clock_fault)
+}
