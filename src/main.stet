@@ -2,6 +2,8 @@
 //
 // Aligns the clocks of a crew's oar sensors, and tells the coach who was early or late.
 
+must not panic
+
 import cli
 import io
 import net

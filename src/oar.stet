@@ -39,6 +39,8 @@ pub type Oar {
       and caught.time == caught.sync.estimate(caught.reading, @drift)
   }
 
+  claim every i in 1..@catches.size { @catches[i - 1].time.at <= @catches[i].time.at }
+
   // No catch is counted twice.
   claim every i in 0..@catches.size {
     every j in 0..i { @catches[i].reading != @catches[j].reading }
