@@ -1,8 +1,17 @@
-// Runs the built server over real sockets. Its path is in PROGRAM, and a free port is in PORT.
+// Runs the built server over real sockets, with the largest crew and more strokes than it keeps.
+// Its path is in PROGRAM, and a free port is in PORT.
 import exec
 import net
 import settings
 import tasks
+
+const oars = 16
+const lead = oars
+const kept = 4096
+const strokes = kept + 10
+const period = 1_500_000
+
+type Milliseconds = Decimal(3)
 
 fn connect(port: net.Port) -> net.Socket {
   :ok(socket) = Udp.connect("127.0.0.1", port) else panic("couldn't open a socket")
@@ -20,17 +29,84 @@ fn receive(socket: net.Socket) -> Text {
   datagram.utf8_lossy()
 }
 
+// Each sensor's clock is ahead of this machine's by its own number of days.
+fn sensor_time(oar: Int, time: Int) -> Int { time + oar * 86_400_000_000 }
+
+fn true_lag(oar: Int) -> Int {
+  if oar == lead { 0 } else { [0, -200_000, 200_000][oar % 3] }
+}
+
+// Several probes are answered, so that one is quick even on a busy machine.
+fn synchronize(sensor: net.Socket, oar: Int) {
+  for _ in 0..10 {
+    send(sensor, "hello {oar}")
+    probe = receive(sensor)
+    token = probe.strip_prefix("probe ") else panic("expected a probe, but got {probe}")
+    send(sensor, "echo {oar} 1 {sensor_time(oar, Clock.monotonic_micros())} {token}")
+  }
+}
+
+fn send_catch(sensor: net.Socket, oar: Int, time: Int) {
+  reading = sensor_time(oar, time)
+  send(sensor, "catch {oar} 1 {reading}")
+  var reply = receive(sensor)
+  while reply.starts_with("probe ") { reply = receive(sensor) }
+  if reply != "ack 1 {reading}\n" { panic("expected an ack, but got {reply}") }
+}
+
+fn micros(ms: Str) -> Int {
+  (Milliseconds.read(ms) else panic("{ms} isn't a number")).units
+}
+
+fn check_row(oar: Int, line: Str) {
+  lag = true_lag(oar)
+  is_right = line.starts_with("oar {oar} ") and match line.words().list() {
+    [_, _, "early", "by", gap, _, _, uncertainty, _] =>
+      lag < 0 and (lag + micros(gap)).abs() <= micros(uncertainty)
+    [_, _, "late", "by", gap, _, _, uncertainty, _] =>
+      lag > 0 and (lag - micros(gap)).abs() <= micros(uncertainty)
+    [_, _, "refused:", "difference", ..] => lag == 0
+    else => false
+  }
+
+  if not is_right {
+    panic("oar {oar} lagged by {lag} microseconds, but the report says {line}")
+  }
+}
+
+fn check_report(coach: net.Socket, back: Int) {
+  send(coach, "report {lead} {back}")
+  report = receive(coach)
+  lines = report.lines()
+  if lines.size != oars { panic("the report isn't whole: {report}") }
+  for oar in 1..lead { check_row(oar, lines[oar]) }
+}
+
 fn main() {
   program = Env.get("PROGRAM") else panic("PROGRAM isn't set")
   port = settings.port("PORT") else panic("PORT isn't set")
-  command = exec.any_program(program, ["--listen", "127.0.0.1:{port}", "--drift-ppm", "100"])
+  command = exec.any_program(program, ["--listen", "127.0.0.1:{port}", "--drift-ppm", "1"])
   :started(server) = exec.start(command, exec.Start { output: :pipe, error: :inherit })
     else panic("the server didn't start")
   if Exec.stream(server, :output)?.next() is none { panic("the server didn't start") }
 
-  sensor = connect(port)
-  send(sensor, "hello 1")
-  if not receive(sensor).starts_with("probe ") { panic("the sensor wasn't probed") }
+  first_stroke = Clock.monotonic_micros() - strokes * period
+  for oar in 1..=oars {
+    sensor = connect(port)
+    synchronize(sensor, oar)
+    for index in 0..strokes {
+      send_catch(sensor, oar, first_stroke + index * period + true_lag(oar))
+    }
+  }
+
+  coach = connect(port)
+  send(coach, "x".repeat(65_000))  // This is too long, and gets no reply.
+  for back in 0..kept { check_report(coach, back) }
+
+  send(coach, "report {lead} {kept}")
+  if receive(coach) != "refused: oar {lead} has no stroke {kept} back\n" {
+    panic("the history is too long")
+  }
 
   if exec.stop(server, :term, 10s) is not :exited(0) { panic("the server didn't stop cleanly") }
 }
