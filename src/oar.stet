@@ -67,6 +67,13 @@ pub fn Oar.record_echo(edit self, token: Token, reading: Reading, now: ServerTim
     }
   }
 
+  // No other sync is made up, and no catch is lost or retimed.
+  claim every sync in @syncs { (old @syncs).has(sync) or @syncs.last() == sync }
+  claim @catches.size == (old @catches).size
+  claim every i in 0..@catches.size {
+    @catches[i].reading == (old @catches)[i].reading and @catches[i].time == (old @catches)[i].time
+  }
+
   index =
     @probes.find_where(probe => probe.token == token and probe.sent_at <= now) else return false
   sync = Sync { sent_at: @probes[index].sent_at, reading, received_at: now }
@@ -103,7 +110,7 @@ fn Oar.best_sync(self, reading: Reading) -> Sync? {
     .min_by(sync => sync.estimate(reading, @drift).uncertainty)
 }
 
-pub fn Oar.has_catch(self, reading: Reading) -> Bool {
+fn Oar.has_catch(self, reading: Reading) -> Bool {
   @catches.any(caught => caught.reading == reading)
 }
 
@@ -111,6 +118,13 @@ pub fn Oar.record_catch(edit self, reading: Reading, now: ServerTime) -> Receipt
   spec is_repeat = (old @catches).any(caught => caught.reading == reading)
   spec is_synchronized = (old @syncs).any(sync => sync.reading.boot == reading.boot)
   claim (result == :unsynchronized) == (not is_repeat and not is_synchronized)
+  claim if result == :in_future {
+    any sync in @syncs {
+      sync.reading.boot == reading.boot
+        and sync.estimate(reading, @drift).at - sync.estimate(reading, @drift).uncertainty > now
+    }
+  }
+
   claim if is_repeat or result != :counted { @catches == old @catches }
 
   // A catch that's acknowledged is kept, while there's room, and no other is made up.
