@@ -20,3 +20,21 @@
 4. After my sensor restarts, its readings don't count until it has been synchronized again.
 5. A catch that's sent twice counts once.
 6. No datagram can crash the server, or make it grow without limit.
+
+## Other rules
+
+- A catch is timed once, when it arrives, by whichever of its boot's probes leaves it least
+  uncertain. An oar keeps its last 16 answered probes.
+- A catch that's turned away as unsynchronized counts if it's sent again once that boot has answered
+  a probe. Its age is then measured backward from the probe.
+- A restart doesn't erase an oar's earlier catches. A late one from before the restart counts while
+  one of that boot's probes is still kept.
+- An echo is ignored if it's a repeat, if a later probe has been answered, or if 32 later ones have
+  been sent.
+- Probing stops ten seconds after a sensor's last echo, and starts again once it says hello and echoes.
+- A catch that would certainly be later than its own arrival gets `retry … future`.
+- When a probe contradicts recent ones, those are dropped, and the catches that they timed are
+  refused from then on. Older catches stand.
+- Strokes are counted back through the lead's catches that have arrived, so a lost one isn't counted.
+- A malformed `report` gets a usage line. Any other malformed or oversized datagram gets no reply.
+- The server exits with 2 for a bad option, 1 if it can't use the socket, and 0 on SIGTERM.

@@ -1,3 +1,81 @@
 # Crew Stroke Synchronizer
 
-A UDP server that aligns the clocks of a crew's oar sensors, and compares the rowers' catches.
+A UDP server that aligns the clocks of a crew's oar sensors, and tells the coach how early or late
+each rower's catch was against the *lead*, the rower who sets the rhythm. When the clocks are too
+uncertain to tell, it says so and blames nobody.
+
+## Running it
+
+    stet build
+    tmp/main --listen 127.0.0.1:9000 --drift-ppm 50
+
+`--drift-ppm` is the most that any sensor's clock gains or loses against the server's, in parts per
+million, from 0 to 100000. For real sensors, listen on the boat's private network. There's no
+sign-in, so don't expose the port to the internet. The server keeps each oar's latest 4,096 catches,
+in memory only, and stops on SIGTERM.
+
+## The coach's query
+
+`report OAR` is about the latest stroke of the lead, who has that oar, and `report OAR N` is about
+the one N strokes before it. From bash:
+
+    exec 3<>/dev/udp/127.0.0.1/9000; echo "report 8" >&3; timeout 1 cat <&3
+
+Until oar 8 has reported a catch, the answer is `refused: oar 8 has no stroke 0 back`. After that,
+it's one datagram with a line for each other oar that the server has heard from:
+
+    stroke of oar 8, 0 back, 0.412 s ago
+    oar 1 early by 42.005 ms, uncertainty 3.100 ms
+    oar 2 late by 18.250 ms, uncertainty 2.740 ms
+    oar 3 refused: difference 1.200 ms is within uncertainty 3.100 ms
+    oar 4 refused: no catch in this stroke
+
+A catch's uncertainty is half the round trip of a probe, plus the drift between that probe and the
+catch. A line shows the rower's and the lead's added together. The other refusals are:
+
+| Reason | Meaning |
+|-|-|
+| `no catch in this stroke` | The rower missed it, or its frame hasn't arrived |
+| `sensor isn't synchronized` | There's no catch, and the sensor hasn't answered a probe since it started |
+| `can't tell which stroke, with uncertainty …` | The catch may be half a second or more from the lead's |
+| `several catches in this stroke` | The sensor fired twice, or two sensors have the same oar number |
+| `clock moved by more than the drift rate allows` | A later probe contradicted the one that timed the catch |
+
+The whole report is refused if the lead's own clock moved like that, or if the lead has another
+catch less than a second from this one.
+
+## The sensors' protocol
+
+Each frame is one datagram of text, of at most 256 bytes. Numbers are decimal, and never negative.
+
+| The sensor sends | When | The server replies |
+|-|-|-|
+| `hello OAR` | At startup, and every 2 s that it goes unprobed | `probe TOKEN` |
+| `echo OAR BOOT TIME TOKEN` | At once for each probe, with its clock's time on receiving it | Nothing, but it then sends a `probe TOKEN` every second |
+| `catch OAR BOOT TIME` | At each catch, and again until it's acknowledged or too old to matter | `ack BOOT TIME`, `retry BOOT TIME unsynchronized` or `retry BOOT TIME future` |
+
+- `OAR` is from 1 to 16.
+- `TIME` is the sensor's own steady clock in microseconds, up to 2^53.
+- `BOOT` is below 2^63, and **has to change whenever the sensor restarts**. A random number will do.
+
+## What's proved, and what's tested
+
+The first two assume that clocks keep within the drift rate, that sensors follow the protocol, and
+that the lead rows at most 60 strokes a minute.
+
+Proved:
+- A catch's true time is within its stated uncertainty, however lopsided the probe's round trip was.
+- A rower who's called early or late really was, and is never measured against another stroke.
+- If just one of a rower's catches is clearly from the lead's stroke, and no probe has discredited
+  it, the rower gets a verdict exactly when the difference is greater than the combined uncertainty.
+- A catch is only ever timed by a probe that was answered in the same boot, and is stored once.
+- Each oar's history is bounded, and the server never panics.
+
+Only tested:
+- Reading frames, passing each to its oar with the right time, and wording the replies.
+- The probe schedule, and picking the best of the recent probes.
+- Which reason is given for a missing or doubtful catch, spotting a lead's catches that are too close
+  together, and noticing a clock that breaks the drift rate. A breach that's too small for the
+  probes to show goes unnoticed.
+- Whole outings, checked against the true times, with lost, repeated and reordered frames and
+  restarts. The built server is also run with 16 oars and full histories.
