@@ -111,3 +111,39 @@ test "a clock that jumps loses its recent syncs, and the catches that they timed
   expect oar.catch_times() == [second, 17 * second, 19 * second]
   expect oar.catches.map(caught => caught.is_discredited) == [false, true, false]
 }
+
+// Answers a probe at `sent_at`, as a sensor whose clock has jumped by `jump` in all.
+fn Oar.synchronize_jumped(edit self, sent_at: ServerTime, jump: Int, round_trip: Int = 2000) {
+  @record_probe(Probe { token: sent_at, sent_at })
+  answer = reading(100 * second + sent_at + round_trip / 2 + jump)
+  expect @record_echo(sent_at, answer, sent_at + round_trip)
+}
+
+fn Oar.withdrawals(self) -> List<Bool> { @catches.map(caught => caught.is_discredited) }
+
+test "a withdrawn catch stays withdrawn, whatever the clock does next" {
+  var oar = Oar(100)
+  oar.synchronize(0, 2000)
+  expect oar.record_catch(reading(101 * second), second) == :counted
+  oar.synchronize_jumped(2 * second, 50_000)
+  expect oar.record_catch(reading(103 * second + 50_000), 3 * second) == :counted
+  expect oar.withdrawals() == [true, false]
+
+  // It jumps back to where it was, keeps time, or jumps on.
+  jump = each(0, 50_000, 100_000)
+  oar.synchronize_jumped(4 * second, jump)
+  expect oar.withdrawals() == [true, jump != 50_000]
+}
+
+test "a contradiction spares the syncs that agree with it, and those of another boot" {
+  var oar = Oar(100)
+  oar.synchronize(0, 2000, boot: 2)
+  oar.synchronize(second, 2000)
+  oar.synchronize(2 * second, 200_000)  // This is too slow to show a jump of 50 ms.
+  expect oar.record_catch(reading(100 * second, boot: 2), 3 * second) == :counted
+
+  oar.synchronize_jumped(4 * second, 50_000)
+  expect oar.syncs.map(sync => sync.sent_at) == [0, 2 * second, 4 * second]
+  expect oar.record_catch(reading(100 * second + 500_000, boot: 2), 5 * second) == :counted
+  expect oar.withdrawals() == [false, false]
+}
