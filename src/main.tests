@@ -1,6 +1,6 @@
 // These tests run the real main on a simulated network and clock.
 import server/scenarios {
-  checkpoint, kill, send_sigterm, start, udp_connect_to, wait, write_bytes_until,
+  checkpoint, kill, run_command, send_sigterm, start, udp_connect_to, wait, write_bytes_until,
 }
 
 with scenarios
@@ -16,13 +16,15 @@ fn send(peer: Str, frame: Str, limit: Duration = 1ms) -> Text {
 }
 
 // Each sensor's clock is ahead of the server's by an amount that depends on its oar and its boot.
-type Sensor { oar: Int, boot: Int = 1, jump: Int = 0 }
+type Sensor { oar: Int, boot: Int = 1, jump: Int = 0, address: Int = 1 }
 
 fn Sensor.clock(self) -> Int {
   Clock.monotonic_micros() + @oar * 77_000_000 + @boot * 5_000_000 + @jump
 }
 
-fn Sensor.send(self, frame: Str, limit: Duration = 1ms) -> Text { send("oar-{@oar}", frame, limit) }
+fn Sensor.send(self, frame: Str, limit: Duration = 1ms) -> Text {
+  send("oar-{@oar}-at-{@address}", frame, limit)
+}
 
 // The probe seems to take `outward` to arrive, and its echo takes `back`. The simulated network
 // adds another 3 ms to the round trip.
@@ -206,6 +208,55 @@ test "a sensor is probed every second, until it has been silent for ten" {
   })
 }
 
+test "a sensor that restarts at a new address is probed there, and no longer at the old one" {
+  with_server(() => {
+    before = Sensor { oar: 1 }
+    after = Sensor { oar: 1, boot: 2, address: 2 }
+    before.synchronize()
+    after.synchronize()
+    for _ in 0..15 { after.answer(after.send("", limit: 2s)) }
+    expect before.send("") == ""
+  })
+}
+
+test "another address can't take a sensor's probes away without answering one" {
+  with_server(() => {
+    sensor = Sensor { oar: 1 }
+    sensor.synchronize()
+    _ = send("stranger", each("hello 1", "echo 1 1 0 12345", "echo 2 1 0 12345", "catch 1 2 0"))
+    for _ in 0..3 { sensor.answer(sensor.send("", limit: 2s)) }
+    expect send("stranger", "") == ""
+  })
+}
+
+test "a sensor that fell silent is probed again once it says hello and echoes" {
+  with_server(() => {
+    sensor = Sensor { oar: 1 }
+    sensor.synchronize()
+    while sensor.send("", limit: 2s) != "" {}
+    sensor.synchronize()
+    for _ in 0..15 { sensor.answer(sensor.send("", limit: 2s)) }
+  })
+}
+
+test "every sensor is probed each second, while the coach keeps the server busy" {
+  with_server(() => {
+    sensors = [Sensor { oar: 1 }, Sensor { oar: 7 }, Sensor { oar: 16 }]
+    for sensor in sensors { sensor.synchronize() }
+    until = Clock.monotonic() + 5s
+    tasks.all(
+      () => {
+        while Clock.monotonic() < until { expect send("coach", "report 1") != "" }
+      },
+      () => {
+        _ = tasks.map(sensors, sensor => {
+          for _ in 0..5 { sensor.answer(sensor.send("", limit: 1100ms)) }
+        })
+      },
+    )
+  })
+}
+
 test "an address that hasn't echoed gets just the one probe" {
   with_server(() => {
     expect send("victim", "hello 1").starts_with("probe ")
@@ -234,5 +285,18 @@ test "the server stops promptly when it's told to" {
     since = checkpoint()
     send_sigterm()
     expect since.exit_codes() == [0] and checkpoint().at - since.at < 1000
+  })
+}
+
+test "a bad option exits with 2" {
+  scenarios.run(main, autostart: false, () => {
+    drift = each("", "--drift-ppm=-1", "--drift-ppm 100001", "--drift-ppm fast")
+    expect run_command("--listen 127.0.0.1:8090 {drift}").exit_code == 2
+  })
+}
+
+test "a port that's taken exits with 1" {
+  with_server(() => {
+    expect run_command("--listen 127.0.0.1:8090 --drift-ppm 100").exit_code == 1
   })
 }
