@@ -33,8 +33,9 @@
   been sent.
 - Probing stops ten seconds after a sensor's last echo, and starts again once it says hello and echoes.
 - A catch that would certainly be later than its own arrival gets `retry … future`.
-- When a probe contradicts recent ones, those are dropped, and the catches that they timed are
-  refused from then on. Older catches stand.
+- When a probe contradicts some of those that are kept, they're dropped, and the catches that they
+  timed are refused from then on. So is a catch whose own probe is contradicted but no longer kept,
+  if it's newer than the oldest that is. Other probes and catches stand, as do another boot's.
 - Strokes are counted back through the lead's catches that have arrived, so a lost one isn't counted.
 - A malformed `report` gets a usage line. Any other malformed or oversized datagram gets no reply.
 - The server exits with 2 for a bad option, 1 if it can't use the socket, and 0 on SIGTERM.

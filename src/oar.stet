@@ -91,12 +91,15 @@ pub fn Oar.record_echo(edit self, token: Token, reading: Reading, now: ServerTim
 // be relied on, and nor can the catches that they timed.
 fn Oar.discredit_against(edit self, latest: Sync) {
   drift = @drift
+  recent_since = @syncs.first()?.sent_at else return
   contradicted = @syncs.filter(sync => sync.contradicts(latest, drift))
-  if contradicted.is_empty() { return }
-
-  @syncs.retain(sync => not contradicted.has(sync))
+  @syncs.retain(sync => not sync.contradicts(latest, drift))
   for edit caught in @catches {
-    if contradicted.has(caught.sync) { caught.is_discredited = true }
+    // A recent catch may have been timed by a sync that newer ones have since pushed out.
+    if contradicted.has(caught.sync)
+        or (caught.time.at > recent_since and caught.sync.contradicts(latest, drift)) {
+      caught.is_discredited = true
+    }
   }
 }
 

@@ -147,3 +147,20 @@ test "a contradiction spares the syncs that agree with it, and those of another 
   expect oar.record_catch(reading(100 * second + 500_000, boot: 2), 5 * second) == :counted
   expect oar.withdrawals() == [false, false]
 }
+
+test "a recent catch is withdrawn even if the sync that timed it has just been pushed out" {
+  var oar = Oar(100)
+  oar.synchronize(0, 2000)
+  round_trip = each(8000, 200_000)
+  for round in 1..max_syncs { oar.synchronize(round * second, round_trip) }
+
+  // The clock jumps. The oldest sync is the quickest, so it times the catch.
+  expect oar.record_catch(reading(115 * second + 550_000), 16 * second) == :counted
+  expect oar.catches[0].sync.sent_at == 0
+
+  // The next echo is too slow to show the jump, and takes that sync's place.
+  oar.synchronize_jumped(16 * second, 50_000, round_trip: 200_000)
+  expect oar.withdrawals() == [false]
+  oar.synchronize_jumped(17 * second, 50_000)
+  expect oar.withdrawals() == [true]
+}
