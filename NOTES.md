@@ -10,6 +10,9 @@
   blades may have gone in together, so we refuse that too.
 - **May anyone on the network act as a sensor or the coach?** SPEC.md has no sign-in, so yes. The
   server is meant for the boat's private network.
+- **What if a clock is set back without a new boot?** It then shows some times twice. A late catch
+  from just before the jump looks like one from after it, and is timed as one, which can blame its
+  rower. Refusing all of those times could shut a sensor out for hours, so we don't.
 
 ## Rules that must always hold
 
@@ -36,6 +39,8 @@
 - When a probe contradicts some of those that are kept, they're dropped, and the catches that they
   timed are refused from then on. So is a catch whose own probe is contradicted but no longer kept,
   if it's newer than the oldest that is. Other probes and catches stand, as do another boot's.
+- A catch that arrives after an oar's latest such contradiction, with an earlier reading from the
+  same boot, is acknowledged but refused in reports, since it may be from before the jump.
 - Strokes are counted back through the lead's catches that have arrived, so a lost one isn't counted.
 - A malformed `report` gets a usage line. Any other malformed or oversized datagram gets no reply.
 - The server exits with 2 for a bad option, 1 if it can't use the socket, and 0 on SIGTERM.

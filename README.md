@@ -39,7 +39,7 @@ catch. A line shows the rower's and the lead's added together. The other refusal
 | `sensor isn't synchronized` | There's no catch, and the sensor hasn't answered a probe since it started |
 | `can't tell which stroke, with uncertainty …` | The catch may be half a second or more from the lead's |
 | `several catches in this stroke` | The sensor fired twice, or two sensors have the same oar number |
-| `clock moved by more than the drift rate allows` | A later probe contradicted the one that timed the catch |
+| `clock moved by more than the drift rate allows` | The sensor's probes from around the time of the catch contradict each other |
 
 The whole report is refused if the lead's own clock moved like that, or if the lead has another
 catch less than a second from this one.

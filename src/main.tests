@@ -300,3 +300,27 @@ test "a port that's taken exits with 1" {
     expect run_command("--listen 127.0.0.1:8090 --drift-ppm 100").exit_code == 1
   })
 }
+
+test "a catch from before a jump isn't judged by the clock after it, however late it arrives" {
+  with_server(() => {
+    lead = Sensor { oar: 2 }
+    bow = Sensor { oar: 1 }
+    lead.synchronize()
+    bow.synchronize()
+
+    // The blades go in together, but bow's frame is lost until its clock has jumped.
+    time = Clock.monotonic_micros()
+    lead.row(time)
+    wait(100ms)
+    jumped = Sensor { oar: 1, jump: each(-60_000, 60_000) }
+    jumped.synchronize()
+    bow.row(time)
+    expect report("report 2") == ["oar 1 refused: clock moved by more than the drift rate allows"]
+
+    // Its next stroke is judged as usual.
+    wait(2s)
+    lead.row(time + 1_500_000)
+    jumped.row(time + 1_530_000)
+    expect report("report 2")[0].starts_with("oar 1 late by 30.000 ms")
+  })
+}

@@ -15,7 +15,7 @@ pub data Catch {
   reading: Reading,
   sync: Sync,
   time: Estimate,
-  is_discredited: Bool = false,  // whether a later probe showed that `time` can't be relied on
+  is_discredited: Bool = false,  // whether another probe showed that `time` can't be relied on
 }
 
 pub type Receipt = counted | unsynchronized | in_future
@@ -30,6 +30,9 @@ pub type Oar {
 
   // True from an echo until a catch is turned away for want of one. It only explains a refusal.
   pub readonly is_synchronized: Bool = false,
+
+  // What the clock showed for the latest probe that contradicted a kept one.
+  pub readonly last_fault: Reading? = none,
 }
   claim @probes.size <= max_probes and @syncs.size <= max_syncs and @catches.size <= max_catches
 
@@ -93,6 +96,7 @@ fn Oar.discredit_against(edit self, latest: Sync) {
   drift = @drift
   recent_since = @syncs.first()?.sent_at else return
   contradicted = @syncs.filter(sync => sync.contradicts(latest, drift))
+  if not contradicted.is_empty() { @last_fault = latest.reading }
   @syncs.retain(sync => not sync.contradicts(latest, drift))
   for edit caught in @catches {
     // A recent catch may have been timed by a sync that newer ones have since pushed out.
@@ -115,6 +119,11 @@ fn Oar.best_sync(self, reading: Reading) -> Sync? {
 
 fn Oar.has_catch(self, reading: Reading) -> Bool {
   @catches.any(caught => caught.reading == reading)
+}
+
+// Such a reading may be from before a jump, and the probes from after it would then mistime it.
+fn Oar.predates_fault(self, reading: Reading) -> Bool {
+  @last_fault is some(fault) and reading.boot == fault.boot and reading.micros < fault.micros
 }
 
 pub fn Oar.record_catch(edit self, reading: Reading, now: ServerTime) -> Receipt {
@@ -151,7 +160,7 @@ pub fn Oar.record_catch(edit self, reading: Reading, now: ServerTime) -> Receipt
   if time.at - time.uncertainty > now { return :in_future }
 
   index = @catches.find_where(caught => caught.time.at > time.at) else @catches.size
-  @catches.insert(index, Catch { reading, sync, time })
+  @catches.insert(index, Catch { reading, sync, time, is_discredited: @predates_fault(reading) })
   if @catches.size > max_catches { _ = @catches.remove(0) }
   :counted
 }

@@ -1,3 +1,5 @@
+import random
+
 const second = 1_000_000
 
 fn reading(micros: Int, boot: Int = 1) -> Reading { Reading { boot, micros } }
@@ -163,4 +165,57 @@ test "a recent catch is withdrawn even if the sync that timed it has just been p
   expect oar.withdrawals() == [false]
   oar.synchronize_jumped(17 * second, 50_000)
   expect oar.withdrawals() == [true]
+}
+
+test "a catch that arrives after a contradiction is withdrawn only if it was read before it" {
+  var oar = Oar(100)
+  oar.synchronize(0, 2000)
+  oar.synchronize_jumped(2 * second, 50_000)
+  oar.synchronize_jumped(3 * second, 50_000)
+  oar.synchronize(4 * second, 2000, boot: 2)
+
+  (micros, boot, is_withdrawn) = each(
+    (102_050_999, 1, true),
+    (102_051_000, 1, false),  // This is what the clock showed for the probe at 2 s.
+    (102_050_999, 2, false),
+  )
+  expect oar.record_catch(reading(micros, boot), 5 * second) == :counted
+  expect oar.withdrawals() == [is_withdrawn]
+}
+
+// Rows for two minutes with a clock that keeps jumping forward, and returns how many catches stand.
+// Catches arrive up to five seconds late, and some probes are too slow to show a jump.
+fn row_with_jumps(seed: Int) -> Int {
+  var rng = random.new(seed), oar = Oar(100), jump = 0
+  var true_times = Map<Reading, Int>(), arrivals = Map<Int, List<Reading>>()
+  for round in 0..120 {
+    start = round * second
+    if round % 3 == 0 or rng.below(2) == 0 {
+      oar.synchronize_jumped(start, jump, round_trip: 1000 + rng.below(20_000))
+      for caught in oar.catches {
+        error = (caught.time.at - true_times[caught.reading]).abs()
+        expect caught.is_discredited or error <= caught.time.uncertainty
+      }
+    } else {
+      oar.synchronize_jumped(start, jump, round_trip: 400_000)
+    }
+
+    if rng.below(20) == 0 { jump += 50_000 }
+    taken = reading(100 * second + start + 500_000 + jump)
+    true_times[taken] = start + 500_000
+    arrivals.get_or_insert(round + rng.below(6), []).push(taken)
+    for arrived in arrivals.swap_remove(round) else [] {
+      expect oar.record_catch(arrived, start + 900_000) == :counted
+    }
+  }
+
+  oar.catches.count(caught => not caught.is_discredited)
+}
+
+test "after a quick probe, no catch that a jump mistimed is left standing" (seed: u32) {
+  _ = row_with_jumps(seed)
+}
+
+test "a clock that jumps now and then still has catches that stand" {
+  expect row_with_jumps(each(0..5)) > 0
 }
