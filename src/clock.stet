@@ -81,7 +81,14 @@ pub fn Sync.contradicts(self, other: Sync, drift: Drift) -> Bool {
     }
   }
 
+  // A clock is accused whenever this probe puts the other's answer outside its round trip.
+  claim if @reading.boot == other.reading.boot and not result {
+    any time in other.sent_at..=other.received_at { @estimate(other.reading, drift).covers(time) }
+  }
+
   if @reading.boot != other.reading.boot { return false }
   Estimate { at, uncertainty } = @estimate(other.reading, drift)
+  spec nearest = at.clamp(other.sent_at, other.received_at)
+  prove @estimate(other.reading, drift).covers(nearest) == ((nearest - at).abs() <= uncertainty)
   at + uncertainty < other.sent_at or at - uncertainty > other.received_at
 }

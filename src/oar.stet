@@ -18,6 +18,13 @@ pub data Catch {
   is_discredited: Bool = false,  // whether another probe showed that `time` can't be relied on
 }
 
+// The catch as it stands once `latest` is answered, where `kept` are the syncs from before that.
+spec fn Catch.checked(self, latest: Sync, kept: [Sync], drift: Drift) -> Catch {
+  is_recent = kept.has(@sync) or (kept.first() is some(oldest) and @time.at > oldest.sent_at)
+  is_doubted = is_recent and @sync.contradicts(latest, drift)
+  Catch { ..self, is_discredited: @is_discredited or is_doubted }
+}
+
 pub type Receipt = counted | unsynchronized | in_future
 
 // No boot is treated as the current one. Each reading is only ever used with syncs from its own
@@ -49,6 +56,15 @@ pub type Oar {
     every j in 0..i { @catches[i].reading != @catches[j].reading }
   }
 
+  // A catch that has been discredited never comes back, for as long as it's kept.
+  claim every method {
+    every earlier in old @catches {
+      every caught in @catches {
+        if earlier.is_discredited and caught.reading == earlier.reading { caught.is_discredited }
+      }
+    }
+  }
+
 pub fn Oar.new(drift: Drift) -> Oar { Oar { drift } }
 
 pub fn Oar.record_probe(edit self, probe: Probe) {
@@ -68,6 +84,18 @@ pub fn Oar.record_echo(edit self, token: Token, reading: Reading, now: ServerTim
         and probe.sent_at <= now
         and @syncs.last() == Sync { sent_at: probe.sent_at, reading, received_at: now }
     }
+  }
+
+  // The latest 16 syncs are kept, leaving out just those that this one contradicts.
+  claim if result and @syncs.last() is some(latest) {
+    sound = (old @syncs).filter(sync => not sync.contradicts(latest, @drift))
+    @syncs == sound[max(sound.size - 15, 0)..] + [latest]
+      and @last_fault == if sound.size < (old @syncs).size { reading } else { old @last_fault }
+  }
+
+  // The catches that it casts doubt on are discredited, and nothing else about any catch changes.
+  claim if result and @syncs.last() is some(latest) {
+    @catches == (old @catches).map(caught => caught.checked(latest, old @syncs, @drift))
   }
 
   // No other sync is made up, and no catch is lost or retimed.
@@ -98,7 +126,12 @@ fn Oar.discredit_against(edit self, latest: Sync) {
   contradicted = @syncs.filter(sync => sync.contradicts(latest, drift))
   if not contradicted.is_empty() { @last_fault = latest.reading }
   @syncs.retain(sync => not sync.contradicts(latest, drift))
-  for edit caught in @catches {
+  for at, edit caught in @catches {
+    invariant every i in 0..@catches.size {
+      earlier = (old @catches)[i]
+      @catches[i] == if i < at { earlier.checked(latest, old @syncs, drift) } else { earlier }
+    }
+
     // A recent catch may have been timed by a sync that newer ones have since pushed out.
     if contradicted.has(caught.sync)
         or (caught.time.at > recent_since and caught.sync.contradicts(latest, drift)) {
