@@ -68,6 +68,10 @@ pub type Oar {
 pub fn Oar.new(drift: Drift) -> Oar { Oar { drift } }
 
 pub fn Oar.record_probe(edit self, probe: Probe) {
+  // The latest 32 probes stay open, and nothing else changes.
+  claim @probes == (old @probes).last_items(31) + [probe]
+  claim identical(self, Oar { ..old self, probes: @probes })
+
   if @probes.size == max_probes { _ = @probes.remove(0) }
   @probes.push(probe)
 }
@@ -76,6 +80,13 @@ pub fn Oar.record_probe(edit self, probe: Probe) {
 pub fn Oar.record_echo(edit self, token: Token, reading: Reading, now: ServerTime) -> Bool {
   claim result == (old @probes).any(probe => probe.token == token and probe.sent_at <= now)
   claim result or identical(self, old self)
+  claim if result { @is_synchronized }
+
+  // That probe and the earlier ones are closed, and the later ones stay open.
+  claim if (old @probes).find_where(probe => probe.token == token and probe.sent_at <= now)
+      is some(at) {
+    @probes == (old @probes)[at + 1..]
+  }
 
   // The round trip is timed from the very probe that was answered.
   claim if result {
@@ -144,6 +155,11 @@ fn Oar.discredit_against(edit self, latest: Sync) {
 fn Oar.best_sync(self, reading: Reading) -> Sync? {
   claim (result is not none) == @syncs.any(sync => sync.reading.boot == reading.boot)
   claim if result is some(best) { best.reading.boot == reading.boot and @syncs.has(best) }
+  claim every sync in @syncs {
+    if result is some(best) and sync.reading.boot == reading.boot {
+      best.estimate(reading, @drift).uncertainty <= sync.estimate(reading, @drift).uncertainty
+    }
+  }
 
   @syncs
     .filter(sync => sync.reading.boot == reading.boot)
@@ -180,6 +196,29 @@ pub fn Oar.record_catch(edit self, reading: Reading, now: ServerTime) -> Receipt
   claim every caught in @catches {
     (old @catches).has(caught) or (caught.reading == reading and @syncs.has(caught.sync))
   }
+
+  // Every earlier catch is kept as it was, apart from the oldest in a full history.
+  claim every i, caught in old @catches {
+    @catches.has(caught) or (i == 0 and (old @catches).size == 4096)
+  }
+
+  // A new catch is timed by its best sync. It's kept unless it's certainly in the future, or is
+  // itself the oldest in a full history.
+  claim if not is_repeat and (old self).best_sync(reading) is some(sync) {
+    time = sync.estimate(reading, @drift)
+    is_discredited =
+      @last_fault is some(fault) and fault.boot == reading.boot and fault.micros > reading.micros
+    if time.at - time.uncertainty > now {
+      result == :in_future
+    } else if (old @catches).size == 4096 and time.at < (old @catches)[0].time.at {
+      result == :counted and @catches == old @catches
+    } else {
+      result == :counted and @catches.has(Catch { reading, sync, time, is_discredited })
+    }
+  }
+
+  claim @is_synchronized == (old @is_synchronized and result != :unsynchronized)
+  claim identical(self, Oar { ..old self, catches: @catches, is_synchronized: @is_synchronized })
 
   if @has_catch(reading) { return :counted }
   sync = @best_sync(reading) else {

@@ -93,6 +93,17 @@ test "a full history drops its oldest catch" {
   expect oar.catch_times() == List.filled_by(max_catches, at => (at + 1) * second)
 }
 
+test "a late catch takes its place in a full history, and only the oldest makes way" {
+  var oar = Oar(0)
+  oar.synchronize(0, 0)
+  now = 2 * max_catches * second
+  for at in 0..max_catches { _ = oar.record_catch(reading((100 + 2 * at) * second), now) }
+
+  earlier = oar.catch_times()
+  expect oar.record_catch(reading(105 * second), now) == :counted
+  expect oar.catch_times() == earlier[1..3] + [5 * second] + earlier[3..]
+}
+
 test "a clock that jumps loses its recent syncs, and the catches that they timed" {
   var oar = Oar(100)
   oar.synchronize(0, 2000)
