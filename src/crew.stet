@@ -1,6 +1,6 @@
 // Every oar that the server has heard from.
 import ./clock { Drift, Estimate, Reading, ServerTime }
-import ./oar { Oar, Probe, Receipt, Token }
+import ./oar { Catch, Oar, Probe, Receipt, Token }
 import ./stroke { Verdict }
 
 pub const max_oars = 16  // as many as an eight would have if everyone sculled
@@ -53,8 +53,36 @@ fn verdict_on(oar: Oar, lead: Estimate) -> Verdict {
   verdict
 }
 
+// Whether the verdict is true of the two catches, whenever they really happened. It doesn't rely
+// on the server's estimates.
+spec fn is_borne_out(verdict: Verdict, lead: Catch, rower: Catch, drift: Drift) -> Bool {
+  not lead.is_discredited and not rower.is_discredited and every lead_time: Int {
+    every time: Int {
+      if lead.allows(lead_time, drift) and rower.allows(time, drift) {
+        verdict.is_true_of(lead_time, time)
+      }
+    }
+  }
+}
+
+// Whether each row that has figures is true of one of that oar's own catches, and of the lead's
+// catch that the coach asked about.
+pub spec fn Crew.bears_out(self, report: Report, lead: OarNumber, back: Size) -> Bool {
+  @oars.get(lead) is some(leader)
+    and leader.catches.get(leader.catches.size - 1 - back) is some(asked)
+    and every row in report.rows {
+      if row.verdict.has_figures() {
+        @oars.get(row.oar) is some(oar)
+          and any caught in oar.catches { is_borne_out(row.verdict, asked, caught, @drift) }
+      }
+    }
+}
+
 // Reports on the stroke that's `back` strokes before the lead's latest.
 pub fn Crew.report(self, lead: OarNumber, back: Size) -> Report fails NoReport {
+  // A rower who's called early or late really was, in this stroke and by the amount that's given.
+  claim if succeeds { @bears_out(result, lead, back) }
+
   // It's about the stroke that was asked for, and is refused only for these three reasons.
   claim match @oars.get(lead) {
     some(oar) if back < oar.catches.size => {

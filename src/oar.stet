@@ -18,6 +18,13 @@ pub data Catch {
   is_discredited: Bool = false,  // whether another probe showed that `time` can't be relied on
 }
 
+// Whether the blade could really have gone in at `time`, going only by the catch's reading, the
+// probe that was answered in the same boot, and a clock that keeps within `drift`.
+pub spec fn Catch.allows(self, time: Int, drift: Drift) -> Bool {
+  @reading.boot == @sync.reading.boot
+    and any answered_at: Int { @sync.allows(answered_at, @reading, time, drift) }
+}
+
 // The catch as it stands once `latest` is answered, where `kept` are the syncs from before that.
 spec fn Catch.checked(self, latest: Sync, kept: [Sync], drift: Drift) -> Catch {
   is_recent = kept.has(@sync) or (kept.first() is some(oldest) and @time.at > oldest.sent_at)
