@@ -1,6 +1,6 @@
 // The frames on the wire. Each is one datagram of text, and README.md lists them.
 import ./clock { Reading, SensorTime, ServerTime }
-import ./crew { NoReport, OarNumber, Report }
+import ./crew { Crew, NoReport, OarNumber, Report, Row }
 import ./oar { Receipt, Token }
 import ./stroke { Refusal, Verdict }
 
@@ -50,14 +50,81 @@ pub fn receipt(reading: Reading, outcome: Receipt) -> Text {
 
 pub const report_usage = "error: usage: report OAR [STROKES_BACK]\n"
 
-pub fn report(lead: OarNumber, back: Size, found: Report, now: ServerTime) -> Text {
+// The reply to the coach's `report LEAD BACK`.
+pub fn answer(crew: Crew, lead: OarNumber, back: Size, now: ServerTime) -> Text {
+  // What the coach reads is true of the real catch times, or else is one line of refusal.
+  claim if crew.report(lead, back) returns found {
+    crew.bears_out(found, lead, back) and shows_rows(result, found.rows)
+  } else {
+    result.starts_with("refused: ") and result.bytes.count_of('\n') == 1
+  }
+
+  found = crew.report(lead, back) catch reason { return no_report(lead, back, reason) }
+  report(lead, back, found, now)
+}
+
+// Whether the text is a heading, then a line for each row in turn, and nothing more.
+spec fn shows_rows(text: [u8], rows: [Row]) -> Bool {
+  lines = text.parts('\n')
+  lines.size == rows.size + 2
+    and lines[0].starts_with("stroke of oar ")
+    and (every i, row in rows { shows_row(lines[i + 1], row) })
+    and lines[rows.size + 1] == ""
+}
+
+spec fn shows_row(line: [u8], row: Row) -> Bool {
+  oar = "oar " + signed_decimal(row.oar)
+  match row.verdict {
+    :early(gap) => line == oar + " early by " + figures(-gap.difference, gap.uncertainty)
+    :late(gap) => line == oar + " late by " + figures(gap.difference, gap.uncertainty)
+    :refused(_) => line.starts_with(oar + " refused: ")
+  }
+}
+
+spec fn figures(micros: Int, uncertainty: Int) -> [u8] {
+  fixed_point_text(micros, 3) + " ms, uncertainty " + fixed_point_text(uncertainty, 3) + " ms"
+}
+
+fn report(lead: OarNumber, back: Size, found: Report, now: ServerTime) -> Text {
+  claim shows_rows(result, found.rows)
+
   age = Seconds.units((now - found.time.at) / 1000)
   var text = "stroke of oar {lead}, {back} back, {age} s ago\n"
-  for row in found.rows { text.add("oar {row.oar} {describe(row.verdict)}\n") }
+  prove text == text[..text.size - 1] + "\n"
+  proof parts_join(text.bytes[..text.size - 1], '\n', "")
+  for at, row in found.rows {
+    invariant shows_rows(text, found.rows[..at])
+    invariant text.ends_with("\n")
+
+    line = row_line(row)
+    proof add_line(text, line)
+    text.add("{line}\n")
+  }
+
   text
 }
 
-pub fn no_report(lead: OarNumber, back: Size, reason: NoReport) -> Text {
+proof fn add_line(text: [u8], line: [u8]) {
+  require text.ends_with("\n"), not line.has('\n')
+  claim (text + line + "\n").parts('\n')
+    == text.parts('\n')[..text.parts('\n').size - 1] + [line, ""]
+
+  head = text[..text.size - 1]
+  prove text == head + ['\n'] + ""
+  prove text + line + "\n" == head + ['\n'] + (line + ['\n'] + "")
+  parts_join(head, '\n', "")
+  parts_join(line, '\n', "")
+  parts_join(head, '\n', line + ['\n'] + "")
+}
+
+fn row_line(row: Row) -> Text {
+  claim shows_row(result, row)
+  claim not result.has('\n')
+
+  "oar {row.oar} {describe(row.verdict)}"
+}
+
+fn no_report(lead: OarNumber, back: Size, reason: NoReport) -> Text {
   match reason {
     :no_such_stroke => "refused: oar {lead} has no stroke {back} back\n"
     :clock_fault => "refused: oar {lead}'s clock moved by more than the drift rate allows\n"

@@ -1,7 +1,7 @@
 // The one task that owns the socket and the state, and handles datagrams in turn.
 import net
 import tasks
-import ./clock { Drift, ServerTime }
+import ./clock { Drift }
 import ./crew { Crew, OarNumber }
 import ./oar { Probe }
 import ./protocol
@@ -55,14 +55,9 @@ fn Server.handle(edit self, datagram: [u8], sender: net.Peer) {
       receipt = @crew.record_catch(number, reading, now)
       @send(sender, protocol.receipt(reading, receipt))
     }
-    :report(lead, back) => @send(sender, @report(lead, back, now))
+    :report(lead, back) => @send(sender, protocol.answer(@crew, lead, back, now))
     :bad_report => @send(sender, protocol.report_usage)
   }
-}
-
-fn Server.report(self, lead: OarNumber, back: Size, now: ServerTime) -> Text {
-  found = @crew.report(lead, back) catch reason { return protocol.no_report(lead, back, reason) }
-  protocol.report(lead, back, found, now)
 }
 
 fn Server.probe_all(edit self) {
