@@ -18,7 +18,20 @@ pub type Crew { drift: Drift, oars: Map<OarNumber, Oar> = Map() }
 
 pub fn Crew.new(drift: Drift) -> Crew { Crew { drift } }
 
+// What's known about an oar, which is nothing if it hasn't been heard from.
+spec fn Crew.oar(self, number: OarNumber) -> Oar { @oars.get(number) else Oar(@drift) }
+
+// Whether the crew is as it was `earlier`, apart from this oar.
+spec fn Crew.differs_only_in(self, number: OarNumber, earlier: Crew) -> Bool {
+  @drift == earlier.drift and every other: OarNumber {
+    other == number or @oars.get(other) == earlier.oars.get(other)
+  }
+}
+
 pub fn Crew.record_probe(edit self, number: OarNumber, probe: Probe) {
+  claim @oars.get(number) == after_probe((old self).oar(number), probe)
+  claim @differs_only_in(number, old self)
+
   @oars.get_or_insert(number, Oar(@drift)).record_probe(probe)
 }
 
@@ -29,6 +42,9 @@ pub fn Crew.record_echo(
   reading: Reading,
   now: ServerTime,
 ) -> Bool {
+  claim (@oar(number), result) == after_echo((old self).oar(number), token, reading, now)
+  claim @differs_only_in(number, old self)
+
   edit oar = @oars.get(number) else return false
   oar.record_echo(token, reading, now)
 }
@@ -39,7 +55,26 @@ pub fn Crew.record_catch(
   reading: Reading,
   now: ServerTime,
 ) -> Receipt {
+  claim (@oar(number), result) == after_catch((old self).oar(number), reading, now)
+  claim @differs_only_in(number, old self)
+
   @oars.get_or_insert(number, Oar(@drift)).record_catch(reading, now)
+}
+
+// A claim can't call a method that edits, so these three call one on a copy.
+fn after_probe(take oar: Oar, probe: Probe) -> Oar {
+  oar.record_probe(probe)
+  oar
+}
+
+fn after_echo(take oar: Oar, token: Token, reading: Reading, now: ServerTime) -> (Oar, Bool) {
+  is_accepted = oar.record_echo(token, reading, now)
+  (oar, is_accepted)
+}
+
+fn after_catch(take oar: Oar, reading: Reading, now: ServerTime) -> (Oar, Receipt) {
+  receipt = oar.record_catch(reading, now)
+  (oar, receipt)
 }
 
 fn verdict_on(oar: Oar, lead: Estimate) -> Verdict {

@@ -17,6 +17,11 @@ type Server { socket: read net.Socket, crew: Crew, contacts: Map<OarNumber, Cont
 
 // Runs until it's canceled or the socket fails.
 pub fn serve(socket: net.Socket, drift: Drift) {
+  // Nothing is recorded except by the two functions that claim to record it truly.
+  claim never uses Crew.record_probe except [Server.probe]
+  claim never uses Crew.record_echo except [Server.handle]
+  claim never uses Crew.record_catch except [Server.handle]
+
   var server = Server { socket, crew: Crew(drift) }
   var next_round = Clock.monotonic() + probe_interval
   while not tasks.is_canceled() {
@@ -41,6 +46,41 @@ pub fn serve(socket: net.Socket, drift: Drift) {
 }
 
 fn Server.handle(edit self, datagram: [u8], sender: net.Peer) {
+  // An echo or a catch is recorded as it was sent, at a time that's read after it has arrived.
+  claim before Crew.record_echo(_, number, token, reading, at) {
+    protocol.parse(datagram) == :echo(number, reading, token)
+      and last Clock.monotonic_micros returned time
+      and time == at
+  }
+
+  claim before Crew.record_catch(_, number, reading, at) {
+    protocol.parse(datagram) == :caught(number, reading)
+      and last Clock.monotonic_micros returned time
+      and time == at
+  }
+
+  // The coach is sent the answer to the question that was asked, and nothing else.
+  claim before Udp.reply(_, to, frame) {
+    if protocol.parse(datagram) is some(:report(lead, back)) {
+      any protocol.answer(asked, asked_lead, asked_back, _) returned text {
+        identical(asked, old @crew)
+          and (asked_lead, asked_back) == (lead, back)
+          and (to, frame) == (sender, text)
+      }
+    }
+  }
+
+  claim if protocol.parse(datagram) is some(:report(_, _)) { Udp.reply called }
+
+  // A sensor is probed at the address of its latest good echo, and nothing else sets one.
+  claim every number: OarNumber {
+    if any Crew.record_echo(_, echoed, _, _, _) returned is_good { is_good and echoed == number } {
+      @contacts.get(number)?.address == sender
+    } else {
+      @contacts.get(number) == (old @contacts).get(number)
+    }
+  }
+
   // Two servers that answered each other's replies would never stop.
   request = protocol.parse(datagram) else return
   now = Clock.monotonic_micros()
@@ -67,6 +107,17 @@ fn Server.probe_all(edit self) {
 }
 
 fn Server.probe(edit self, number: OarNumber, sensor: net.Peer) {
+  // A probe's time is read before it's sent, or the round trip might not cover its answer.
+  claim before Udp.reply(_, to, frame) {
+    any Crew.record_probe(_, recorded, probe) returned _ {
+      to == sensor
+        and recorded == number
+        and frame == protocol.probe(probe.token)
+        and last Clock.monotonic_micros returned time
+        and time == probe.sent_at
+    }
+  }
+
   token = Random.below(Int.max_value())
   @crew.record_probe(number, Probe { token, sent_at: Clock.monotonic_micros() })
   @send(sensor, protocol.probe(token))
