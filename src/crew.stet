@@ -80,8 +80,11 @@ fn after_catch(take oar: Oar, reading: Reading, now: ServerTime) -> (Oar, Receip
 fn verdict_on(oar: Oar, lead: Estimate) -> Verdict {
   // This only ever changes the reason for a refusal.
   spec compared = stroke.compare(lead, oar.catches)
-  claim result == compared
-    or (compared is :refused(:no_catch) and result is :refused(:unsynchronized))
+  claim if compared is :refused(:no_catch) and not oar.is_synchronized {
+    result == :refused(:unsynchronized)
+  } else {
+    result == compared
+  }
 
   verdict = stroke.compare(lead, oar.catches)
   if verdict is :refused(:no_catch) and not oar.is_synchronized { return :refused(:unsynchronized) }

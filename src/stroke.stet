@@ -67,6 +67,10 @@ spec fn is_clearly_paired(lead: Estimate, rower: Estimate) -> Bool {
   (rower.at - lead.at).abs() + lead.uncertainty + rower.uncertainty < 500_000
 }
 
+spec fn may_be_paired(lead: Estimate, rower: Estimate) -> Bool {
+  (rower.at - lead.at).abs() - lead.uncertainty - rower.uncertainty < 500_000
+}
+
 fn judge(gap: Gap) -> Verdict {
   if gap.difference.abs() <= gap.uncertainty { return :refused(:too_close(gap)) }
   if gap.difference < 0 { :early(gap) } else { :late(gap) }
@@ -100,6 +104,17 @@ pub fn compare(lead: Estimate, catches: [Catch]) -> Verdict {
     }
   }
 
+  // Otherwise the coach is told why not.
+  claim if paired.size > 1 {
+    result == :refused(:several_catches)
+  } else if paired.size == 1 {
+    result.has_figures() or result == :refused(:clock_fault)
+  } else if catches.any(caught => may_be_paired(lead, caught.time)) {
+    result is :refused(:unsure_of_stroke(_))
+  } else {
+    result == :refused(:no_catch)
+  }
+
   reach = shortest_stroke / 2
   match catches.filter(caught => gap_between(lead, caught.time).is_surely_under(reach)) {
     [only] if only.is_discredited => :refused(:clock_fault)
@@ -118,6 +133,12 @@ pub fn compare(lead: Estimate, catches: [Catch]) -> Verdict {
 // Whether another of the lead's own `catches` is too near this one to be a separate stroke. Pairing
 // by time is then unsafe.
 pub fn is_crowded(lead: Catch, catches: [Catch]) -> Bool {
+  claim result == any other in catches {
+    other.reading != lead.reading
+      and (other.time.at - lead.time.at).abs() + other.time.uncertainty + lead.time.uncertainty
+        < 1_000_000
+  }
+
   catches.any(other => {
     other.reading != lead.reading
       and gap_between(lead.time, other.time).is_surely_under(shortest_stroke)
