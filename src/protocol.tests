@@ -37,3 +37,31 @@ test "a report words each verdict" {
     "oar 6 refused: no catch in this stroke",
   ]
 }
+
+test "any sensor's frame reads back as it was written" (
+  oar: OarNumber,
+  reading: Reading,
+  token: Token,
+) {
+  Reading { boot, micros } = reading
+  expect parse("hello {oar}") == :hello(oar)
+  expect parse("echo {oar} {boot} {micros} {token}") == :echo(oar, reading, token)
+  expect parse("catch {oar} {boot} {micros}") == :caught(oar, reading)
+}
+
+test "the largest numbers are read exactly, and larger ones don't wrap into another boot" {
+  expect parse("echo 16 9223372036854775807 9007199254740992 9223372036854775807")
+    == :echo(16, Reading { boot: Int.max_value(), micros: 1 << 53 }, Int.max_value())
+
+  too_large = each("9223372036854775808", "18446744073709551617")
+  expect parse(each("catch 1 {too_large} 0", "catch 1 1 {too_large}", "echo 1 1 0 {too_large}"))
+    is none
+}
+
+test "no reply is itself a request, so two servers can't keep each other talking" {
+  reading = Reading { boot: 1, micros: 1 }
+  found = Report { time: Estimate { at: 0, uncertainty: 0 }, rows: [] }
+  expect parse(each(probe(1), report_usage, report(1, 0, found, 0))) is none
+  expect parse(receipt(reading, each(Receipt.all))) is none
+  expect parse(no_report(1, 0, each(NoReport.all))) is none
+}
