@@ -90,8 +90,6 @@ fn report(lead: OarNumber, back: Size, found: Report, now: ServerTime) -> Text {
 
   age = Seconds.units((now - found.time.at) / 1000)
   var text = "stroke of oar {lead}, {back} back, {age} s ago\n"
-  prove text == text[..text.size - 1] + "\n"
-  proof parts_join(text.bytes[..text.size - 1], '\n', "")
   for at, row in found.rows {
     invariant shows_rows(text, found.rows[..at])
     invariant text.ends_with("\n")
@@ -108,13 +106,6 @@ proof fn add_line(text: [u8], line: [u8]) {
   require text.ends_with("\n"), not line.has('\n')
   claim (text + line + "\n").parts('\n')
     == text.parts('\n')[..text.parts('\n').size - 1] + [line, ""]
-
-  head = text[..text.size - 1]
-  prove text == head + ['\n'] + ""
-  prove text + line + "\n" == head + ['\n'] + (line + ['\n'] + "")
-  parts_join(head, '\n', "")
-  parts_join(line, '\n', "")
-  parts_join(head, '\n', line + ['\n'] + "")
 }
 
 fn row_line(row: Row) -> Text {
