@@ -77,6 +77,14 @@ test "the coach sees who was early or late, and why the others can't be judged" 
   })
 }
 
+test "a report lists the oars by number, whichever was heard from first" {
+  with_server(() => {
+    for oar in [10, 3, 9, 1] { Sensor { oar }.synchronize() }
+    Sensor { oar: 3 }.row(Clock.monotonic_micros())
+    expect report("report 3") == [1, 9, 10].map(oar => "oar {oar} refused: no catch in this stroke")
+  })
+}
+
 test "the uncertainty grows with age at the coach's drift rate" {
   with_server(drift_ppm: "100", () => {
     sensors = [Sensor { oar: 1 }, Sensor { oar: 2 }]
@@ -269,6 +277,13 @@ test "each hello gets a new probe" {
     first = send("bow", "hello 1")
     second = send("bow", "hello 1")
     expect first.starts_with("probe ") and second.starts_with("probe ") and first != second
+  })
+}
+
+test "tokens come from so wide a range that a stale echo won't match a new probe" {
+  with_server(() => {
+    tokens = List.filled_by(8, _ => send("bow", "hello 1").trim_prefix("probe ").trim().to_int())
+    expect tokens.any(token => token is some(number) and number > 1 << 60)
   })
 }
 

@@ -39,6 +39,11 @@ test "a very uncertain clock leaves the stroke in doubt" {
   expect compare(lead, [caught(0, 600_000)]) == :refused(:unsure_of_stroke(601_000))
 }
 
+test "of several doubtful catches, the nearest one's uncertainty is given" {
+  doubtful = [caught(-900_000, 700_000), caught(100_000, 600_000), caught(1_100_000, 800_000)]
+  expect compare(lead, doubtful) == :refused(:unsure_of_stroke(601_000))
+}
+
 test "two catches in one stroke are refused" {
   expect compare(lead, [caught(-50_000), caught(50_000)]) == :refused(:several_catches)
 }
