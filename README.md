@@ -60,22 +60,43 @@ Each frame is one datagram of text, of at most 256 bytes. Numbers are decimal, a
 
 ## What's proved, and what's tested
 
-The first two assume that clocks keep within the drift rate, that sensors follow the protocol, and
-that the lead rows at most 60 strokes a minute.
-
-Proved:
+**Proved, if the clocks and the crew behave.** These assume that each clock keeps within the drift
+rate, that sensors follow the protocol, and that the lead rows at most 60 strokes a minute. Times
+are taken to be exact in whole microseconds.
 - A catch's true time is within its stated uncertainty, however lopsided the probe's round trip was.
-- A rower who's called early or late really was, and is never measured against another stroke.
-- If just one of a rower's catches is clearly from the lead's stroke, and no probe has discredited
-  it, the rower gets a verdict exactly when the difference is greater than the combined uncertainty.
-- A catch is only ever timed by a probe that was answered in the same boot, and is stored once.
+- In the text that the coach is sent, a rower who's called early or late really was, by the amount
+  shown, give or take the uncertainty shown, and in the stroke that was asked about. This holds for
+  any true times that fit the two catches' readings and the probes that timed them.
+- A sound clock's probes are never found to contradict each other.
+
+**Proved, whatever arrives:**
+- A probe's time is read before it's sent, and an echo's after it has arrived. An echo counts only
+  for an open probe with its token. Each probe, echo and catch changes only its own oar.
+- A catch is timed by the least uncertain of the kept probes from its own boot, and is stored once.
+  If there's no such probe, a new catch is turned away.
+- A new catch leaves the earlier ones as they were, apart from the oldest in a full history. An echo
+  loses and retimes none.
+- A contradiction drops just the probes that it contradicts, and withdraws just the catches that
+  NOTES.md says it does. A withdrawn catch never comes back while it's in the history, and never gets
+  a verdict.
+- A report is refused only if there's no such stroke, or the lead's catch is withdrawn or certainly
+  within a second of another. Otherwise every other oar has a line.
+- If just one of a rower's catches is clearly from the lead's stroke, and it hasn't been withdrawn,
+  the rower gets a verdict exactly when the difference is greater than the combined uncertainty.
+  Every other case is refused, for the reason that fits it.
+- A good echo sets the address that's kept for its sensor, and no other frame does.
 - Each oar's history is bounded, and the server never panics.
 
-Only tested:
-- Reading frames, passing each to its oar with the right time, and wording the replies.
-- The probe schedule, and picking the best of the recent probes.
-- Which reason is given for a missing or doubtful catch, spotting a lead's catches that are too close
-  together, and noticing a clock that breaks the drift rate. A breach that's too small for the
-  probes to show goes unnoticed.
+**Only tested:**
+- Reading frames, so the proofs start from what the parser returns. Also the loop that receives
+  them, that every hello, echo and catch is acted on, and that tokens don't repeat.
+- The wording of probes, receipts, a report's heading and the reasons for refusals, the figures in
+  those reasons, and the order of a report's lines.
+- When probes are sent and when they stop, and that they go to the address that's kept.
+- The options, that the drift rate in use is the coach's, and the exit codes. A socket that fails
+  after the server has started isn't tested.
+- That a clock's jump leaves no mistimed catch standing. A breach of the drift rate
+  that's too small for the kept probes to show goes unnoticed, and a verdict can be wrong until a
+  probe does show it. NOTES.md has an open question about a clock that's set back.
 - Whole outings, checked against the true times, with lost, repeated and reordered frames and
   restarts. The built server is also run with 16 oars and full histories.
