@@ -72,7 +72,12 @@ pub type Oar {
     }
   }
 
-pub fn Oar.new(drift: Drift) -> Oar { Oar { drift } }
+pub fn Oar.new(drift: Drift) -> Oar {
+  claim result.drift == drift and not result.is_synchronized and result.last_fault is none
+  claim result.probes.is_empty() and result.syncs.is_empty() and result.catches.is_empty()
+
+  Oar { drift }
+}
 
 pub fn Oar.record_probe(edit self, probe: Probe) {
   // The latest 32 probes stay open, and nothing else changes.
