@@ -339,3 +339,23 @@ test "a catch from before a jump isn't judged by the clock after it, however lat
     expect report("report 2")[0].starts_with("oar 1 late by 30.000 ms")
   })
 }
+
+test "a catch that was in the future isn't paired with a later stroke when it's sent again" {
+  with_server(() => {
+    lead = Sensor { oar: 2 }
+    lead.synchronize()
+    Sensor { oar: 1 }.synchronize()
+
+    // The blades go in together, but bow's clock has jumped ahead by about a stroke.
+    jumped = Sensor { oar: 1, jump: 1_600_000 }
+    time = Clock.monotonic_micros()
+    reading = jumped.clock()
+    lead.row(time)
+    expect jumped.send_catch(reading).ends_with("future\n")
+
+    wait(2s)
+    lead.row(time + 1_500_000)
+    expect jumped.send_catch(reading).starts_with("ack ")
+    expect report("report 2") == ["oar 1 refused: clock moved by more than the drift rate allows"]
+  })
+}
