@@ -230,3 +230,75 @@ test "after a quick probe, no catch that a jump mistimed is left standing" (seed
 test "a clock that jumps now and then still has catches that stand" {
   expect row_with_jumps(each(0..5)) > 0
 }
+
+// A sensor whose clock jumps once in each boot, either way and by up to 20 s. Its probes are
+// lopsided, and half of those after a jump are lost. Each of its catches arrives up to three times,
+// as much as five seconds late.
+type FaultySensor {
+  rng: random.Rng,
+  oar: Oar = Oar(100),
+  boot: Int = 1,
+  jump: Int = 0,
+  arrivals: Map<Int, List<Reading>> = Map(),  // by round
+  first_arrivals: Map<Reading, Int> = Map(),
+}
+
+fn FaultySensor.read(self, time: Int) -> Reading { reading(100 * second + time + @jump, @boot) }
+
+fn FaultySensor.delay(edit self) -> Int {
+  longest = [1000, 20_000, 200_000][@rng.below(3)]
+  @rng.below(longest)
+}
+
+fn FaultySensor.answer_probe(edit self, sent_at: ServerTime) {
+  answered_at = sent_at + @delay()
+  sync = Sync { sent_at, reading: @read(answered_at), received_at: answered_at + @delay() }
+  @oar.record_probe(Probe { token: sent_at, sent_at })
+  expect @oar.record_echo(sent_at, sync.reading, sync.received_at)
+}
+
+fn FaultySensor.jump_or_restart(edit self) {
+  if @jump == 0 {
+    largest = [5000, 100_000, 3 * second, 20 * second][@rng.below(4)]
+    @jump = (1 + @rng.below(largest)) * [-1, 1][@rng.below(2)]
+  } else {
+    @boot += 1
+    @jump = 0
+  }
+}
+
+fn FaultySensor.take_catch(edit self, round: Int) {
+  taken = @read(round * second + 500_000)
+  for _ in 0..@rng.below(4) {
+    @arrivals.get_or_insert(round + @rng.below(6), []).push(taken)
+  }
+}
+
+fn FaultySensor.deliver_catches(edit self, round: Int) {
+  now = round * second + 900_000
+  for arrived in @arrivals.swap_remove(round) else [] {
+    _ = @first_arrivals.get_or_insert(arrived, now)
+    expect @oar.record_catch(arrived, now) != :unsynchronized
+  }
+}
+
+// Rows for 100 rounds of a second each, and checks every catch that's kept after each of them.
+fn row_with_faults(seed: Int, check: fn(FaultySensor, Catch)) {
+  var sensor = FaultySensor { rng: random.new(seed) }
+  rounds_per_fault = [3, 20][sensor.rng.below(2)]
+  for round in 0..100 {
+    is_probe_lost = sensor.jump != 0 and sensor.rng.below(2) == 0
+    if not is_probe_lost { sensor.answer_probe(round * second) }
+    sensor.take_catch(round)
+    sensor.deliver_catches(round)
+    for caught in sensor.oar.catches { check(sensor, caught) }
+    if sensor.rng.below(rounds_per_fault) == 0 { sensor.jump_or_restart() }
+  }
+}
+
+test "no catch stands that's timed after its first copy arrived" (seed: u32) {
+  row_with_faults(seed, (sensor, caught) => {
+    earliest = caught.time.at - caught.time.uncertainty
+    expect caught.is_discredited or earliest <= sensor.first_arrivals[caught.reading]
+  })
+}
