@@ -35,7 +35,9 @@
 - An echo is ignored if it's a repeat, if a later probe has been answered, or if 32 later ones have
   been sent.
 - Probing stops ten seconds after a sensor's last echo, and starts again once it says hello and echoes.
-- A catch that would certainly be later than its own arrival gets `retry … future`.
+- A catch that would certainly be later than its own arrival gets `retry … future`. If it's sent
+  again once that time has come, it's acknowledged but refused in reports. An oar remembers its last
+  4,096 such catches.
 - When a probe contradicts some of those that are kept, they're dropped, and the catches that they
   timed are refused from then on. So is a catch whose own probe is contradicted but no longer kept,
   if it's newer than the oldest that is. Other probes and catches stand, as do another boot's.

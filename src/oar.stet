@@ -42,6 +42,9 @@ pub type Oar {
   pub readonly syncs: List<Sync> = [],     // oldest first
   pub readonly catches: List<Catch> = [],  // in order of time
 
+  // The catches that were turned away as being in the future, oldest first.
+  pub readonly premature: List<Reading> = [],
+
   // True from an echo until a catch is turned away for want of one. It only explains a refusal.
   pub readonly is_synchronized: Bool = false,
 
@@ -49,6 +52,10 @@ pub type Oar {
   pub readonly last_fault: Reading? = none,
 }
   claim @probes.size <= max_probes and @syncs.size <= max_syncs and @catches.size <= max_catches
+  claim @premature.size <= max_catches
+
+  // A catch that has been in the future isn't believed once its time has come.
+  claim every caught in @catches { caught.is_discredited or not @premature.has(caught.reading) }
 
   // Each catch was timed by a probe that was answered in the same boot.
   claim every caught in @catches {
@@ -75,6 +82,7 @@ pub type Oar {
 pub fn Oar.new(drift: Drift) -> Oar {
   claim result.drift == drift and not result.is_synchronized and result.last_fault is none
   claim result.probes.is_empty() and result.syncs.is_empty() and result.catches.is_empty()
+  claim result.premature.is_empty()
 
   Oar { drift }
 }
@@ -218,8 +226,10 @@ pub fn Oar.record_catch(edit self, reading: Reading, now: ServerTime) -> Receipt
   // itself the oldest in a full history.
   claim if not is_repeat and (old self).best_sync(reading) is some(sync) {
     time = sync.estimate(reading, @drift)
-    is_discredited =
-      @last_fault is some(fault) and fault.boot == reading.boot and fault.micros > reading.micros
+    is_discredited = @premature.has(reading)
+      or (@last_fault is some(fault)
+        and fault.boot == reading.boot
+        and fault.micros > reading.micros)
     if time.at - time.uncertainty > now {
       result == :in_future
     } else if (old @catches).size == 4096 and time.at < (old @catches)[0].time.at {
@@ -229,8 +239,21 @@ pub fn Oar.record_catch(edit self, reading: Reading, now: ServerTime) -> Receipt
     }
   }
 
+  // The latest 4,096 catches that were in the future are remembered, once each.
+  claim @premature
+    == if result == :in_future and not (old @premature).has(reading) {
+      (old @premature).last_items(4095) + [reading]
+    } else {
+      old @premature
+    }
+
   claim @is_synchronized == (old @is_synchronized and result != :unsynchronized)
-  claim identical(self, Oar { ..old self, catches: @catches, is_synchronized: @is_synchronized })
+  claim identical(self, Oar {
+    ..old self,
+    catches: @catches,
+    premature: @premature,
+    is_synchronized: @is_synchronized,
+  })
 
   if @has_catch(reading) { return :counted }
   sync = @best_sync(reading) else {
@@ -241,10 +264,15 @@ pub fn Oar.record_catch(edit self, reading: Reading, now: ServerTime) -> Receipt
   time = sync.estimate(reading, @drift)
 
   // Only a clock that has jumped can report this, and it would be paired with a stroke to come.
-  if time.at - time.uncertainty > now { return :in_future }
+  if time.at - time.uncertainty > now {
+    if not @premature.has(reading) { @premature.push(reading) }
+    if @premature.size > max_catches { _ = @premature.remove(0) }
+    return :in_future
+  }
 
+  is_discredited = @premature.has(reading) or @predates_fault(reading)
   index = @catches.find_where(caught => caught.time.at > time.at) else @catches.size
-  @catches.insert(index, Catch { reading, sync, time, is_discredited: @predates_fault(reading) })
+  @catches.insert(index, Catch { reading, sync, time, is_discredited })
   if @catches.size > max_catches { _ = @catches.remove(0) }
   :counted
 }

@@ -134,6 +134,15 @@ fn Oar.synchronize_jumped(edit self, sent_at: ServerTime, jump: Int, round_trip:
 
 fn Oar.withdrawals(self) -> List<Bool> { @catches.map(caught => caught.is_discredited) }
 
+test "a wild reading from the future casts no doubt on the sensor's other catches" {
+  var oar = Oar(100)
+  oar.synchronize(0, 2000)
+  expect oar.record_catch(reading(101 * second), second) == :counted
+  expect oar.record_catch(reading(1 << 53), second) == :in_future
+  expect oar.record_catch(reading(103 * second), 3 * second) == :counted
+  expect oar.withdrawals() == [false, false]
+}
+
 test "a withdrawn catch stays withdrawn, whatever the clock does next" {
   var oar = Oar(100)
   oar.synchronize(0, 2000)
