@@ -359,3 +359,26 @@ test "a catch that was in the future isn't paired with a later stroke when it's 
     expect report("report 2") == ["oar 1 refused: clock moved by more than the drift rate allows"]
   })
 }
+
+test "once a jump is seen, no probe from before it is believed, even one that isn't contradicted" {
+  with_server(() => {
+    lead = Sensor { oar: 2 }
+    lead.synchronize()
+    Sensor { oar: 1 }.synchronize(outward: 30ms, back: 0s)
+    Sensor { oar: 1 }.synchronize(outward: 0s, back: 20ms)
+
+    // The blades go in together, before or after the probe that shows the jump. That probe
+    // contradicts the first one, but is too slow to contradict the second.
+    jumped = Sensor { oar: 1, jump: -100_000 }
+    is_seen_first = each(true, false)
+    if is_seen_first { jumped.synchronize(outward: 90ms, back: 0s) }
+    wait(200ms)
+    time = Clock.monotonic_micros()
+    for sensor in [lead, jumped] { sensor.row(time) }
+    if not is_seen_first { jumped.synchronize(outward: 90ms, back: 0s) }
+
+    expect report("report 2")[0].starts_with(
+      if is_seen_first { "oar 1 refused: difference 45.000 ms" } else { "oar 1 refused: clock" }
+    )
+  })
+}
