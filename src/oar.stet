@@ -129,6 +129,19 @@ pub fn Oar.record_echo(edit self, token: Token, reading: Reading, now: ServerTim
     @catches == (old @catches).map(caught => caught.checked(latest, old @syncs, @drift))
   }
 
+  // Once a clock is shown to have jumped, nothing rests on the syncs that were kept for its boot,
+  // since any of them may be from before the jump.
+  claim if result
+      and @syncs.last() is some(latest)
+      and (old @syncs).any(sync => sync.contradicts(latest, @drift)) {
+    (every sync in @syncs { sync.reading.boot != reading.boot or sync == latest })
+      and every caught in @catches {
+        if caught.reading.boot == reading.boot and (old @syncs).has(caught.sync) {
+          caught.is_discredited
+        }
+      }
+  }
+
   // No other sync is made up, and no catch is lost or retimed.
   claim every sync in @syncs { (old @syncs).has(sync) or @syncs.last() == sync }
   claim @catches.size == (old @catches).size

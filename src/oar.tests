@@ -250,7 +250,12 @@ type FaultySensor {
   jump: Int = 0,
   arrivals: Map<Int, List<Reading>> = Map(),  // by round
   first_arrivals: Map<Reading, Int> = Map(),
+  truths: Map<Reading, Truth> = Map(),
+  exposed_boots: Set<Int> = Set(),     // those whose jump a probe has shown
+  out_of_reach: Set<Reading> = Set(),  // the catches that were by then older than every kept probe
 }
+
+data Truth { time: Int, is_after_jump: Bool }
 
 fn FaultySensor.read(self, time: Int) -> Reading { reading(100 * second + time + @jump, @boot) }
 
@@ -262,8 +267,22 @@ fn FaultySensor.delay(edit self) -> Int {
 fn FaultySensor.answer_probe(edit self, sent_at: ServerTime) {
   answered_at = sent_at + @delay()
   sync = Sync { sent_at, reading: @read(answered_at), received_at: answered_at + @delay() }
+  @note_exposure(sync)
   @oar.record_probe(Probe { token: sent_at, sent_at })
   expect @oar.record_echo(sent_at, sync.reading, sync.received_at)
+}
+
+fn FaultySensor.note_exposure(edit self, latest: Sync) {
+  since = @oar.syncs.first()?.sent_at else return
+  recent = @oar.catches.filter(caught => caught.time.at > since and not caught.is_discredited)
+  evidence = @oar.syncs + recent.map(caught => caught.sync)
+  if evidence.any(sync => sync.contradicts(latest, @oar.drift)) and @exposed_boots.add(@boot) {
+    for caught in @oar.catches {
+      if caught.time.at <= since and not @oar.syncs.has(caught.sync) {
+        @out_of_reach.add(caught.reading)
+      }
+    }
+  }
 }
 
 fn FaultySensor.jump_or_restart(edit self) {
@@ -277,7 +296,13 @@ fn FaultySensor.jump_or_restart(edit self) {
 }
 
 fn FaultySensor.take_catch(edit self, round: Int) {
-  taken = @read(round * second + 500_000)
+  time = round * second + 500_000
+  taken = @read(time)
+
+  // A clock that's set back by whole seconds shows an earlier catch's reading again. No server
+  // could tell the two frames apart.
+  if @truths.has(taken) { return }
+  @truths[taken] = Truth { time, is_after_jump: @jump != 0 }
   for _ in 0..@rng.below(4) {
     @arrivals.get_or_insert(round + @rng.below(6), []).push(taken)
   }
@@ -309,5 +334,19 @@ test "no catch stands that's timed after its first copy arrived" (seed: u32) {
   row_with_faults(seed, (sensor, caught) => {
     earliest = caught.time.at - caught.time.uncertainty
     expect caught.is_discredited or earliest <= sensor.first_arrivals[caught.reading]
+  })
+}
+
+// Whether the catch would blame its rower for a jump that the server has seen.
+fn FaultySensor.is_wronged_by(self, caught: Catch) -> Bool {
+  not caught.is_discredited
+    and (caught.time.at - @truths[caught.reading].time).abs() > caught.time.uncertainty
+    and @exposed_boots.has(caught.reading.boot)
+    and not @out_of_reach.has(caught.reading)
+}
+
+test "once a jump is seen, no mistimed catch from after it stands" (seed: u32) {
+  row_with_faults(seed, (sensor, caught) => {
+    if sensor.truths[caught.reading].is_after_jump { expect not sensor.is_wronged_by(caught) }
   })
 }
