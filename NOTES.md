@@ -38,10 +38,11 @@
 - A catch that would certainly be later than its own arrival gets `retry … future`. If it's sent
   again once that time has come, it's acknowledged but refused in reports. An oar remembers its last
   4,096 such catches.
-- When a probe contradicts some of those that are kept, they're dropped, and the catches that they
-  timed are refused from then on. So is a catch whose own probe is contradicted but no longer kept,
-  if it's newer than the oldest that is. Other probes and catches stand, as do another boot's.
-- A catch that arrives after an oar's latest such contradiction, with an earlier reading from the
+- A catch is *recent* if its probe is still kept, or it's newer than the oldest that is. A *fault* is
+  a probe that contradicts a kept one, or one that timed a recent catch that stands. It drops all of
+  that boot's earlier probes, and its recent catches are refused from then on. Older catches stand,
+  as do another boot's.
+- A catch that arrives after an oar's latest fault, with an earlier reading from the
   same boot, is acknowledged but refused in reports, since it may be from before the jump.
 - Strokes are counted back through the lead's catches that have arrived, so a lost one isn't counted.
 - A malformed `report` gets a usage line. Any other malformed or oversized datagram gets no reply.

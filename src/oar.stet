@@ -1,5 +1,5 @@
 // What the server knows about one oar's sensor.
-import ./clock { Drift, Estimate, Reading, ServerTime, Sync }
+import ./clock { Boot, Drift, Estimate, Reading, ServerTime, Sync }
 
 const max_probes = 32
 const max_syncs = 16
@@ -25,10 +25,13 @@ pub spec fn Catch.allows(self, time: Int, drift: Drift) -> Bool {
     and any answered_at: Int { @sync.allows(answered_at, @reading, time, drift) }
 }
 
-// The catch as it stands once `latest` is answered, where `kept` are the syncs from before that.
-spec fn Catch.checked(self, latest: Sync, kept: [Sync], drift: Drift) -> Catch {
-  is_recent = kept.has(@sync) or (kept.first() is some(oldest) and @time.at > oldest.sent_at)
-  is_doubted = is_recent and @sync.contradicts(latest, drift)
+spec fn Catch.is_newer_than_oldest(self, kept: [Sync]) -> Bool {
+  kept.first() is some(oldest) and @time.at > oldest.sent_at
+}
+
+// The catch as it stands after a fault in `boot`, where `kept` are the syncs from before that.
+spec fn Catch.after_fault(self, boot: Boot, kept: [Sync]) -> Catch {
+  is_doubted = @reading.boot == boot and (kept.has(@sync) or @is_newer_than_oldest(kept))
   Catch { ..self, is_discredited: @is_discredited or is_doubted }
 }
 
@@ -96,6 +99,17 @@ pub fn Oar.record_probe(edit self, probe: Probe) {
   @probes.push(probe)
 }
 
+// Whether the sync is kept, or timed a recent catch that stands.
+spec fn Oar.relies_on(self, sync: Sync) -> Bool {
+  @syncs.has(sync) or any caught in @catches {
+    caught.sync == sync and not caught.is_discredited and caught.is_newer_than_oldest(@syncs)
+  }
+}
+
+spec fn Oar.is_faulted_by(self, latest: Sync) -> Bool {
+  any sync: Sync { @relies_on(sync) and sync.contradicts(latest, @drift) }
+}
+
 // Returns false, and changes nothing, unless the echo answers a probe that's still open.
 pub fn Oar.record_echo(edit self, token: Token, reading: Reading, now: ServerTime) -> Bool {
   claim result == (old @probes).any(probe => probe.token == token and probe.sent_at <= now)
@@ -117,16 +131,24 @@ pub fn Oar.record_echo(edit self, token: Token, reading: Reading, now: ServerTim
     }
   }
 
-  // The latest 16 syncs are kept, leaving out just those that this one contradicts.
+  // The latest 16 syncs are kept. A fault leaves out those of its own boot, and no others.
   claim if result and @syncs.last() is some(latest) {
-    sound = (old @syncs).filter(sync => not sync.contradicts(latest, @drift))
+    is_fault = (old self).is_faulted_by(latest)
+    sound = if is_fault {
+      (old @syncs).filter(sync => sync.reading.boot != reading.boot)
+    } else {
+      old @syncs
+    }
+
     @syncs == sound[max(sound.size - 15, 0)..] + [latest]
-      and @last_fault == if sound.size < (old @syncs).size { reading } else { old @last_fault }
+      and @last_fault == if is_fault { reading } else { old @last_fault }
   }
 
-  // The catches that it casts doubt on are discredited, and nothing else about any catch changes.
-  claim if result and @syncs.last() is some(latest) {
-    @catches == (old @catches).map(caught => caught.checked(latest, old @syncs, @drift))
+  // A fault discredits its boot's recent catches, and nothing else about any catch changes.
+  claim if result and @syncs.last() is some(latest) and (old self).is_faulted_by(latest) {
+    @catches == (old @catches).map(caught => caught.after_fault(reading.boot, old @syncs))
+  } else {
+    @catches == old @catches
   }
 
   // Once a clock is shown to have jumped, nothing rests on the syncs that were kept for its boot,
@@ -155,33 +177,53 @@ pub fn Oar.record_echo(edit self, token: Token, reading: Reading, now: ServerTim
 
   // An earlier probe that's answered after this one could only have a longer round trip.
   @probes.remove_range(0, index + 1)
-  @discredit_against(sync)
+  if not @contradicted_by(sync).is_empty() {
+    @discredit(reading.boot)
+    @last_fault = reading
+  }
+
   if @syncs.size == max_syncs { _ = @syncs.remove(0) }
   @syncs.push(sync)
   @is_synchronized = true
   true
 }
 
-// If the clock has jumped, or drifts faster than the coach allowed for, then its recent syncs can't
-// be relied on, and nor can the catches that they timed.
-fn Oar.discredit_against(edit self, latest: Sync) {
-  drift = @drift
+// Returns the syncs still in use that `latest` contradicts. A recent catch may have been timed by
+// one that newer ones have since pushed out.
+fn Oar.contradicted_by(self, latest: Sync) -> List<Sync> {
+  claim every sync in result { @relies_on(sync) and sync.contradicts(latest, @drift) }
+  claim every sync: Sync {
+    if @relies_on(sync) and sync.contradicts(latest, @drift) { result.has(sync) }
+  }
+
+  recent_since = @syncs.first()?.sent_at else return []
+  recent = @catches.filter(caught => not caught.is_discredited and caught.time.at > recent_since)
+  in_use = @syncs + recent.map(caught => caught.sync)
+  prove every sync in in_use { @relies_on(sync) }
+  prove every caught in recent { in_use.has(caught.sync) }
+  prove every sync: Sync {
+    if @relies_on(sync) { in_use.has(sync) }
+  }
+
+  in_use.filter(sync => sync.contradicts(latest, @drift))
+}
+
+// Gives up on the syncs and the recent catches of a clock that has jumped, or drifts faster than
+// the coach allowed for. Even a sync that isn't contradicted may be from before the jump.
+fn Oar.discredit(edit self, boot: Boot) {
   recent_since = @syncs.first()?.sent_at else return
-  contradicted = @syncs.filter(sync => sync.contradicts(latest, drift))
-  if not contradicted.is_empty() { @last_fault = latest.reading }
-  @syncs.retain(sync => not sync.contradicts(latest, drift))
   for at, edit caught in @catches {
     invariant every i in 0..@catches.size {
       earlier = (old @catches)[i]
-      @catches[i] == if i < at { earlier.checked(latest, old @syncs, drift) } else { earlier }
+      @catches[i] == if i < at { earlier.after_fault(boot, @syncs) } else { earlier }
     }
 
-    // A recent catch may have been timed by a sync that newer ones have since pushed out.
-    if contradicted.has(caught.sync)
-        or (caught.time.at > recent_since and caught.sync.contradicts(latest, drift)) {
+    if caught.reading.boot == boot and (caught.time.at > recent_since or @syncs.has(caught.sync)) {
       caught.is_discredited = true
     }
   }
+
+  @syncs.retain(sync => sync.reading.boot != boot)
 }
 
 // Of the syncs from the reading's own boot, returns the one that leaves it least uncertain.

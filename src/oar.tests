@@ -157,7 +157,7 @@ test "a withdrawn catch stays withdrawn, whatever the clock does next" {
   expect oar.withdrawals() == [true, jump != 50_000]
 }
 
-test "a contradiction spares the syncs that agree with it, and those of another boot" {
+test "a contradiction drops all of its own boot's syncs, and spares those of another" {
   var oar = Oar(100)
   oar.synchronize(0, 2000, boot: 2)
   oar.synchronize(second, 2000)
@@ -165,7 +165,7 @@ test "a contradiction spares the syncs that agree with it, and those of another 
   expect oar.record_catch(reading(100 * second, boot: 2), 3 * second) == :counted
 
   oar.synchronize_jumped(4 * second, 50_000)
-  expect oar.syncs.map(sync => sync.sent_at) == [0, 2 * second, 4 * second]
+  expect oar.syncs.map(sync => sync.sent_at) == [0, 4 * second]
   expect oar.record_catch(reading(100 * second + 500_000, boot: 2), 5 * second) == :counted
   expect oar.withdrawals() == [false, false]
 }
