@@ -382,3 +382,27 @@ test "once a jump is seen, no probe from before it is believed, even one that is
     )
   })
 }
+
+test "a late catch from before a clock was set back isn't paired with a later stroke" {
+  with_server(() => {
+    lead = Sensor { oar: 2 }
+    bow = Sensor { oar: 1 }
+    lead.synchronize()
+    bow.synchronize()
+
+    // The blades go in together, but bow's frame is lost until after the next stroke.
+    time = Clock.monotonic_micros()
+    lead.row(time)
+    set_back = Sensor { oar: 1, jump: -1_600_000 }
+    set_back.synchronize()
+    wait(4s)
+    lead.row(time + 1_500_000)
+    bow.row(time)
+    expect report("report 2") == ["oar 1 refused: clock moved by more than the drift rate allows"]
+
+    // It's judged as usual once its clock shows times that it hasn't shown before.
+    lead.row(time + 3_000_000)
+    set_back.row(time + 3_030_000)
+    expect report("report 2")[0].starts_with("oar 1 late by 30.000 ms")
+  })
+}

@@ -203,6 +203,20 @@ test "a catch that arrives after a contradiction is withdrawn only if it was rea
   expect oar.withdrawals() == [is_withdrawn]
 }
 
+test "a later fault doesn't clear the doubt that an earlier one left" {
+  var oar = Oar(100)
+  oar.synchronize(0, 2000)
+  oar.synchronize_jumped(2 * second, 50_000)
+
+  // The sensor restarts, and its new clock jumps too.
+  oar.synchronize(3 * second, 2000, boot: 2)
+  oar.record_probe(Probe { token: 1, sent_at: 4 * second })
+  expect oar.record_echo(1, reading(105 * second, boot: 2), 4 * second + 2000)
+
+  expect oar.record_catch(reading(101 * second), 5 * second) == :counted
+  expect oar.withdrawals() == [true]
+}
+
 // Rows for two minutes with a clock that keeps jumping forward, and returns how many catches stand.
 // Catches arrive up to five seconds late, and some probes are too slow to show a jump.
 fn row_with_jumps(seed: Int) -> Int {
