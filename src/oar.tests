@@ -264,12 +264,10 @@ type FaultySensor {
   jump: Int = 0,
   arrivals: Map<Int, List<Reading>> = Map(),  // by round
   first_arrivals: Map<Reading, Int> = Map(),
-  truths: Map<Reading, Truth> = Map(),
+  true_times: Map<Reading, Int> = Map(),
   exposed_boots: Set<Int> = Set(),     // those whose jump a probe has shown
   out_of_reach: Set<Reading> = Set(),  // the catches that were by then older than every kept probe
 }
-
-data Truth { time: Int, is_after_jump: Bool }
 
 fn FaultySensor.read(self, time: Int) -> Reading { reading(100 * second + time + @jump, @boot) }
 
@@ -315,8 +313,8 @@ fn FaultySensor.take_catch(edit self, round: Int) {
 
   // A clock that's set back by whole seconds shows an earlier catch's reading again. No server
   // could tell the two frames apart.
-  if @truths.has(taken) { return }
-  @truths[taken] = Truth { time, is_after_jump: @jump != 0 }
+  if @true_times.has(taken) { return }
+  @true_times[taken] = time
   for _ in 0..@rng.below(4) {
     @arrivals.get_or_insert(round + @rng.below(6), []).push(taken)
   }
@@ -354,13 +352,11 @@ test "no catch stands that's timed after its first copy arrived" (seed: u32) {
 // Whether the catch would blame its rower for a jump that the server has seen.
 fn FaultySensor.is_wronged_by(self, caught: Catch) -> Bool {
   not caught.is_discredited
-    and (caught.time.at - @truths[caught.reading].time).abs() > caught.time.uncertainty
+    and (caught.time.at - @true_times[caught.reading]).abs() > caught.time.uncertainty
     and @exposed_boots.has(caught.reading.boot)
     and not @out_of_reach.has(caught.reading)
 }
 
-test "once a jump is seen, no mistimed catch from after it stands" (seed: u32) {
-  row_with_faults(seed, (sensor, caught) => {
-    if sensor.truths[caught.reading].is_after_jump { expect not sensor.is_wronged_by(caught) }
-  })
+test "once a jump is seen, no mistimed catch stands, from either side of it" (seed: u32) {
+  row_with_faults(seed, (sensor, caught) => { expect not sensor.is_wronged_by(caught) })
 }
