@@ -10,9 +10,11 @@
   blades may have gone in together, so we refuse that too.
 - **May anyone on the network act as a sensor or the coach?** SPEC.md has no sign-in, so yes. The
   server is meant for the boat's private network.
-- **What if a clock is set back without a new boot?** It then shows some times twice. A late catch
-  from just before the jump looks like one from after it, and is timed as one, which can blame its
-  rower. Refusing all of those times could shut a sensor out for hours, so we don't.
+- **How long should a sensor be doubted after its clock is set back without a new boot?** It then
+  shows some times twice, and a late catch from before the jump looks like one from after it.
+  Refusing all of those times could shut a sensor out for hours, so we refuse them for a minute at
+  most. If the clock went back by more than that, and no copy of an earlier catch arrives within
+  that minute, the catch can still blame its rower.
 
 ## Rules that must always hold
 
@@ -42,8 +44,9 @@
   a probe that contradicts a kept one, or one that timed a recent catch that stands. It drops all of
   that boot's earlier probes, and its recent catches are refused from then on. Older catches stand,
   as do another boot's.
-- A catch that arrives after an oar's latest fault, with an earlier reading from the
-  same boot, is acknowledged but refused in reports, since it may be from before the jump.
+- After a fault, a catch is acknowledged but refused in reports if that boot's clock could already
+  have shown its reading, on either side of the jump. This reaches at most a minute past the faulting
+  probe's reading, and is remembered for as long as any of that boot's probes is kept.
 - Strokes are counted back through the lead's catches that have arrived, so a lost one isn't counted.
 - A malformed `report` gets a usage line. Any other malformed or oversized datagram gets no reply.
 - The server exits with 2 for a bad option, 1 if it can't use the socket, and 0 on SIGTERM.

@@ -15,8 +15,14 @@ pub type Boot = Int where it >= 0
 pub type SensorTime = Int where 0 <= it <= 1 << 53
 
 // An answered probe. The sensor took `reading` at some moment between the two times.
-pub data Sync { sent_at: ServerTime, reading: Reading, received_at: ServerTime }
-  where sent_at <= received_at
+pub data Sync {
+  sent_at: ServerTime,
+  reading: Reading,
+  received_at: ServerTime,
+
+  // A lower reading may be from before the clock jumped, and this probe would then mistime it.
+  trusted_from: Int = 0,
+} where sent_at <= received_at
 
 // When something happened, on the server's clock: at `at`, give or take `uncertainty`.
 pub data Estimate { at: EstimatedTime, uncertainty: Uncertainty }
@@ -69,6 +75,25 @@ pub fn Sync.estimate(self, reading: Reading, drift: Drift) -> Estimate {
     at: @sent_at + round_trip / 2 + advance,
     uncertainty: round_trip.ceil_div(2) + drift_error(advance.abs(), drift),
   }
+}
+
+// The most that the clock can have shown by `time`, if it has kept within `drift` since this probe.
+pub fn Sync.highest_reading(self, time: ServerTime, drift: Drift) -> Int {
+  claim every reading: Reading {
+    every answered_at: Int {
+      every taken_at: Int {
+        if taken_at <= time and @allows(answered_at, reading, taken_at, drift) {
+          reading.micros <= result
+        }
+      }
+    }
+  }
+
+  // A sound clock can show this much, so the bound is tight.
+  claim if time >= @sent_at { keeps_time(result - @reading.micros, time - @sent_at, drift) }
+
+  elapsed = max(time - @sent_at, 0)
+  @reading.micros + elapsed + (elapsed.mul_div(drift, million, :floor) else never)
 }
 
 // Whether no clock that keeps within `drift` could have given both answers.

@@ -5,6 +5,9 @@ const max_probes = 32
 const max_syncs = 16
 pub const max_catches = 4096  // over two hours at 32 strokes a minute
 
+// The longest that a sensor's new catches are refused after its clock is set back, in microseconds.
+const max_doubt = 60_000_000
+
 // A random number that ties an echo to its probe.
 pub type Token = Int where it >= 0
 
@@ -50,15 +53,17 @@ pub type Oar {
 
   // True from an echo until a catch is turned away for want of one. It only explains a refusal.
   pub readonly is_synchronized: Bool = false,
-
-  // What the clock showed for the latest probe that contradicted a kept one.
-  pub readonly last_fault: Reading? = none,
 }
   claim @probes.size <= max_probes and @syncs.size <= max_syncs and @catches.size <= max_catches
   claim @premature.size <= max_catches
 
   // A catch that has been in the future isn't believed once its time has come.
   claim every caught in @catches { caught.is_discredited or not @premature.has(caught.reading) }
+
+  // Nor is one that may be from before a jump, if its probe is from after it.
+  claim every caught in @catches {
+    caught.is_discredited or caught.reading.micros >= caught.sync.trusted_from
+  }
 
   // Each catch was timed by a probe that was answered in the same boot.
   claim every caught in @catches {
@@ -83,9 +88,8 @@ pub type Oar {
   }
 
 pub fn Oar.new(drift: Drift) -> Oar {
-  claim result.drift == drift and not result.is_synchronized and result.last_fault is none
+  claim result.drift == drift and not result.is_synchronized and result.premature.is_empty()
   claim result.probes.is_empty() and result.syncs.is_empty() and result.catches.is_empty()
-  claim result.premature.is_empty()
 
   Oar { drift }
 }
@@ -124,11 +128,14 @@ pub fn Oar.record_echo(edit self, token: Token, reading: Reading, now: ServerTim
 
   // The round trip is timed from the very probe that was answered.
   claim if result {
-    any probe in old @probes {
-      probe.token == token
-        and probe.sent_at <= now
-        and @syncs.last() == Sync { sent_at: probe.sent_at, reading, received_at: now }
-    }
+    @syncs.last() is some(latest)
+      and (old @probes).has(Probe { token, sent_at: latest.sent_at })
+      and (latest.reading, latest.received_at) == (reading, now)
+  }
+
+  // It doubts the readings that may be from before a jump, and no others.
+  claim if result and @syncs.last() is some(latest) {
+    latest.trusted_from == (old self).first_trusted(Sync { ..latest, trusted_from: 0 })
   }
 
   // The latest 16 syncs are kept. A fault leaves out those of its own boot, and no others.
@@ -141,7 +148,6 @@ pub fn Oar.record_echo(edit self, token: Token, reading: Reading, now: ServerTim
     }
 
     @syncs == sound[max(sound.size - 15, 0)..] + [latest]
-      and @last_fault == if is_fault { reading } else { old @last_fault }
   }
 
   // A fault discredits its boot's recent catches, and nothing else about any catch changes.
@@ -177,13 +183,10 @@ pub fn Oar.record_echo(edit self, token: Token, reading: Reading, now: ServerTim
 
   // An earlier probe that's answered after this one could only have a longer round trip.
   @probes.remove_range(0, index + 1)
-  if not @contradicted_by(sync).is_empty() {
-    @discredit(reading.boot)
-    @last_fault = reading
-  }
-
+  trusted_from = @first_trusted(sync)
+  if not @contradicted_by(sync).is_empty() { @discredit(reading.boot) }
   if @syncs.size == max_syncs { _ = @syncs.remove(0) }
-  @syncs.push(sync)
+  @syncs.push(Sync { ..sync, trusted_from })
   @is_synchronized = true
   true
 }
@@ -206,6 +209,39 @@ fn Oar.contradicted_by(self, latest: Sync) -> List<Sync> {
   }
 
   in_use.filter(sync => sync.contradicts(latest, @drift))
+}
+
+// Returns the lowest reading that `latest` may time. A clock that's set back shows some times
+// twice, so those are doubted too, until the frames from before the jump have had time to arrive.
+fn Oar.first_trusted(self, latest: Sync) -> Int {
+  spec limit = latest.reading.micros + 60_000_000
+  claim result <= limit
+
+  // All that a faulty clock can have shown so far is doubted, on either side of its jump.
+  claim every sync in @contradicted_by(latest) {
+    result >= latest.reading.micros
+      and (result > sync.highest_reading(latest.received_at, @drift) or result == limit)
+  }
+
+  // An earlier fault isn't forgotten.
+  spec own = @syncs.filter(sync => sync.reading.boot == latest.reading.boot)
+  claim every sync in own { result >= sync.trusted_from or result == limit }
+
+  // Nothing more is doubted.
+  claim result == 0
+    or (any sync in own { result <= sync.trusted_from })
+    or any sync in @contradicted_by(latest) {
+      result <= latest.reading.micros
+        or result - 1 <= sync.highest_reading(latest.received_at, @drift)
+    }
+
+  inherited =
+    @syncs.filter(sync => sync.reading.boot == latest.reading.boot).map(sync => sync.trusted_from)
+  fresh = @contradicted_by(latest).map(sync => {
+    max(latest.reading.micros, sync.highest_reading(latest.received_at, @drift) + 1)
+  })
+
+  min(max(inherited.max() else 0, fresh.max() else 0), latest.reading.micros + max_doubt)
 }
 
 // Gives up on the syncs and the recent catches of a clock that has jumped, or drifts faster than
@@ -245,11 +281,6 @@ fn Oar.has_catch(self, reading: Reading) -> Bool {
   @catches.any(caught => caught.reading == reading)
 }
 
-// Such a reading may be from before a jump, and the probes from after it would then mistime it.
-fn Oar.predates_fault(self, reading: Reading) -> Bool {
-  @last_fault is some(fault) and reading.boot == fault.boot and reading.micros < fault.micros
-}
-
 pub fn Oar.record_catch(edit self, reading: Reading, now: ServerTime) -> Receipt {
   spec is_repeat = (old @catches).any(caught => caught.reading == reading)
   spec is_synchronized = (old @syncs).any(sync => sync.reading.boot == reading.boot)
@@ -281,10 +312,7 @@ pub fn Oar.record_catch(edit self, reading: Reading, now: ServerTime) -> Receipt
   // itself the oldest in a full history.
   claim if not is_repeat and (old self).best_sync(reading) is some(sync) {
     time = sync.estimate(reading, @drift)
-    is_discredited = @premature.has(reading)
-      or (@last_fault is some(fault)
-        and fault.boot == reading.boot
-        and fault.micros > reading.micros)
+    is_discredited = @premature.has(reading) or reading.micros < sync.trusted_from
     if time.at - time.uncertainty > now {
       result == :in_future
     } else if (old @catches).size == 4096 and time.at < (old @catches)[0].time.at {
@@ -325,7 +353,7 @@ pub fn Oar.record_catch(edit self, reading: Reading, now: ServerTime) -> Receipt
     return :in_future
   }
 
-  is_discredited = @premature.has(reading) or @predates_fault(reading)
+  is_discredited = @premature.has(reading) or reading.micros < sync.trusted_from
   index = @catches.find_where(caught => caught.time.at > time.at) else @catches.size
   @catches.insert(index, Catch { reading, sync, time, is_discredited })
   if @catches.size > max_catches { _ = @catches.remove(0) }

@@ -217,6 +217,28 @@ test "a later fault doesn't clear the doubt that an earlier one left" {
   expect oar.withdrawals() == [true]
 }
 
+test "a clock that's set back is doubted until it shows new times, or for a minute at most" {
+  // By the second echo, the old clock could have shown 102.003_200 s.
+  (jump, first_trusted) = each((-1_500_000, 102_003_201), (-100 * second, 62_001_000))
+  var oar = Oar(100)
+  oar.synchronize(0, 2000)
+  for round in 2..70 { oar.synchronize_jumped(round * second, jump) }
+  for micros in [first_trusted - 1, first_trusted] {
+    expect oar.record_catch(reading(micros), 70 * second) == :counted
+  }
+
+  expect oar.withdrawals() == [true, false]
+}
+
+test "a second jump doesn't shorten the doubt that the first one left" {
+  var oar = Oar(100)
+  oar.synchronize(0, 2000)
+  oar.synchronize_jumped(2 * second, -5 * second)
+  oar.synchronize_jumped(3 * second, -5 * second + each(-50_000, 50_000))
+  expect oar.record_catch(reading(101 * second), 10 * second) == :counted
+  expect oar.withdrawals() == [true]
+}
+
 // Rows for two minutes with a clock that keeps jumping forward, and returns how many catches stand.
 // Catches arrive up to five seconds late, and some probes are too slow to show a jump.
 fn row_with_jumps(seed: Int) -> Int {
