@@ -119,6 +119,7 @@ pub fn Oar.record_echo(edit self, token: Token, reading: Reading, now: ServerTim
   claim result == (old @probes).any(probe => probe.token == token and probe.sent_at <= now)
   claim result or identical(self, old self)
   claim if result { @is_synchronized }
+  claim @premature == old @premature
 
   // That probe and the earlier ones are closed, and the later ones stay open.
   claim if (old @probes).find_where(probe => probe.token == token and probe.sent_at <= now)
