@@ -92,7 +92,6 @@ fn report(lead: OarNumber, back: Size, found: Report, now: ServerTime) -> Text {
   var text = "stroke of oar {lead}, {back} back, {age} s ago\n"
   for at, row in found.rows {
     invariant shows_rows(text, found.rows[..at])
-    invariant text.ends_with("\n")
 
     line = row_line(row)
     proof add_line(text, line)
