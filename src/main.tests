@@ -316,6 +316,13 @@ test "a port that's taken exits with 1" {
   })
 }
 
+test "a socket that fails once the server has started exits with 1" {
+  scenarios.run(main, autostart: false, () => {
+    Udp.receive.answer_next(each(:closed, :malformed))
+    expect run_command("--listen 127.0.0.1:8090 --drift-ppm 100").exit_code == 1
+  })
+}
+
 test "a catch from before a jump isn't judged by the clock after it, however late it arrives" {
   with_server(() => {
     lead = Sensor { oar: 2 }
