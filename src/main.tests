@@ -265,6 +265,17 @@ test "every sensor is probed each second, while the coach keeps the server busy"
   })
 }
 
+test "each oar's echo of a scheduled probe synchronizes that oar" {
+  with_server(() => {
+    for oar in 1..=16 { Sensor { oar }.synchronize() }
+    _ = tasks.map_index(16, index => {
+      restarted = Sensor { oar: index + 1, boot: 2 }
+      restarted.answer(restarted.send("", limit: 2s))
+      expect restarted.send_catch(restarted.clock()).starts_with("ack ")
+    })
+  })
+}
+
 test "an address that hasn't echoed gets just the one probe" {
   with_server(() => {
     expect send("victim", "hello 1").starts_with("probe ")
