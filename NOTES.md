@@ -5,11 +5,17 @@
 - **What makes two catches the same stroke?** Sensors share no stroke count, and their own counts
   would slip at each missed catch or restart. So a catch belongs to the stroke whose lead catch is
   nearest in time. Lost frames can hide that catch, so we take it that nobody rows above 60 strokes
-  a minute, and pair only catches that are certainly less than half a second apart.
+  a minute, and pair only catches that are certainly less than half a second apart. A rower who's
+  further off than that gets `no catch in this stroke`, even at a slow rate. Above 60, a rower who's
+  far off can be paired with the wrong stroke if the lead's neighboring catches haven't arrived. The
+  coach could instead give the highest rate as an option.
 - **What if the uncertainty equals the difference?** SPEC.md refuses when it's greater. At a tie the
   blades may have gone in together, so we refuse that too.
 - **May anyone on the network act as a sensor or the coach?** SPEC.md has no sign-in, so yes. The
   server is meant for the boat's private network.
+- **Should a verdict wait for the next probe?** It's given at once, since SPEC.md takes the drift rate
+  on trust. So after a clock jumps, the coach can read a wrong verdict that's later withdrawn. Waiting
+  would delay every report by up to a second, or longer if probes are lost.
 - **How long should a sensor be doubted after its clock is set back without a new boot?** It then
   shows some times twice, and a late catch from before the jump looks like one from after it.
   Refusing all of those times could shut a sensor out for hours, so we refuse them for a minute at
@@ -48,5 +54,7 @@
   have shown its reading, on either side of the jump. This reaches at most a minute past the faulting
   probe's reading, and is remembered for as long as any of that boot's probes is kept.
 - Strokes are counted back through the lead's catches that have arrived, so a lost one isn't counted.
+- A report's heading gives the stroke's estimated age, which can be below zero by up to the lead's
+  uncertainty.
 - A malformed `report` gets a usage line. Any other malformed or oversized datagram gets no reply.
 - The server exits with 2 for a bad option, 1 if it can't use the socket, and 0 on SIGTERM.

@@ -35,14 +35,14 @@ catch. A line shows the rower's and the lead's added together. The other refusal
 
 | Reason | Meaning |
 |-|-|
-| `no catch in this stroke` | The rower missed it, or its frame hasn't arrived |
-| `sensor isn't synchronized` | There's no catch, and the sensor hasn't answered a probe since it started |
+| `no catch in this stroke` | The rower missed it or was half a second or more off, or its frame hasn't arrived |
+| `sensor isn't synchronized` | There's no catch, and the oar has answered no probe, or none since a catch was turned away as `unsynchronized` |
 | `can't tell which stroke, with uncertainty …` | The catch may be half a second or more from the lead's |
 | `several catches in this stroke` | The sensor fired twice, or two sensors have the same oar number |
-| `clock moved by more than the drift rate allows` | The sensor's probes from around the time of the catch contradict each other |
+| `clock moved by more than the drift rate allows` | The sensor's probes from around the time of the catch contradict each other, or the catch arrived before it could have happened |
 
 The whole report is refused if the lead's own clock moved like that, or if the lead has another
-catch less than a second from this one.
+catch that's certainly less than a second from this one.
 
 ## The sensors' protocol
 
@@ -76,9 +76,12 @@ are taken to be exact in whole microseconds.
   If there's no such probe, a new catch is turned away.
 - A new catch leaves the earlier ones as they were, apart from the oldest in a full history. An echo
   loses and retimes none.
-- A contradiction drops just the probes that it contradicts, and withdraws just the catches that
+- A contradiction drops all of that boot's earlier probes, and withdraws just the catches that
   NOTES.md says it does. A withdrawn catch never comes back while it's in the history, and never gets
   a verdict.
+- After a contradiction, a catch is withdrawn as it arrives if the clock could already have shown
+  its reading, within the limits in NOTES.md. So is any of the last 4,096 that were turned away as
+  being in the future.
 - A report is refused only if there's no such stroke, or the lead's catch is withdrawn or certainly
   within a second of another. Otherwise every other oar has a line.
 - If just one of a rower's catches is clearly from the lead's stroke, and it hasn't been withdrawn,
@@ -93,10 +96,10 @@ are taken to be exact in whole microseconds.
 - The wording of probes, receipts, a report's heading and the reasons for refusals, the figures in
   those reasons, and the order of a report's lines.
 - When probes are sent and when they stop, and that they go to the address that's kept.
-- The options, that the drift rate in use is the coach's, and the exit codes. A socket that fails
-  after the server has started isn't tested.
-- That a clock's jump leaves no mistimed catch standing. A breach of the drift rate
-  that's too small for the kept probes to show goes unnoticed, and a verdict can be wrong until a
-  probe does show it. NOTES.md has an open question about a clock that's set back.
+- The options, that the drift rate in use is the coach's, and the exit codes.
+- That once a probe has shown a clock's jump, no recent catch that it mistimed stands. Until then a
+  verdict can be wrong. It stays wrong if no probe shows the jump, because it's too small or the
+  sensor restarts first, or if the catch is by then older than all the kept probes. NOTES.md has an
+  open question about a clock that's set back by more than a minute.
 - Whole outings, checked against the true times, with lost, repeated and reordered frames and
   restarts. The built server is also run with 16 oars and full histories.
