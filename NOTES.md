@@ -2,25 +2,7 @@
 
 ## Open questions
 
-- **What makes two catches the same stroke?** Sensors share no stroke count, and their own counts
-  would slip at each missed catch or restart. So a catch belongs to the stroke whose lead catch is
-  nearest in time. Lost frames can hide that catch, so we take it that nobody rows above 60 strokes
-  a minute, and pair only catches that are certainly less than half a second apart. A rower who's
-  further off than that gets `no catch in this stroke`, even at a slow rate. Above 60, a rower who's
-  far off can be paired with the wrong stroke if the lead's neighboring catches haven't arrived. The
-  coach could instead give the highest rate as an option.
-- **What if the uncertainty equals the difference?** SPEC.md refuses when it's greater. At a tie the
-  blades may have gone in together, so we refuse that too.
-- **May anyone on the network act as a sensor or the coach?** SPEC.md has no sign-in, so yes. The
-  server is meant for the boat's private network.
-- **Should a verdict wait for the next probe?** It's given at once, since SPEC.md takes the drift rate
-  on trust. So after a clock jumps, the coach can read a wrong verdict that's later withdrawn. Waiting
-  would delay every report by up to a second, or longer if probes are lost.
-- **How long should a sensor be doubted after its clock is set back without a new boot?** It then
-  shows some times twice, and a late catch from before the jump looks like one from after it.
-  Refusing all of those times could shut a sensor out for hours, so we refuse them for a minute at
-  most. If the clock went back by more than that, and no copy of an earlier catch arrives within
-  that minute, the catch can still blame its rower.
+None.
 
 ## Rules that must always hold
 
@@ -31,8 +13,44 @@
 4. After my sensor restarts, its readings don't count until it has been synchronized again.
 5. A catch that's sent twice counts once.
 6. No datagram can crash the server, or make it grow without limit.
+7. If a summary calls me early or late, I really was on average over my measured strokes, by the
+   amount shown, give or take the uncertainty shown.
+8. A summary and the reports on its strokes never disagree.
+9. No repeated request moves a kept piece's start or stop.
 
 ## Other rules
+
+### Settled rules, and their limits
+
+- A catch belongs to the stroke whose lead catch is certainly less than half a second from it, since
+  we take it that nobody rows above 60 strokes a minute. A rower who's further off gets `no catch in
+  this stroke`, even at a slow rate. Above 60, one who's far off can be paired with the wrong stroke
+  if the lead's neighboring catches haven't arrived.
+- A difference that equals its uncertainty is refused, since the blades may have gone in together.
+- Anyone who can reach the port may act as a sensor or the coach. The server is meant for the boat's
+  private network.
+- A verdict is given at once, and doesn't wait for the next probe. So after a clock jumps, the coach
+  can read a wrong verdict that's later withdrawn.
+- A clock that's set back without a new boot shows some times twice, and its catches at those times
+  are refused for a minute at most. If it went back by more than that, and no copy of an earlier
+  catch arrives within that minute, the catch can still blame its rower.
+
+### Pieces
+
+- A piece holds the lead's catches whose estimated time is at or after its start, and before any
+  stop. A rower's catch in one of those strokes counts even if it's outside the marks, and so does a
+  lead's catch that crowds one.
+- A piece may start before the server did, and may stop at the moment that it starts. Its age and
+  length are shown rounded down to a millisecond.
+- The 64 pieces that were created last are kept, whether they're running or stopped. A forgotten
+  piece's name is free, so `start` then begins a new piece.
+- A summary's average is the mean over the measured strokes, close ones included, rounded toward
+  zero to a microsecond. Its uncertainty is the mean of theirs, rounded up, plus a microsecond if
+  the average was rounded. It's refused if fewer than half the strokes were measured.
+- Only the lead's history makes a piece too old. A stroke that has left another rower's history is
+  unmeasured for that rower, as it is in `report`.
+
+### Sensors, reports and the server
 
 - A catch is timed once, when it arrives, by whichever of its boot's probes leaves it least
   uncertain. An oar keeps its last 16 answered probes.
@@ -56,5 +74,6 @@
 - Strokes are counted back through the lead's catches that have arrived, so a lost one isn't counted.
 - A report's heading gives the stroke's estimated age, which can be below zero by up to the lead's
   uncertainty.
-- A malformed `report` gets a usage line. Any other malformed or oversized datagram gets no reply.
+- A malformed `report`, `start`, `stop` or `summary` gets its usage line. Any other malformed
+  datagram gets no reply, and nor does one that's oversized or isn't UTF-8.
 - The server exits with 2 for a bad option, 1 if it can't use the socket, and 0 on SIGTERM.

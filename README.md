@@ -99,7 +99,7 @@ are taken to be exact in whole microseconds.
 - The options, that the drift rate in use is the coach's, and the exit codes.
 - That once a probe has shown a clock's jump, no recent catch that it mistimed stands. Until then a
   verdict can be wrong. It stays wrong if no probe shows the jump, because it's too small or the
-  sensor restarts first, or if the catch is by then older than all the kept probes. NOTES.md has an
-  open question about a clock that's set back by more than a minute.
+  sensor restarts first, or if the catch is by then older than all the kept probes. NOTES.md gives the
+  limit for a clock that's set back by more than a minute.
 - Whole outings, checked against the true times, with lost, repeated and reordered frames and
   restarts. The built server is also run with 16 oars and full histories.
