@@ -424,3 +424,51 @@ test "a late catch from before a clock was set back isn't paired with a later st
     expect report("report 2")[0].starts_with("oar 1 late by 30.000 ms")
   })
 }
+
+test "the coach marks a piece on a server that has only just started" {
+  with_server(() => {
+    started = Clock.monotonic()
+    expect send("coach", "start b 30") == "piece b started 30.000 s ago\n"
+    wait(started + 5s - Clock.monotonic())
+    expect send("coach", "stop b 40") == "refused: piece b would stop before it starts\n"
+    wait(started + 6s - Clock.monotonic())
+    expect send("coach", "start b") == "piece b started 36.000 s ago\n"
+    wait(started + 7s - Clock.monotonic())
+    for request in ["stop b 7", "stop b", "stop b 900"] {
+      expect send("coach", request) == "piece b stopped, 30.000 s long\n"
+    }
+
+    expect send("coach", "start b") == "refused: piece b has already stopped\n"
+  })
+}
+
+test "a 65th piece pushes out the first, even if its start was repeated" {
+  with_server(() => {
+    for number in 1..=64 {
+      expect send("coach", "start p{number}") == "piece p{number} started 0.000 s ago\n"
+    }
+
+    for request in ["start p1", "start p65"] { expect send("coach", request).starts_with("piece ") }
+    expect send("coach", "stop p1") == "refused: no piece p1\n"
+    expect send("coach", "stop p2").starts_with("piece p2 stopped, ")
+  })
+}
+
+test "the coach is shown the form of a request that's malformed" {
+  with_server(() => {
+    for request in ["start", "start Big", "start c 86401"] {
+      expect send("coach", request) == "error: usage: start PIECE [SECONDS_AGO]\n"
+    }
+
+    expect send("coach", "stop c -1") == "error: usage: stop PIECE [SECONDS_AGO]\n"
+  })
+}
+
+test "coaches who mark one piece at the same time are all told of the same marks" {
+  with_server(() => {
+    starts = tasks.map_index(4, index => send("coach-{index}", "start a {10 * index + 10}", 1s))
+    expect Set.of(starts.map(reply => reply.cut('.').0)).size == 1
+    stops = tasks.map_index(4, index => send("coach-{index}", "stop a {index}", 1s))
+    expect stops[0].starts_with("piece a stopped, ") and stops.all(reply => reply == stops[0])
+  })
+}

@@ -2,6 +2,7 @@
 import ./clock { Reading, SensorTime, ServerTime }
 import ./crew { Crew, NoReport, OarNumber, Report, Row }
 import ./oar { Receipt, Token }
+import ./piece { Name, Pieces, SecondsAgo }
 import ./stroke { Refusal, Verdict }
 
 pub const max_request_size = 256
@@ -11,7 +12,16 @@ pub type Request =
   | echo(oar: OarNumber, reading: Reading, token: Token)
   | caught(oar: OarNumber, reading: Reading)
   | report(lead: OarNumber, back: Size)
-  | bad_report
+  | start(name: Name, ago: SecondsAgo)
+  | stop(name: Name, ago: SecondsAgo)
+  | malformed(Command)
+
+// What the coach can ask.
+pub table Command | form: Str {
+  report          | "report OAR [STROKES_BACK]"
+  start           | "start PIECE [SECONDS_AGO]"
+  stop            | "stop PIECE [SECONDS_AGO]"
+}
 
 // Returns none for anything that isn't a request.
 pub fn parse(datagram: [u8]) -> Request? {
@@ -20,16 +30,26 @@ pub fn parse(datagram: [u8]) -> Request? {
     ["echo", oar, boot, time, token] =>
       :echo(try parse_oar(oar), try parse_reading(boot, time), try token.parse_digits(10))
     ["catch", oar, boot, time] => :caught(try parse_oar(oar), try parse_reading(boot, time))
-    ["report", lead] => parse_report(lead, "0") else :bad_report
-    ["report", lead, back] => parse_report(lead, back) else :bad_report
-    ["report", ..] => :bad_report
-    else => none
+    ["report", lead] => parse_report(lead, "0") else :malformed(:report)
+    ["report", lead, back] => parse_report(lead, back) else :malformed(:report)
+    ["start", name] => parse_start(name, "0") else :malformed(:start)
+    ["start", name, ago] => parse_start(name, ago) else :malformed(:start)
+    ["stop", name] => parse_stop(name, "0") else :malformed(:stop)
+    ["stop", name, ago] => parse_stop(name, ago) else :malformed(:stop)
+    [word, ..] => :malformed(try Command.from_name(word))
+    [] => none
   }
 }
 
 fn parse_report(lead: Str, back: Str) -> Request? {
   :report(try parse_oar(lead), try Size.of(try back.parse_digits(10)))
 }
+
+fn parse_start(name: Str, ago: Str) -> Request? { :start(try Name.of(name), try parse_ago(ago)) }
+
+fn parse_stop(name: Str, ago: Str) -> Request? { :stop(try Name.of(name), try parse_ago(ago)) }
+
+fn parse_ago(word: Str) -> SecondsAgo? { SecondsAgo.of(try word.parse_digits(10)) }
 
 fn parse_oar(word: Str) -> OarNumber? { OarNumber.of(try word.parse_digits(10)) }
 
@@ -48,7 +68,30 @@ pub fn receipt(reading: Reading, outcome: Receipt) -> Text {
   }
 }
 
-pub const report_usage = "error: usage: report OAR [STROKES_BACK]\n"
+pub fn usage(command: Command) -> Text { "error: usage: {command.form}\n" }
+
+// Carries out the coach's `start NAME AGO`, and returns the reply.
+pub fn start(edit pieces: Pieces, name: Name, ago: SecondsAgo, now: ServerTime) -> Text {
+  at = pieces.start(name, piece.mark(now, ago)) catch reason { return refuse_piece(name, reason) }
+  "piece {name} started {seconds(now - at)} ago\n"
+}
+
+// Carries out the coach's `stop NAME AGO`, and returns the reply.
+pub fn stop(edit pieces: Pieces, name: Name, ago: SecondsAgo, now: ServerTime) -> Text {
+  length = pieces.stop(name, piece.mark(now, ago)) catch reason {
+    return refuse_piece(name, reason)
+  }
+
+  "piece {name} stopped, {seconds(length)} long\n"
+}
+
+fn refuse_piece(name: Name, reason: piece.Refusal) -> Text {
+  match reason {
+    :no_piece => "refused: no piece {name}\n"
+    :already_stopped => "refused: piece {name} has already stopped\n"
+    :stops_before_start => "refused: piece {name} would stop before it starts\n"
+  }
+}
 
 // The reply to the coach's `report LEAD BACK`.
 pub fn answer(crew: Crew, lead: OarNumber, back: Size, now: ServerTime) -> Text {
@@ -88,8 +131,7 @@ spec fn figures(micros: Int, uncertainty: Int) -> [u8] {
 fn report(lead: OarNumber, back: Size, found: Report, now: ServerTime) -> Text {
   claim shows_rows(result, found.rows)
 
-  age = Seconds.units((now - found.time.at) / 1000)
-  var text = "stroke of oar {lead}, {back} back, {age} s ago\n"
+  var text = "stroke of oar {lead}, {back} back, {seconds(now - found.time.at)} ago\n"
   for at, row in found.rows {
     invariant shows_rows(text, found.rows[..at])
 
@@ -124,6 +166,8 @@ fn no_report(lead: OarNumber, back: Size, reason: NoReport) -> Text {
 
 type Seconds = Decimal(3)
 type Milliseconds = Decimal(3)
+
+fn seconds(micros: Int) -> Text { "{Seconds.units(micros / 1000)} s" }
 
 fn ms(micros: Int) -> Text { "{Milliseconds.units(micros)} ms" }
 

@@ -8,7 +8,34 @@ expect parse("echo 2 7 1500 99") == :echo(2, Reading { boot: 7, micros: 1500 }, 
 expect parse("catch 2 7 1500") == :caught(2, Reading { boot: 7, micros: 1500 })
 expect parse("report 8") == :report(8, 0)
 expect parse("report 8 12\n") == :report(8, 12)
-expect parse(each("report", "report 17", "report 8 -1", "report 8 1 1")) == :bad_report
+expect parse(each("report", "report 17", "report 8 -1", "report 8 1 1")) == :malformed(:report)
+expect parse(each("start a", "start a 0\n")) == :start("a", 0)
+expect parse("start 0123456789-abcdefxyz 86400") == :start("0123456789-abcdefxyz", 86_400)
+expect parse("stop 30") == :stop("30", 0)
+expect parse("stop a 86400\r\n") == :stop("a", 86_400)
+
+test "a malformed mark gets its own usage line" {
+  command = each(Command.start, Command.stop)
+  rest = each("", "Big", "a_b", "é", "a".repeat(21), "c 86401", "c -1", "c +1", "c 1.5", "c 1 1")
+  expect parse("{command.name} {rest}") == :malformed(command)
+}
+
+test "a piece can start before the server's clock did, and its marks never move" {
+  var pieces = Pieces()
+  expect start(edit pieces, "b", 30, 0) == "piece b started 30.000 s ago\n"
+
+  now = 5_000_000
+  expect start(edit pieces, "b", 0, now) == "piece b started 35.000 s ago\n"
+  expect stop(edit pieces, "b", 40, now) == "refused: piece b would stop before it starts\n"
+  expect stop(edit pieces, "b", 5, now) == "piece b stopped, 30.000 s long\n"
+
+  later = 60_000_000
+  for ago in [0, 900] {
+    expect stop(edit pieces, "b", ago, later) == "piece b stopped, 30.000 s long\n"
+  }
+
+  expect start(edit pieces, "b", 0, later) == "refused: piece b has already stopped\n"
+}
 
 test "a malformed frame isn't a request" {
   expect parse(each("", "hello", "hello 0", "hello 17", "hello -1", "hello 1 2")) is none
@@ -61,7 +88,12 @@ test "the largest numbers are read exactly, and larger ones don't wrap into anot
 test "no reply is itself a request, so two servers can't keep each other talking" {
   reading = Reading { boot: 1, micros: 1 }
   found = Report { time: Estimate { at: 0, uncertainty: 0 }, rows: [] }
-  expect parse(each(probe(1), report_usage, report(1, 0, found, 0))) is none
+  expect parse(each(probe(1), usage(each(Command.all)), report(1, 0, found, 0))) is none
   expect parse(receipt(reading, each(Receipt.all))) is none
   expect parse(no_report(1, 0, each(NoReport.all))) is none
+
+  var pieces = Pieces()
+  expect parse(start(edit pieces, "a", 0, 0)) is none
+  expect parse(stop(edit pieces, "a", 0, 0)) is none
+  expect parse(refuse_piece("a", each(piece.Refusal.all))) is none
 }

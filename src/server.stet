@@ -4,6 +4,7 @@ import tasks
 import ./clock { Drift }
 import ./crew { Crew, OarNumber }
 import ./oar { Probe }
+import ./piece { Pieces }
 import ./protocol
 
 const probe_interval = 1s
@@ -13,7 +14,12 @@ const max_silence = 10s
 // address is ever probed unasked.
 data Contact { address: net.Peer, heard_at: MonotonicTime }
 
-type Server { socket: read net.Socket, crew: Crew, contacts: Map<OarNumber, Contact> = Map() }
+type Server {
+  socket: read net.Socket,
+  crew: Crew,
+  contacts: Map<OarNumber, Contact> = Map(),
+  pieces: Pieces = Pieces(),
+}
 
 // Runs until it's canceled or the socket fails.
 pub fn serve(socket: net.Socket, drift: Drift) {
@@ -96,7 +102,15 @@ fn Server.handle(edit self, datagram: [u8], sender: net.Peer) {
       @send(sender, protocol.receipt(reading, receipt))
     }
     :report(lead, back) => @send(sender, protocol.answer(@crew, lead, back, now))
-    :bad_report => @send(sender, protocol.report_usage)
+    :start(name, ago) => {
+      reply = protocol.start(edit @pieces, name, ago, now)
+      @send(sender, reply)
+    }
+    :stop(name, ago) => {
+      reply = protocol.stop(edit @pieces, name, ago, now)
+      @send(sender, reply)
+    }
+    :malformed(command) => @send(sender, protocol.usage(command))
   }
 }
 
