@@ -21,6 +21,14 @@ pub type Refusal =
   | no_catch
   | unsynchronized
 
+// Returns none if the stroke wasn't measured.
+pub fn Verdict.gap(self) -> Gap? {
+  match self {
+    :early(gap) | :late(gap) | :refused(:too_close(gap)) => gap
+    :refused(_) => none
+  }
+}
+
 fn gap_between(lead: Estimate, rower: Estimate) -> Gap {
   Gap { difference: rower.at - lead.at, uncertainty: lead.uncertainty + rower.uncertainty }
 }
