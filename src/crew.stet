@@ -1,7 +1,9 @@
 // Every oar that the server has heard from.
 import ./clock { Drift, Estimate, Reading, ServerTime }
-import ./oar { Catch, Oar, Probe, Receipt, Token }
+import ./oar { Catch, Oar, Probe, Receipt, Token, max_catches }
+import ./piece { Piece }
 import ./stroke { Verdict }
+import ./tally { Tally }
 
 pub const max_oars = 16  // as many as an eight would have if everyone sculled
 
@@ -12,6 +14,10 @@ pub data Report { time: Estimate, rows: List<Row> }
 pub data Row { oar: OarNumber, verdict: Verdict }
 
 pub type NoReport = no_such_stroke | clock_fault | crowded
+
+// How each of the other oars did over a piece. There are no rows if there were no strokes.
+pub data Summary { strokes: Size, skipped: Size, rows: List<SummaryRow> }
+pub data SummaryRow { oar: OarNumber, tally: Tally }
 
 pub type Crew { drift: Drift, oars: Map<OarNumber, Oar> = Map() }
   claim every _, oar in @oars { oar.drift == @drift }
@@ -154,9 +160,39 @@ pub fn Crew.report(self, lead: OarNumber, back: Size) -> Report fails NoReport {
   if caught.is_discredited { fail NoReport.clock_fault }
   if stroke.is_crowded(caught, catches) { fail NoReport.crowded }
 
-  rows = @oars.keys()
-    .filter(number => number != lead)
-    .sorted()
-    .map(number => Row { oar: number, verdict: verdict_on(@oars[number], caught.time) })
+  rows = @others(lead).map(number => {
+    Row { oar: number, verdict: verdict_on(@oars[number], caught.time) }
+  })
+
   Report { time: caught.time, rows }
+}
+
+fn Crew.others(self, lead: OarNumber) -> List<OarNumber> {
+  @oars.keys().filter(number => number != lead).sorted()
+}
+
+// Sums up the reports on the lead's catches in a piece. Returns none if the piece is too old.
+pub fn Crew.summary(self, lead: OarNumber, piece: Piece) -> Summary? {
+  leader = @oars.get(lead) else return Summary { strokes: 0, skipped: 0, rows: [] }
+  catches = leader.catches
+  if catches.size == max_catches and catches[0].time.at > piece.start { return none }
+
+  held = catches.filter(caught => piece.holds(caught.time.at))
+  strokes = held.filter(caught => {
+    not caught.is_discredited and not stroke.is_crowded(caught, catches)
+  })
+
+  skipped = held.size - strokes.size
+  if strokes.is_empty() { return Summary { strokes: 0, skipped, rows: [] } }
+  rows = @others(lead).map(number => {
+    SummaryRow { oar: number, tally: tally_on(@oars[number], strokes) }
+  })
+
+  Summary { strokes: strokes.size, skipped, rows }
+}
+
+fn tally_on(oar: Oar, strokes: [Catch]) -> Tally {
+  proved require not strokes.is_empty()
+
+  tally.sum_up(strokes.map(lead => verdict_on(oar, lead.time)))
 }

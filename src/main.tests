@@ -449,7 +449,10 @@ test "a 65th piece pushes out the first, even if its start was repeated" {
     }
 
     for request in ["start p1", "start p65"] { expect send("coach", request).starts_with("piece ") }
-    expect send("coach", "stop p1") == "refused: no piece p1\n"
+    for request in ["summary 8 p1", "stop p1"] {
+      expect send("coach", request) == "refused: no piece p1\n"
+    }
+
     expect send("coach", "stop p2").starts_with("piece p2 stopped, ")
   })
 }
@@ -461,6 +464,7 @@ test "the coach is shown the form of a request that's malformed" {
     }
 
     expect send("coach", "stop c -1") == "error: usage: stop PIECE [SECONDS_AGO]\n"
+    expect send("coach", "summary 17 p2") == "error: usage: summary OAR PIECE\n"
   })
 }
 
@@ -470,5 +474,120 @@ test "coaches who mark one piece at the same time are all told of the same marks
     expect Set.of(starts.map(reply => reply.cut('.').0)).size == 1
     stops = tasks.map_index(4, index => send("coach-{index}", "stop a {index}", 1s))
     expect stops[0].starts_with("piece a stopped, ") and stops.all(reply => reply == stops[0])
+  })
+}
+
+// Answers one probe, with a round trip of 4 ms.
+fn synchronized(oar: Int) -> Sensor {
+  sensor = Sensor { oar }
+  sensor.synchronize(outward: 1ms, back: 0s)
+  sensor
+}
+
+// Starts piece a, and returns the times of the four strokes that the lead then rows, 2 s apart.
+fn row_piece(lead: Sensor) -> List<Int> {
+  expect send("coach", "start a") == "piece a started 0.000 s ago\n"
+  first = Clock.monotonic_micros() + 1_000_000
+  times = List.filled_by(4, index => first + index * 2_000_000)
+  wait(8s)
+  for time in times { lead.row(time) }
+  times
+}
+
+fn Sensor.follow(self, times: [Int], offsets_ms: [Int]) {
+  for index, offset in offsets_ms { @row(times[index] + offset * 1000) }
+}
+
+fn stop_piece() {
+  expect send("coach", "stop a").starts_with("piece a stopped, ")
+}
+
+fn summary(query: Str) -> List<Text> { send("coach", query).lines().map(line => "{line}") }
+
+// Discards the probes that have gone unanswered, so that the next reply is to a new frame.
+fn Sensor.skip_probes(self) {
+  while @send("") != "" {}
+}
+
+test "a summary averages just the piece's strokes, until a clock is found to have jumped" {
+  with_server(drift_ppm: "0", () => {
+    crew = [8, 2, 1].map(oar => synchronized(oar))
+    for sensor in crew { sensor.row(Clock.monotonic_micros()) }
+    wait(1s)
+    times = row_piece(crew[0])
+    crew[2].follow(times, [10, 2, 3, 9])
+    crew[1].follow(times, [-30, 30, -30, 14])
+    stop_piece()
+    wait(1s)
+    for sensor in crew { sensor.row(Clock.monotonic_micros()) }
+
+    expect send("coach", "summary 8 a") == """
+      piece a of oar 8, stopped, strokes 4, skipped 0
+      oar 1 late by 6.000 ms on average, uncertainty 4.000 ms (0 early, 2 late, 2 close, 0 unmeasured)
+      oar 2 refused: average difference 4.000 ms is within uncertainty 4.000 ms (2 early, 2 late, 0 close, 0 unmeasured)
+
+      """
+
+    jumped = Sensor { oar: 1, jump: 100_000 }
+    jumped.skip_probes()
+    jumped.synchronize()
+    expect summary("summary 8 a")[1]
+      == "oar 1 refused: too few strokes measured, last reason: clock moved by more than the drift "
+        + "rate allows (0 early, 0 late, 0 close, 4 unmeasured)"
+  })
+}
+
+test "a catch that arrives after the stop counts, and only once" {
+  with_server(drift_ppm: "0", () => {
+    rower = synchronized(4)
+    times = row_piece(synchronized(8))
+    rower.follow(times, [-50])
+    stop_piece()
+    expect summary("summary 8 a")[1]
+      == "oar 4 refused: too few strokes measured, last reason: no catch in this stroke "
+        + "(1 early, 0 late, 0 close, 3 unmeasured)"
+
+    for _ in 0..2 { rower.follow(times[1..], [-40]) }
+    expect summary("summary 8 a")[1]
+      == "oar 4 early by 45.000 ms on average, uncertainty 4.000 ms "
+        + "(2 early, 0 late, 0 close, 2 unmeasured)"
+  })
+}
+
+test "a summary spans a sensor's restart, with each stroke's own uncertainty" {
+  with_server(drift_ppm: "0", () => {
+    before = synchronized(5)
+    times = row_piece(synchronized(8))
+    before.follow(times, [10, 10])
+    after = Sensor { oar: 5, boot: 2, address: 2 }
+    after.synchronize(outward: 5ms, back: 4ms)
+    after.follow(times[2..], [21])
+    stop_piece()
+    expect summary("summary 8 a")[1]
+      == "oar 5 late by 13.666 ms on average, uncertainty 5.335 ms "
+        + "(0 early, 3 late, 0 close, 1 unmeasured)"
+  })
+}
+
+test "a summary skips the catches that have no report" {
+  with_server(drift_ppm: "0", () => {
+    lead = synchronized(8)
+    rower = synchronized(1)
+    times = row_piece(lead)
+    lead.follow(times[1..], [300])
+    rower.follow(times, [10, 2, 3, 9])
+    expect summary("summary 8 a") == [
+      "piece a of oar 8, running, strokes 3, skipped 2",
+      "oar 1 late by 7.333 ms on average, uncertainty 4.001 ms "
+        + "(0 early, 2 late, 1 close, 0 unmeasured)",
+    ]
+
+    expect send("coach", "summary 9 a") == "piece a of oar 9, running, strokes 0, skipped 0\n"
+    expect report("report 8").size == 1
+
+    jumped = Sensor { oar: 8, jump: 100_000 }
+    jumped.skip_probes()
+    jumped.synchronize()
+    expect send("coach", "summary 8 a") == "piece a of oar 8, running, strokes 0, skipped 5\n"
   })
 }

@@ -15,15 +15,23 @@ pub fn mark(now: ServerTime, ago: SecondsAgo) -> Mark { now - ago * 1_000_000 }
 // A piece is running until it has a `stop`.
 pub data Piece { name: Name, start: Mark, stop: Mark? = none }
 
-pub type Refusal = no_piece | already_stopped | stops_before_start
+pub fn Piece.holds(self, time: Int) -> Bool {
+  time >= @start and if @stop is some(stop) { time < stop } else { true }
+}
+
+pub type Refusal = no_piece | already_stopped | stops_before_start | too_old
 
 pub type Pieces { pub readonly kept: List<Piece> = [] }  // in the order that they were created
 
 pub fn Pieces.new() -> Pieces { Pieces {} }
 
+pub fn Pieces.get(self, name: Name) -> read Piece? {
+  @kept.first_where(piece => piece.name == name)
+}
+
 // Returns the piece's start, which is `at` only if the piece is new.
 pub fn Pieces.start(edit self, name: Name, at: Mark) -> Mark fails Refusal {
-  if @kept.first_where(piece => piece.name == name) is some(piece) {
+  if @get(name) is some(piece) {
     if piece.stop is not none { fail Refusal.already_stopped }
     return piece.start
   }

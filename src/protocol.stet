@@ -1,9 +1,10 @@
 // The frames on the wire. Each is one datagram of text, and README.md lists them.
 import ./clock { Reading, SensorTime, ServerTime }
-import ./crew { Crew, NoReport, OarNumber, Report, Row }
+import ./crew { Crew, NoReport, OarNumber, Report, Row, Summary, SummaryRow }
 import ./oar { Receipt, Token }
-import ./piece { Name, Pieces, SecondsAgo }
+import ./piece { Name, Piece, Pieces, SecondsAgo }
 import ./stroke { Refusal, Verdict }
+import ./tally { Average, Counts }
 
 pub const max_request_size = 256
 
@@ -14,6 +15,7 @@ pub type Request =
   | report(lead: OarNumber, back: Size)
   | start(name: Name, ago: SecondsAgo)
   | stop(name: Name, ago: SecondsAgo)
+  | summary(lead: OarNumber, name: Name)
   | malformed(Command)
 
 // What the coach can ask.
@@ -21,6 +23,7 @@ pub table Command | form: Str {
   report          | "report OAR [STROKES_BACK]"
   start           | "start PIECE [SECONDS_AGO]"
   stop            | "stop PIECE [SECONDS_AGO]"
+  summary         | "summary OAR PIECE"
 }
 
 // Returns none for anything that isn't a request.
@@ -36,6 +39,7 @@ pub fn parse(datagram: [u8]) -> Request? {
     ["start", name, ago] => parse_start(name, ago) else :malformed(:start)
     ["stop", name] => parse_stop(name, "0") else :malformed(:stop)
     ["stop", name, ago] => parse_stop(name, ago) else :malformed(:stop)
+    ["summary", lead, name] => parse_summary(lead, name) else :malformed(:summary)
     [word, ..] => :malformed(try Command.from_name(word))
     [] => none
   }
@@ -48,6 +52,10 @@ fn parse_report(lead: Str, back: Str) -> Request? {
 fn parse_start(name: Str, ago: Str) -> Request? { :start(try Name.of(name), try parse_ago(ago)) }
 
 fn parse_stop(name: Str, ago: Str) -> Request? { :stop(try Name.of(name), try parse_ago(ago)) }
+
+fn parse_summary(lead: Str, name: Str) -> Request? {
+  :summary(try parse_oar(lead), try Name.of(name))
+}
 
 fn parse_ago(word: Str) -> SecondsAgo? { SecondsAgo.of(try word.parse_digits(10)) }
 
@@ -90,6 +98,7 @@ fn refuse_piece(name: Name, reason: piece.Refusal) -> Text {
     :no_piece => "refused: no piece {name}\n"
     :already_stopped => "refused: piece {name} has already stopped\n"
     :stops_before_start => "refused: piece {name} would stop before it starts\n"
+    :too_old => "refused: piece {name} is too old\n"
   }
 }
 
@@ -164,6 +173,27 @@ fn no_report(lead: OarNumber, back: Size, reason: NoReport) -> Text {
   }
 }
 
+// The reply to the coach's `summary LEAD NAME`.
+pub fn sum_up(crew: Crew, pieces: Pieces, lead: OarNumber, name: Name) -> Text {
+  marked = pieces.get(name) else return refuse_piece(name, :no_piece)
+  found = crew.summary(lead, marked) else return refuse_piece(name, :too_old)
+  summary(lead, marked, found)
+}
+
+fn summary(lead: OarNumber, marked: Piece, found: Summary) -> Text {
+  state = if marked.stop is none { "running" } else { "stopped" }
+  var text = "piece {marked.name} of oar {lead}, {state}, "
+  text.add("strokes {found.strokes}, skipped {found.skipped}\n")
+  for row in found.rows { text.add("{summary_line(row)}\n") }
+  text
+}
+
+fn summary_line(row: SummaryRow) -> Text {
+  Counts { early, late, close, unmeasured } = row.tally.counts
+  counts = "{early} early, {late} late, {close} close, {unmeasured} unmeasured"
+  "oar {row.oar} {describe_average(row.tally.average)} ({counts})"
+}
+
 type Seconds = Decimal(3)
 type Milliseconds = Decimal(3)
 
@@ -176,6 +206,15 @@ fn describe(verdict: Verdict) -> Text {
     :early(gap) => "early by {ms(-gap.difference)}, uncertainty {ms(gap.uncertainty)}"
     :late(gap) => "late by {ms(gap.difference)}, uncertainty {ms(gap.uncertainty)}"
     :refused(refusal) => "refused: {explain(refusal)}"
+  }
+}
+
+fn describe_average(average: Average) -> Text {
+  match average {
+    :early(gap) => "early by {ms(-gap.difference)} on average, uncertainty {ms(gap.uncertainty)}"
+    :late(gap) => "late by {ms(gap.difference)} on average, uncertainty {ms(gap.uncertainty)}"
+    :too_close(gap) => "refused: average {explain(:too_close(gap))}"
+    :too_few(reason) => "refused: too few strokes measured, last reason: {explain(reason)}"
   }
 }
 

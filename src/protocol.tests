@@ -13,6 +13,10 @@ expect parse(each("start a", "start a 0\n")) == :start("a", 0)
 expect parse("start 0123456789-abcdefxyz 86400") == :start("0123456789-abcdefxyz", 86_400)
 expect parse("stop 30") == :stop("30", 0)
 expect parse("stop a 86400\r\n") == :stop("a", 86_400)
+expect parse("summary 16 a-1\n") == :summary(16, "a-1")
+
+expect parse("summary {each("", "8", "a 8", "0 a", "17 a", "8 Big", "8 a 1")}")
+  == :malformed(:summary)
 
 test "a malformed mark gets its own usage line" {
   command = each(Command.start, Command.stop)
@@ -95,5 +99,41 @@ test "no reply is itself a request, so two servers can't keep each other talking
   var pieces = Pieces()
   expect parse(start(edit pieces, "a", 0, 0)) is none
   expect parse(stop(edit pieces, "a", 0, 0)) is none
+  expect parse(sum_up(Crew(0), pieces, 1, "a")) is none
   expect parse(refuse_piece("a", each(piece.Refusal.all))) is none
+}
+
+// The lead has sent `count` catches, 2 s apart, the last of them 1 s before `now`.
+fn crew_after(count: Int, now: ServerTime) -> Crew {
+  var crew = Crew(0)
+  crew.record_probe(8, oar.Probe { token: 1, sent_at: 0 })
+  expect crew.record_echo(8, 1, Reading { boot: 1, micros: 2000 }, 4000)
+  for back in reverse 0..count {
+    reading = Reading { boot: 1, micros: now - 1_000_000 - back * 2_000_000 }
+    expect crew.record_catch(8, reading, now) == :counted
+  }
+
+  crew
+}
+
+test "a piece is too old if it starts before the oldest catch in a full history" {
+  now = 10_000_000_000
+  crew = crew_after(4097, now)
+  var pieces = Pieces()
+  for ago in [9000, 8192, 8191, 60] { _ = start(edit pieces, "p{ago}", ago, now) }
+  expect ["p9000", "p8192", "p8191", "p60"].map(name => sum_up(crew, pieces, 8, name)) == [
+    "refused: piece p9000 is too old\n",
+    "refused: piece p8192 is too old\n",
+    "piece p8191 of oar 8, running, strokes 4096, skipped 0\n",
+    "piece p60 of oar 8, running, strokes 30, skipped 0\n",
+  ]
+}
+
+test "a piece holds a catch at its start, but not one at its stop" {
+  now = 10_000_000
+  var pieces = Pieces()
+  _ = start(edit pieces, "a", 5, now)
+  _ = stop(edit pieces, "a", 1, now)
+  expect sum_up(crew_after(4, now), pieces, 8, "a")
+    == "piece a of oar 8, stopped, strokes 2, skipped 0\n"
 }

@@ -110,6 +110,7 @@ fn Server.handle(edit self, datagram: [u8], sender: net.Peer) {
       reply = protocol.stop(edit @pieces, name, ago, now)
       @send(sender, reply)
     }
+    :summary(lead, name) => @send(sender, protocol.sum_up(@crew, @pieces, lead, name))
     :malformed(command) => @send(sender, protocol.usage(command))
   }
 }
