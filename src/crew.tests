@@ -1,6 +1,8 @@
 // Rows a crew over a network that loses, repeats and reorders frames, with sensors that drift and
-// restart, and checks every report against what really happened.
+// restart, and checks every report and summary against what really happened.
 import random { Rng }
+import ./stroke { Gap, Refusal }
+import ./tally { Average, Counts }
 
 const drift = 2000
 const oars = 4
@@ -92,8 +94,34 @@ fn Outing.check_reports(edit self) {
   }
 }
 
-// Returns how many times a report called someone early or late.
-fn row_outing(seed: Int) -> Int {
+// Checks the summary of a piece against the true lags, and returns how many rowers it called early
+// or late.
+fn Outing.check_summary(self, piece: Piece) -> Int {
+  summary = @crew.summary(lead, piece) else panic("the history isn't full")
+  expect summary == summary_by_hand(@crew, lead, piece)
+  for row in summary.rows {
+    var lags = List<Int>()
+    for back, caught in @crew.oars[lead].catches.reversed() {
+      if not piece.holds(caught.time.at) { continue }
+      index = @lead_strokes[caught.reading]
+      if @crew.report(lead, back).rows
+          .any(it => it.oar == row.oar and it.verdict.gap() is not none) {
+        lags.push(@true_times[(row.oar, index)] - @true_times[(lead, index)])
+      }
+    }
+
+    if row.tally.average is :early(gap) | :late(gap) | :too_close(gap) {
+      expect (lags.sum() - lags.size * gap.difference).abs() <= lags.size * gap.uncertainty
+    }
+
+    if row.tally.average is :early(_) { expect lags.sum() < 0 }
+    if row.tally.average is :late(_) { expect lags.sum() > 0 }
+  }
+
+  summary.rows.count(row => row.tally.average is :early(_) | :late(_))
+}
+
+fn row_outing(seed: Int) -> Outing {
   var outing = Outing { rng: random.new(seed) }
 
   // The rate is up to 60 a minute, and a rower is anything from perfect to nearly half a second
@@ -120,11 +148,127 @@ fn row_outing(seed: Int) -> Int {
     for (oar, event) in events { outing.handle(ms, oar, event) }
   }
 
-  outing.verdicts
+  outing
 }
 
 test "on a bad network, every report is true of the stroke that it's about" (seed: u32) {
   _ = row_outing(seed)
 }
 
-test "on a bad network, the coach still gets verdicts" { expect row_outing(each(0..5)) > 0 }
+test "on a bad network, the coach still gets verdicts" {
+  expect row_outing(each(0..5)).verdicts > 0
+}
+
+// Pieces of every length from two seconds to the whole outing.
+fn pieces() -> List<Piece> {
+  List.filled_by(15, index => {
+    Piece { name: "a", start: (14 - index) * 1_000_000, stop: (16 + index) * 1_000_000 }
+  })
+}
+
+test "on a bad network, every summary is true of the strokes that it measured" (seed: u32) {
+  outing = row_outing(seed)
+  for piece in pieces() { _ = outing.check_summary(piece) }
+}
+
+test "on a bad network, summaries still call rowers early or late" {
+  outing = row_outing(each(0..5))
+  expect pieces().any(piece => outing.check_summary(piece) > 0)
+}
+
+// Works out a summary as a coach would, from one report for each stroke. The history isn't full.
+fn summary_by_hand(crew: Crew, leader: OarNumber, piece: Piece) -> Summary {
+  var reports = List<Report>(), skipped = 0
+  catches: List<Catch> = crew.oars.get(leader)?.catches else []
+  for index, caught in catches {
+    if caught.time.at < piece.start { continue }
+    if piece.stop is some(stop) and caught.time.at >= stop { continue }
+    report = crew.report(leader, catches.size - 1 - index) catch _ {
+      skipped += 1
+      continue
+    }
+
+    reports.push(report)
+  }
+
+  rows = List.filled_by(reports.first()?.rows.size else 0, index => {
+    verdicts = reports.map(report => report.rows[index].verdict)
+    SummaryRow { oar: reports[0].rows[index].oar, tally: tally_by_hand(verdicts) }
+  })
+
+  Summary { strokes: reports.size, skipped, rows }
+}
+
+fn tally_by_hand(verdicts: [Verdict]) -> Tally {
+  var counts = Counts { early: 0, late: 0, close: 0, unmeasured: 0 }
+  var difference = 0, uncertainty = 0, reason = Refusal.no_catch
+  for verdict in verdicts {
+    match verdict {
+      :early(_) => counts.early += 1
+      :late(_) => counts.late += 1
+      :refused(:too_close(_)) => counts.close += 1
+      :refused(why) => {
+        counts.unmeasured += 1
+        reason = why
+      }
+    }
+
+    if verdict is :early(gap) | :late(gap) | :refused(:too_close(gap)) {
+      difference += gap.difference
+      uncertainty += gap.uncertainty
+    }
+  }
+
+  measured = verdicts.size - counts.unmeasured
+  if measured < counts.unmeasured { return Tally { average: :too_few(reason), counts } }
+
+  size = difference.abs() / measured
+  margin = (uncertainty + measured - 1) / measured + min(difference.abs() - size * measured, 1)
+  gap = Gap { difference: size * difference.sign(), uncertainty: margin }
+  average: Average = if size <= margin {
+    :too_close(gap)
+  } else if difference > 0 {
+    :late(gap)
+  } else {
+    :early(gap)
+  }
+
+  Tally { average, counts }
+}
+
+// Times fall within a microsecond of a quarter second, to meet the edges of strokes and pieces.
+fn near_quarter(edit rng: Rng, quarters: Int) -> Int {
+  max(rng.below(quarters) * 250_000 + rng.below(3) - 1, 0)
+}
+
+// A crew whose sensors fire at any time, jump, restart and answer probes very slowly.
+fn faulty_crew(edit rng: Rng) -> Crew {
+  var crew = Crew(0)
+  for _ in 0..rng.below(80) {
+    oar = 1 + rng.below(oars)
+    boot = rng.below(2)
+    if rng.below(4) > 0 {
+      _ = crew.record_catch(oar, Reading { boot, micros: near_quarter(edit rng, 40) }, 1 << 40)
+      continue
+    }
+
+    half_trip = [0, 1, 250_000, 2_000_000][rng.below(4)]
+    jump = if rng.below(8) == 0 { 750_000 } else { 0 }
+    crew.record_probe(oar, Probe { token: 1, sent_at: 0 })
+    expect crew.record_echo(oar, 1, Reading { boot, micros: half_trip + jump }, 2 * half_trip)
+  }
+
+  crew
+}
+
+test "whatever the sensors do, a summary agrees with the reports on its strokes" (seed: u32) {
+  var rng = random.new(seed)
+  crew = faulty_crew(edit rng)
+  for leader in 1..=oars {
+    start = near_quarter(edit rng, 20)
+    for stop in [none, some(start + near_quarter(edit rng, 20))] {
+      piece = Piece { name: "a", start, stop }
+      expect crew.summary(leader, piece) == summary_by_hand(crew, leader, piece)
+    }
+  }
+}
