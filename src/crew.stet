@@ -179,7 +179,7 @@ pub fn Crew.summary(self, lead: OarNumber, piece: Piece) -> Summary? {
 
   held = catches.filter(caught => piece.holds(caught.time.at))
   strokes = held.filter(caught => {
-    not caught.is_discredited and not stroke.is_crowded(caught, catches)
+    not caught.is_discredited and not stroke.is_crowded_nearby(caught, leader)
   })
 
   skipped = held.size - strokes.size
@@ -191,8 +191,15 @@ pub fn Crew.summary(self, lead: OarNumber, piece: Piece) -> Summary? {
   Summary { strokes: strokes.size, skipped, rows }
 }
 
+// Searching the whole history for every stroke would hold up the server for seconds. That search
+// only finds the reason why a stroke is unmeasured, and a tally gives just the latest reason.
 fn tally_on(oar: Oar, strokes: [Catch]) -> Tally {
   proved require not strokes.is_empty()
 
-  tally.sum_up(strokes.map(lead => verdict_on(oar, lead.time)))
+  var verdicts = strokes.map(lead => stroke.compare_nearby(lead.time, oar))
+  if verdicts.find_last_where(verdict => verdict.gap() is none) is some(latest) {
+    verdicts[latest] = verdict_on(oar, strokes[latest].time)
+  }
+
+  tally.sum_up(verdicts)
 }

@@ -272,3 +272,18 @@ test "whatever the sensors do, a summary agrees with the reports on its strokes"
     }
   }
 }
+
+test "a summary's last reason may come from a catch that's far outside the stroke" {
+  var crew = Crew(0)
+  for (oar, round_trip) in [(lead, 0), (1, 6_000_000)] {
+    crew.record_probe(oar, Probe { token: 1, sent_at: 0 })
+    expect crew.record_echo(oar, 1, Reading { boot: 1, micros: round_trip / 2 }, round_trip)
+  }
+
+  for (oar, micros) in [(lead, 1_000_000), (lead, 9_000_000), (1, 7_000_000)] {
+    expect crew.record_catch(oar, Reading { boot: 1, micros }, 10_000_000) == :counted
+  }
+
+  summary = crew.summary(lead, Piece { name: "a", start: 0 }) else panic("the history isn't full")
+  expect summary.rows[0].tally.average == :too_few(:unsure_of_stroke(3_000_000))
+}

@@ -1,5 +1,5 @@
 // What the server knows about one oar's sensor.
-import ./clock { Boot, Drift, Estimate, Reading, ServerTime, Sync }
+import ./clock { Boot, Drift, Estimate, EstimatedTime, Reading, ServerTime, Sync, Uncertainty }
 
 const max_probes = 32
 const max_syncs = 16
@@ -276,6 +276,12 @@ fn Oar.best_sync(self, reading: Reading) -> Sync? {
   @syncs
     .filter(sync => sync.reading.boot == reading.boot)
     .min_by(sync => sync.estimate(reading, @drift).uncertainty)
+}
+
+// Returns the catches whose estimated time is less than `reach` from `at`.
+pub fn Oar.catches_near(self, at: EstimatedTime, reach: Uncertainty) -> [Catch] {
+  rest = @catches[@catches.partition_point(caught => caught.time.at <= at - reach)..]
+  rest[..rest.partition_point(caught => caught.time.at < at + reach)]
 }
 
 fn Oar.has_catch(self, reading: Reading) -> Bool {

@@ -1,7 +1,7 @@
 // Decides which catches belong to one stroke, and what may be said about their timing. The lead is
 // the rower who sets the rhythm.
 import ./clock { Estimate }
-import ./oar { Catch }
+import ./oar { Catch, Oar }
 
 const shortest_stroke = 1_000_000  // in microseconds, which is 60 strokes a minute
 
@@ -136,6 +136,18 @@ pub fn compare(lead: Estimate, catches: [Catch]) -> Verdict {
       :refused(if doubtful is some(gap) { :unsure_of_stroke(gap.uncertainty) } else { :no_catch })
     }
   }
+}
+
+// Like `compare`, but only looks at the catches that could be paired with the lead's. So it
+// measures the same strokes in the same way, but may give another reason for one that it can't
+// measure.
+pub fn compare_nearby(lead: Estimate, rower: Oar) -> Verdict {
+  compare(lead, rower.catches_near(lead.at, max(shortest_stroke / 2 - lead.uncertainty, 0)))
+}
+
+// Like `is_crowded`, but only looks at the catches that could crowd this one.
+pub fn is_crowded_nearby(lead: Catch, leader: Oar) -> Bool {
+  is_crowded(lead, leader.catches_near(lead.time.at, shortest_stroke))
 }
 
 // Whether another of the lead's own `catches` is too near this one to be a separate stroke. Pairing

@@ -75,11 +75,51 @@ fn check_row(oar: Int, line: Str) {
 }
 
 fn check_report(coach: net.Socket, back: Int) {
-  send(coach, "report {lead} {back}")
-  report = receive(coach)
+  report = ask(coach, "report {lead} {back}")
   lines = report.lines()
   if lines.size != oars { panic("the report isn't whole: {report}") }
   for oar in 1..lead { check_row(oar, lines[oar]) }
+}
+
+fn ask(coach: net.Socket, request: Str) -> Text {
+  send(coach, request)
+  receive(coach)
+}
+
+// Every stroke has the same lag and nearly the same uncertainty, so the averages are like a report.
+fn check_summary(coach: net.Socket, name: Str) {
+  summary = ask(coach, "summary {lead} {name}")
+  lines = summary.lines()
+  if lines.size != oars { panic("the summary isn't whole: {summary}") }
+  if lines[0] != "piece {name} of oar {lead}, running, strokes {kept - 1}, skipped 0" {
+    panic("the heading is {lines[0]}")
+  }
+
+  for oar in 1..lead {
+    (average, counts) = lines[oar].cut_text(" (")
+    check_row(oar, average.replace(" on average", "").replace("average ", ""))
+    due = [-1, 1, 0].map(sign => if true_lag(oar).sign() == sign { kept - 1 } else { 0 })
+    if counts != "{due[0]} early, {due[1]} late, {due[2]} close, 0 unmeasured)" {
+      panic("the counts are wrong in {lines[oar]}")
+    }
+  }
+}
+
+// Starts a piece between the two oldest strokes that are kept, and another before both.
+fn check_pieces(coach: net.Socket, oldest: Int) {
+  ago = (Clock.monotonic_micros() - oldest - 100_000) / 1_000_000
+  name = "x".repeat(20)
+  _ = ask(coach, "start {name} {ago}")
+  _ = ask(coach, "start old {ago + 2}")
+  if ask(coach, "summary {lead} old") != "refused: piece old is too old\n" {
+    panic("a piece was summed up without its first strokes")
+  }
+
+  // Probes and echoes wait while a summary is worked out. It takes about 10 ms, where making
+  // each stroke's report would take half a second.
+  began = Clock.monotonic()
+  for _ in 0..50 { check_summary(coach, name) }
+  if Clock.monotonic() - began > 10s { panic("summaries hold up the server") }
 }
 
 fn main() {
@@ -108,5 +148,6 @@ fn main() {
     panic("the history is too long")
   }
 
+  check_pieces(coach, oldest: first_stroke + (strokes - kept) * period)
   if exec.stop(server, :term, 10s) is not :exited(0) { panic("the server didn't stop cleanly") }
 }
