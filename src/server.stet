@@ -76,7 +76,35 @@ fn Server.handle(edit self, datagram: [u8], sender: net.Peer) {
     }
   }
 
-  claim if protocol.parse(datagram) is some(:report(_, _)) { Udp.reply called }
+  claim before Udp.reply(_, to, frame) {
+    if protocol.parse(datagram) is some(:summary(lead, name)) {
+      any protocol.sum_up(asked, pieces, asked_lead, asked_name) returned text {
+        identical((asked, pieces), (old @crew, old @pieces))
+          and (asked_lead, asked_name) == (lead, name)
+          and (to, frame) == (sender, text)
+      }
+    }
+  }
+
+  claim if protocol.parse(datagram) is some(:report(_, _) | :summary(_, _)) { Udp.reply called }
+
+  // A mark is the moment of its request's arrival, less the seconds that it gave.
+  claim before Pieces.start(_, name, at) {
+    protocol.parse(datagram) is some(:start(asked, ago))
+      and asked == name
+      and last Clock.monotonic_micros returned time
+      and at == time - ago * 1_000_000
+  }
+
+  claim before Pieces.stop(_, name, at) {
+    protocol.parse(datagram) is some(:stop(asked, ago))
+      and asked == name
+      and last Clock.monotonic_micros returned time
+      and at == time - ago * 1_000_000
+  }
+
+  claim protocol.parse(datagram) is some(:start(_, _) | :stop(_, _))
+    or @pieces.kept == old @pieces.kept
 
   // A sensor is probed at the address of its latest good echo, and nothing else sets one.
   claim every number: OarNumber {
