@@ -171,8 +171,44 @@ fn Crew.others(self, lead: OarNumber) -> List<OarNumber> {
   @oars.keys().filter(number => number != lead).sorted()
 }
 
+// The lead's catches in a piece.
+spec fn Crew.held(self, lead: OarNumber, piece: Piece) -> [Catch] {
+  @oar(lead).catches.filter(caught => {
+    caught.time.at >= piece.start and (if piece.stop is some(stop) { caught.time.at < stop })
+  })
+}
+
+// Those of them that have a report.
+spec fn Crew.strokes(self, lead: OarNumber, piece: Piece) -> [Catch] {
+  @held(lead, piece).filter(caught => {
+    not caught.is_discredited and not stroke.is_crowded(caught, @oar(lead).catches)
+  })
+}
+
+// What those reports say of one oar.
+spec fn verdicts_on(oar: Oar, strokes: [Catch]) -> [Verdict] {
+  strokes.map(lead => verdict_on(oar, lead.time))
+}
+
 // Sums up the reports on the lead's catches in a piece. Returns none if the piece is too old.
 pub fn Crew.summary(self, lead: OarNumber, piece: Piece) -> Summary? {
+  spec history = @oar(lead).catches
+  claim (result is none) == (history.size == 4096 and history[0].time.at > piece.start)
+
+  // Each catch in the piece is a stroke or is skipped, and every other oar is summed up over the
+  // strokes, by its own catches.
+  claim if result is some(found) {
+    found.strokes == @strokes(lead, piece).size
+      and found.strokes + found.skipped == @held(lead, piece).size
+      and found.rows.map(row => row.oar) == if found.strokes == 0 { [] } else { @others(lead) }
+  }
+
+  claim if result is some(found) {
+    every row in found.rows {
+      @oars.has(row.oar) and row.tally.sums_up(verdicts_on(@oars[row.oar], @strokes(lead, piece)))
+    }
+  }
+
   leader = @oars.get(lead) else return Summary { strokes: 0, skipped: 0, rows: [] }
   catches = leader.catches
   if catches.size == max_catches and catches[0].time.at > piece.start { return none }
@@ -182,6 +218,8 @@ pub fn Crew.summary(self, lead: OarNumber, piece: Piece) -> Summary? {
     not caught.is_discredited and not stroke.is_crowded_nearby(caught, leader)
   })
 
+  prove held == @held(lead, piece)
+  prove strokes == @strokes(lead, piece)
   skipped = held.size - strokes.size
   if strokes.is_empty() { return Summary { strokes: 0, skipped, rows: [] } }
   rows = @others(lead).map(number => {
@@ -194,12 +232,21 @@ pub fn Crew.summary(self, lead: OarNumber, piece: Piece) -> Summary? {
 // Searching the whole history for every stroke would hold up the server for seconds. That search
 // only finds the reason why a stroke is unmeasured, and a tally gives just the latest reason.
 fn tally_on(oar: Oar, strokes: [Catch]) -> Tally {
-  proved require not strokes.is_empty()
+  proved require 1 <= strokes.size <= max_catches
+  claim result.sums_up(verdicts_on(oar, strokes))
 
   var verdicts = strokes.map(lead => stroke.compare_nearby(lead.time, oar))
   if verdicts.find_last_where(verdict => verdict.gap() is none) is some(latest) {
     verdicts[latest] = verdict_on(oar, strokes[latest].time)
   }
 
-  tally.sum_up(verdicts)
+  found = tally.sum_up(verdicts)
+  spec exact = verdicts_on(oar, strokes)
+  prove every i in 0..strokes.size { exact[i] == verdict_on(oar, strokes[i].time) }
+  prove every i in 0..strokes.size {
+    verdicts[i] == exact[i] or not (verdicts[i].has_figures() or exact[i].has_figures())
+  }
+
+  proof tally.ignores_earlier_reasons(found, verdicts, exact)
+  found
 }

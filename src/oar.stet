@@ -280,8 +280,39 @@ fn Oar.best_sync(self, reading: Reading) -> Sync? {
 
 // Returns the catches whose estimated time is less than `reach` from `at`.
 pub fn Oar.catches_near(self, at: EstimatedTime, reach: Uncertainty) -> [Catch] {
-  rest = @catches[@catches.partition_point(caught => caught.time.at <= at - reach)..]
-  rest[..rest.partition_point(caught => caught.time.at < at + reach)]
+  claim result == @catches.filter(caught => (caught.time.at - at).abs() < reach)
+
+  proof in_order(@catches)
+  from = @catches.partition_point(caught => caught.time.at <= at - reach)
+  to = from + @catches[from..].partition_point(caught => caught.time.at < at + reach)
+  prove every i in 0..@catches.size {
+    ((@catches[i].time.at - at).abs() < reach) == (from <= i < to)
+  }
+
+  proof filter_is_run(@catches, from, to, caught => (caught.time.at - at).abs() < reach)
+  @catches[from..to]
+}
+
+proof fn in_order(catches: [Catch]) {
+  require every i in 1..catches.size { catches[i - 1].time.at <= catches[i].time.at }
+  claim every i in 0..catches.size {
+    every j in 0..i { catches[j].time.at <= catches[i].time.at }
+  }
+
+  if catches.size > 1 { in_order(catches[..catches.size - 1]) }
+}
+
+proof fn filter_is_run(catches: [Catch], from: Int, to: Int, is_kept: fn(Catch) -> Bool) {
+  require 0 <= from <= to <= catches.size
+  require every i in 0..catches.size { is_kept(catches[i]) == (from <= i < to) }
+  claim catches.filter(is_kept) == catches[from..to]
+
+  filter_none(catches[..from], is_kept)
+  filter_all(catches[from..to], is_kept)
+  filter_none(catches[to..], is_kept)
+  filter_join(catches[..from], catches[from..to], is_kept)
+  filter_join(catches[..from] + catches[from..to], catches[to..], is_kept)
+  prove catches == catches[..from] + catches[from..to] + catches[to..]
 }
 
 fn Oar.has_catch(self, reading: Reading) -> Bool {

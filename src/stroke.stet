@@ -71,7 +71,12 @@ pub spec fn Verdict.has_figures(self) -> Bool {
   self is :early(_) | :late(_) | :refused(:too_close(_))
 }
 
-spec fn is_clearly_paired(lead: Estimate, rower: Estimate) -> Bool {
+// Whether any figures are of two catches that are certainly less than half a second apart.
+pub spec fn Verdict.is_within_stroke(self) -> Bool {
+  if @gap() is some(gap) { gap.difference.abs() + gap.uncertainty < 500_000 }
+}
+
+pub spec fn is_clearly_paired(lead: Estimate, rower: Estimate) -> Bool {
   (rower.at - lead.at).abs() + lead.uncertainty + rower.uncertainty < 500_000
 }
 
@@ -92,6 +97,8 @@ pub fn compare(lead: Estimate, catches: [Catch]) -> Verdict {
       not caught.is_discredited and result.is_fair_to(lead, caught.time)
     }
   }
+
+  claim result.is_within_stroke()
 
   // The coach gets figures whenever just one catch is clearly from this stroke and its clock is
   // sound, and a verdict whenever its difference is greater than the combined uncertainty.
@@ -142,11 +149,30 @@ pub fn compare(lead: Estimate, catches: [Catch]) -> Verdict {
 // measures the same strokes in the same way, but may give another reason for one that it can't
 // measure.
 pub fn compare_nearby(lead: Estimate, rower: Oar) -> Verdict {
-  compare(lead, rower.catches_near(lead.at, max(shortest_stroke / 2 - lead.uncertainty, 0)))
+  claim result.is_within_stroke()
+  claim result.has_figures() == compare(lead, rower.catches).has_figures()
+  claim if result.has_figures() { result == compare(lead, rower.catches) }
+
+  reach = max(shortest_stroke / 2 - lead.uncertainty, 0)
+  nearby = rower.catches_near(lead.at, reach)
+  proof pairs_are_nearby(lead, rower.catches, reach)
+  prove nearby.filter(caught => is_clearly_paired(lead, caught.time))
+    == rower.catches.filter(caught => is_clearly_paired(lead, caught.time))
+  compare(lead, nearby)
+}
+
+proof fn pairs_are_nearby(lead: Estimate, catches: [Catch], reach: Int) {
+  require reach >= 500_000 - lead.uncertainty
+  claim catches
+      .filter(caught => (caught.time.at - lead.at).abs() < reach)
+      .filter(caught => is_clearly_paired(lead, caught.time))
+    == catches.filter(caught => is_clearly_paired(lead, caught.time))
 }
 
 // Like `is_crowded`, but only looks at the catches that could crowd this one.
 pub fn is_crowded_nearby(lead: Catch, leader: Oar) -> Bool {
+  claim result == is_crowded(lead, leader.catches)
+
   is_crowded(lead, leader.catches_near(lead.time.at, shortest_stroke))
 }
 

@@ -1,4 +1,5 @@
 // Sums up what the reports say of one rower over a piece's strokes.
+import ./oar { max_catches }
 import ./stroke { Gap, Refusal, Verdict }
 
 pub data Tally { average: Average, counts: Counts }
@@ -6,9 +7,81 @@ pub data Counts { early: Size, late: Size, close: Size, unmeasured: Size }
 
 pub type Average = early(Gap) | late(Gap) | too_close(Gap) | too_few(last_reason: Refusal)
 
+spec fn total_difference(verdicts: [Verdict]) -> Int {
+  verdicts.sum(verdict => verdict.gap()?.difference else 0)
+}
+
+spec fn total_uncertainty(verdicts: [Verdict]) -> Int {
+  verdicts.sum(verdict => verdict.gap()?.uncertainty else 0)
+}
+
+// Whether `gap` is the mean of `count` differences, rounded toward zero, and of their
+// uncertainties, rounded up and with a microsecond added if the difference was rounded.
+spec fn is_mean(gap: Gap, difference: Int, uncertainty: Int, count: Int) -> Bool {
+  count > 0
+    and gap.difference == difference / count
+    and gap.uncertainty == uncertainty.ceil_div(count) + if difference % count == 0 { 0 } else { 1 }
+}
+
+// Whether this is the tally of these verdicts, by the coach's rules.
+pub spec fn Tally.sums_up(self, verdicts: [Verdict]) -> Bool {
+  measured = verdicts.count(verdict => verdict.has_figures())
+  is_counted = @counts.early == verdicts.count(verdict => verdict is :early(_))
+    and @counts.late == verdicts.count(verdict => verdict is :late(_))
+    and @counts.close == verdicts.count(verdict => verdict is :refused(:too_close(_)))
+    and @counts.unmeasured == verdicts.size - measured
+  is_averaged = match @average {
+    :too_few(reason) => 2 * measured < verdicts.size
+      and verdicts.find_last_where(verdict => not verdict.has_figures()) is some(latest)
+      and verdicts[latest] == :refused(reason)
+    :early(gap) | :late(gap) | :too_close(gap) => 2 * measured >= verdicts.size
+      and is_mean(gap, total_difference(verdicts), total_uncertainty(verdicts), measured)
+      and (@average is :early(_)) == (gap.difference < -gap.uncertainty)
+      and (@average is :late(_)) == (gap.difference > gap.uncertainty)
+  }
+
+  is_counted and is_averaged
+}
+
+// Of the reasons why strokes were unmeasured, only the latest matters to a tally.
+pub proof fn ignores_earlier_reasons(tally: Tally, given: [Verdict], exact: [Verdict]) {
+  require tally.sums_up(given), given.size == exact.size
+  require every i in 0..given.size {
+    given[i] == exact[i] or not (given[i].has_figures() or exact[i].has_figures())
+  }
+
+  require if exact.find_last_where(verdict => not verdict.has_figures()) is some(latest) {
+    given[latest] == exact[latest]
+  }
+
+  claim tally.sums_up(exact)
+
+  same_totals(given, exact)
+  prove given.find_last_where(verdict => not verdict.has_figures())
+    == exact.find_last_where(verdict => not verdict.has_figures())
+}
+
+proof fn same_totals(a: [Verdict], b: [Verdict]) {
+  require a.size == b.size
+  require every i in 0..a.size {
+    a[i] == b[i] or not (a[i].has_figures() or b[i].has_figures())
+  }
+
+  claim a.count(verdict => verdict.has_figures()) == b.count(verdict => verdict.has_figures())
+  claim a.count(verdict => verdict is :early(_)) == b.count(verdict => verdict is :early(_))
+  claim a.count(verdict => verdict is :late(_)) == b.count(verdict => verdict is :late(_))
+  claim a.count(verdict => verdict is :refused(:too_close(_)))
+    == b.count(verdict => verdict is :refused(:too_close(_)))
+  claim total_difference(a) == total_difference(b), total_uncertainty(a) == total_uncertainty(b)
+
+  if a.size > 0 { same_totals(a[..a.size - 1], b[..b.size - 1]) }
+}
+
 // Takes a verdict for each stroke, oldest first.
 pub fn sum_up(verdicts: [Verdict]) -> Tally {
-  proved require not verdicts.is_empty()
+  proved require 1 <= verdicts.size <= max_catches
+  proved require every verdict in verdicts { verdict.is_within_stroke() }
+  claim result.sums_up(verdicts)
 
   counts = Counts {
     early: verdicts.count(verdict => verdict is :early(_)),
@@ -29,7 +102,14 @@ pub fn sum_up(verdicts: [Verdict]) -> Tally {
 
 // More strokes don't shrink the uncertainty, since a clock can be out the same way every time.
 fn mean(gaps: [Gap]) -> Gap {
-  proved require not gaps.is_empty()
+  proved require 1 <= gaps.size <= max_catches
+  proved require every gap in gaps { gap.difference.abs() + gap.uncertainty < 500_000 }
+  claim is_mean(
+    result,
+    gaps.sum(gap => gap.difference),
+    gaps.sum(gap => gap.uncertainty),
+    gaps.size,
+  )
 
   difference = gaps.sum(gap => gap.difference)
   uncertainty = gaps.sum(gap => gap.uncertainty)
