@@ -190,8 +190,48 @@ spec fn verdicts_on(oar: Oar, strokes: [Catch]) -> [Verdict] {
   strokes.map(lead => verdict_on(oar, lead.time))
 }
 
+// Whether the rower could really have been `lag` behind the lead's catch, going by the readings and
+// the probes that timed them.
+spec fn allows_lag(oar: Oar, lead: Catch, lag: Int) -> Bool {
+  any caught in oar.catches {
+    stroke.is_clearly_paired(lead.time, caught.time) and any lead_time: Int {
+      any time: Int {
+        lead.allows(lead_time, oar.drift)
+          and caught.allows(time, oar.drift)
+          and lag == time - lead_time
+      }
+    }
+  }
+}
+
+// Whether these could be the real lags in the measured strokes. The others are left out, as zeros.
+spec fn allows_lags(oar: Oar, strokes: [Catch], lags: [Int]) -> Bool {
+  lags.size == strokes.size and every i in 0..lags.size {
+    if verdict_on(oar, strokes[i].time).has_figures() {
+      allows_lag(oar, strokes[i], lags[i])
+    } else {
+      lags[i] == 0
+    }
+  }
+}
+
+// Whether each row's average is true of the measured strokes, whenever their catches really were.
+pub spec fn Crew.bears_out_averages(self, found: Summary, lead: OarNumber, piece: Piece) -> Bool {
+  strokes = @strokes(lead, piece)
+  every row in found.rows {
+    @oars.get(row.oar) is some(oar) and every lags: List<Int> {
+      if allows_lags(oar, strokes, lags) {
+        row.tally.average.is_true_of(lags.sum(), strokes.size - row.tally.counts.unmeasured)
+      }
+    }
+  }
+}
+
 // Sums up the reports on the lead's catches in a piece. Returns none if the piece is too old.
 pub fn Crew.summary(self, lead: OarNumber, piece: Piece) -> Summary? {
+  // A rower who's called early or late really was on average, by the amount that's given.
+  claim if result is some(found) { @bears_out_averages(found, lead, piece) }
+
   spec history = @oar(lead).catches
   claim (result is none) == (history.size == 4096 and history[0].time.at > piece.start)
 
@@ -226,6 +266,16 @@ pub fn Crew.summary(self, lead: OarNumber, piece: Piece) -> Summary? {
     SummaryRow { oar: number, tally: tally_on(@oars[number], strokes) }
   })
 
+  prove every row in rows {
+    every lags: List<Int> {
+      if allows_lags(@oars[row.oar], strokes, lags) {
+        row.tally.average.is_true_of(lags.sum(), strokes.size - row.tally.counts.unmeasured)
+      }
+    }
+  } by {
+    average_is_borne_out(row.tally, leader, @oars[row.oar], strokes, lags)
+  }
+
   Summary { strokes: strokes.size, skipped, rows }
 }
 
@@ -249,4 +299,46 @@ fn tally_on(oar: Oar, strokes: [Catch]) -> Tally {
 
   proof tally.ignores_earlier_reasons(found, verdicts, exact)
   found
+}
+
+proof fn average_is_borne_out(found: Tally, leader: Oar, oar: Oar, strokes: [Catch], lags: [Int]) {
+  require leader.drift == oar.drift, every lead in strokes { leader.catches.has(lead) }
+  require found.sums_up(verdicts_on(oar, strokes)), allows_lags(oar, strokes, lags)
+  claim found.average.is_true_of(lags.sum(), strokes.size - found.counts.unmeasured)
+
+  verdicts = verdicts_on(oar, strokes)
+  prove every i in 0..lags.size {
+    if verdicts[i].gap() is some(gap) { (lags[i] - gap.difference).abs() <= gap.uncertainty }
+  } by {
+    lag_is_covered(leader, oar, strokes[i], lags[i])
+  }
+
+  tally.is_fair(found, verdicts, lags)
+}
+
+proof fn lag_is_covered(leader: Oar, oar: Oar, lead: Catch, lag: Int) {
+  require leader.drift == oar.drift, leader.catches.has(lead), allows_lag(oar, lead, lag)
+  claim if verdict_on(oar, lead.time).gap() is some(gap) {
+    (lag - gap.difference).abs() <= gap.uncertainty
+  }
+
+  if verdict_on(oar, lead.time).gap() is some(gap) {
+    prove every caught in oar.catches {
+      if stroke.is_clearly_paired(lead.time, caught.time) {
+        gap.difference == caught.time.at - lead.time.at
+          and gap.uncertainty == caught.time.uncertainty + lead.time.uncertainty
+      }
+    }
+
+    estimates_cover(leader)
+    estimates_cover(oar)
+  }
+}
+
+proof fn estimates_cover(oar: Oar) {
+  claim every caught in oar.catches {
+    every time: Int {
+      if caught.allows(time, oar.drift) { caught.time.covers(time) }
+    }
+  }
 }

@@ -175,20 +175,77 @@ fn no_report(lead: OarNumber, back: Size, reason: NoReport) -> Text {
 
 // The reply to the coach's `summary LEAD NAME`.
 pub fn sum_up(crew: Crew, pieces: Pieces, lead: OarNumber, name: Name) -> Text {
+  // What the coach reads is true of the real catch times, or else is one line of refusal.
+  claim if pieces.get(name) is some(marked) and crew.summary(lead, marked) is some(found) {
+    crew.bears_out_averages(found, lead, marked) and shows_tallies(result, found.rows)
+  } else {
+    result.starts_with("refused: ") and result.bytes.count_of('\n') == 1
+  }
+
   marked = pieces.get(name) else return refuse_piece(name, :no_piece)
   found = crew.summary(lead, marked) else return refuse_piece(name, :too_old)
   summary(lead, marked, found)
 }
 
+// Whether the text is a heading, then a line for each row in turn, and nothing more.
+spec fn shows_tallies(text: [u8], rows: [SummaryRow]) -> Bool {
+  lines = text.parts('\n')
+  lines.size == rows.size + 2
+    and lines[0].starts_with("piece ")
+    and (every i, row in rows { shows_tally(lines[i + 1], row) })
+    and lines[rows.size + 1] == ""
+}
+
+spec fn shows_tally(line: [u8], row: SummaryRow) -> Bool {
+  oar = "oar " + signed_decimal(row.oar)
+  counts = counts_text(row.tally.counts)
+  match row.tally.average {
+    :early(gap) => line == oar + " early by " + averages(-gap.difference, gap.uncertainty) + counts
+    :late(gap) => line == oar + " late by " + averages(gap.difference, gap.uncertainty) + counts
+    :too_close(_) | :too_few(_) => line.starts_with(oar + " refused: ") and line.ends_with(counts)
+  }
+}
+
+spec fn averages(micros: Int, uncertainty: Int) -> [u8] {
+  fixed_point_text(micros, 3)
+    + " ms on average, uncertainty "
+    + fixed_point_text(uncertainty, 3)
+    + " ms"
+}
+
+spec fn counts_text(counts: Counts) -> [u8] {
+  " ("
+    + signed_decimal(counts.early)
+    + " early, "
+    + signed_decimal(counts.late)
+    + " late, "
+    + signed_decimal(counts.close)
+    + " close, "
+    + signed_decimal(counts.unmeasured)
+    + " unmeasured)"
+}
+
 fn summary(lead: OarNumber, marked: Piece, found: Summary) -> Text {
+  claim shows_tallies(result, found.rows)
+
   state = if marked.stop is none { "running" } else { "stopped" }
   var text = "piece {marked.name} of oar {lead}, {state}, "
   text.add("strokes {found.strokes}, skipped {found.skipped}\n")
-  for row in found.rows { text.add("{summary_line(row)}\n") }
+  for at, row in found.rows {
+    invariant shows_tallies(text, found.rows[..at])
+
+    line = summary_line(row)
+    proof add_line(text, line)
+    text.add("{line}\n")
+  }
+
   text
 }
 
 fn summary_line(row: SummaryRow) -> Text {
+  claim shows_tally(result, row)
+  claim not result.has('\n')
+
   Counts { early, late, close, unmeasured } = row.tally.counts
   counts = "{early} early, {late} late, {close} close, {unmeasured} unmeasured"
   "oar {row.oar} {describe_average(row.tally.average)} ({counts})"

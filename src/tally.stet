@@ -43,6 +43,55 @@ pub spec fn Tally.sums_up(self, verdicts: [Verdict]) -> Bool {
   is_counted and is_averaged
 }
 
+// Whether the average is true of a rower whose real lags add up to `total` over `count` strokes.
+pub spec fn Average.is_true_of(self, total: Int, count: Int) -> Bool {
+  is_measured = match self {
+    :early(gap) | :late(gap) | :too_close(gap) =>
+      count > 0 and (total - count * gap.difference).abs() <= count * gap.uncertainty
+    :too_few(_) => true
+  }
+
+  is_measured and (if self is :early(_) { total < 0 }) and (if self is :late(_) { total > 0 })
+}
+
+// Whether each measured stroke's lag is within its uncertainty. The others are left out, as zeros.
+pub spec fn fit(verdicts: [Verdict], lags: [Int]) -> Bool {
+  lags.size == verdicts.size and every i in 0..lags.size {
+    match verdicts[i].gap() {
+      some(gap) => (lags[i] - gap.difference).abs() <= gap.uncertainty
+      none => lags[i] == 0
+    }
+  }
+}
+
+// If each stroke's figures are true, so is the average, even if every error is the same way.
+pub proof fn is_fair(tally: Tally, verdicts: [Verdict], lags: [Int]) {
+  require tally.sums_up(verdicts), fit(verdicts, lags)
+  claim tally.average.is_true_of(lags.sum(), verdicts.count(verdict => verdict.has_figures()))
+
+  errors_add_up(verdicts, lags)
+  if tally.average is :early(gap) | :late(gap) | :too_close(gap) {
+    measured = verdicts.count(verdict => verdict.has_figures())
+    mean_covers(gap, total_difference(verdicts), total_uncertainty(verdicts), measured, lags.sum())
+  }
+}
+
+proof fn errors_add_up(verdicts: [Verdict], lags: [Int]) {
+  require fit(verdicts, lags)
+  claim (lags.sum() - total_difference(verdicts)).abs() <= total_uncertainty(verdicts)
+
+  if lags.size > 0 {
+    errors_add_up(verdicts[..lags.size - 1], lags[..lags.size - 1])
+  }
+}
+
+proof fn mean_covers(gap: Gap, difference: Int, uncertainty: Int, count: Int, total: Int) {
+  require is_mean(gap, difference, uncertainty, count), (total - difference).abs() <= uncertainty
+  claim (total - count * gap.difference).abs() <= count * gap.uncertainty
+  claim if gap.difference < -gap.uncertainty { total < 0 }
+  claim if gap.difference > gap.uncertainty { total > 0 }
+}
+
 // Of the reasons why strokes were unmeasured, only the latest matters to a tally.
 pub proof fn ignores_earlier_reasons(tally: Tally, given: [Verdict], exact: [Verdict]) {
   require tally.sums_up(given), given.size == exact.size
