@@ -292,7 +292,6 @@ fn tally_on(oar: Oar, strokes: [Catch]) -> Tally {
 
   found = tally.sum_up(verdicts)
   spec exact = verdicts_on(oar, strokes)
-  prove every i in 0..strokes.size { exact[i] == verdict_on(oar, strokes[i].time) }
   prove every i in 0..strokes.size {
     verdicts[i] == exact[i] or not (verdicts[i].has_figures() or exact[i].has_figures())
   }

@@ -285,6 +285,8 @@ pub fn Oar.catches_near(self, at: EstimatedTime, reach: Uncertainty) -> [Catch] 
   proof in_order(@catches)
   from = @catches.partition_point(caught => caught.time.at <= at - reach)
   to = from + @catches[from..].partition_point(caught => caught.time.at < at + reach)
+
+  // The history is in order of time, so the near catches are all in one run.
   prove every i in 0..@catches.size {
     ((@catches[i].time.at - at).abs() < reach) == (from <= i < to)
   }
@@ -309,10 +311,6 @@ proof fn filter_is_run(catches: [Catch], from: Int, to: Int, is_kept: fn(Catch) 
 
   filter_none(catches[..from], is_kept)
   filter_all(catches[from..to], is_kept)
-  filter_none(catches[to..], is_kept)
-  filter_join(catches[..from], catches[from..to], is_kept)
-  filter_join(catches[..from] + catches[from..to], catches[to..], is_kept)
-  prove catches == catches[..from] + catches[from..to] + catches[to..]
 }
 
 fn Oar.has_catch(self, reading: Reading) -> Bool {

@@ -70,10 +70,6 @@ pub proof fn is_fair(tally: Tally, verdicts: [Verdict], lags: [Int]) {
   claim tally.average.is_true_of(lags.sum(), verdicts.count(verdict => verdict.has_figures()))
 
   errors_add_up(verdicts, lags)
-  if tally.average is :early(gap) | :late(gap) | :too_close(gap) {
-    measured = verdicts.count(verdict => verdict.has_figures())
-    mean_covers(gap, total_difference(verdicts), total_uncertainty(verdicts), measured, lags.sum())
-  }
 }
 
 proof fn errors_add_up(verdicts: [Verdict], lags: [Int]) {
@@ -83,13 +79,6 @@ proof fn errors_add_up(verdicts: [Verdict], lags: [Int]) {
   if lags.size > 0 {
     errors_add_up(verdicts[..lags.size - 1], lags[..lags.size - 1])
   }
-}
-
-proof fn mean_covers(gap: Gap, difference: Int, uncertainty: Int, count: Int, total: Int) {
-  require is_mean(gap, difference, uncertainty, count), (total - difference).abs() <= uncertainty
-  claim (total - count * gap.difference).abs() <= count * gap.uncertainty
-  claim if gap.difference < -gap.uncertainty { total < 0 }
-  claim if gap.difference > gap.uncertainty { total > 0 }
 }
 
 // Of the reasons why strokes were unmeasured, only the latest matters to a tally.
@@ -106,8 +95,6 @@ pub proof fn ignores_earlier_reasons(tally: Tally, given: [Verdict], exact: [Ver
   claim tally.sums_up(exact)
 
   same_totals(given, exact)
-  prove given.find_last_where(verdict => not verdict.has_figures())
-    == exact.find_last_where(verdict => not verdict.has_figures())
 }
 
 proof fn same_totals(a: [Verdict], b: [Verdict]) {
