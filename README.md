@@ -2,7 +2,7 @@
 
 A UDP server that aligns the clocks of a crew's oar sensors, and tells the coach how early or late
 each rower's catch was against the *lead*, the rower who sets the rhythm. When the clocks are too
-uncertain to tell, it says so and blames nobody.
+uncertain to tell, it says so and blames nobody. It can also sum up each rower over a piece.
 
 ## Running it
 
@@ -11,8 +11,8 @@ uncertain to tell, it says so and blames nobody.
 
 `--drift-ppm` is the most that any sensor's clock gains or loses against the server's, in parts per
 million, from 0 to 100000. For real sensors, listen on the boat's private network. There's no
-sign-in, so don't expose the port to the internet. The server keeps each oar's latest 4,096 catches,
-in memory only, and stops on SIGTERM.
+sign-in, so don't expose the port to the internet. The server keeps each oar's latest 4,096 catches
+and the latest 64 pieces, in memory only, and stops on SIGTERM.
 
 ## The coach's query
 
@@ -44,6 +44,43 @@ catch. A line shows the rower's and the lead's added together. The other refusal
 The whole report is refused if the lead's own clock moved like that, or if the lead has another
 catch that's certainly less than a second from this one.
 
+## Marking and summing up a piece
+
+Give a piece of rowing a name, mark its start and stop, and ask for a summary with the lead's oar:
+
+    exec 3<>/dev/udp/127.0.0.1/9000
+    ask() { echo "$*" >&3; timeout 1 cat <&3; }
+    ask start warm-up 30    # piece warm-up started 30.000 s ago
+    ask stop warm-up        # piece warm-up stopped, 95.250 s long
+    ask summary 8 warm-up
+
+`start PIECE [SECONDS_AGO]` and `stop PIECE [SECONDS_AGO]` mark the moment that the request arrives,
+less any whole seconds that you give, up to 86400. A name is 1 to 20 characters from a-z, 0-9 and
+`-`. A mark never moves, so if a reply is lost, just ask again. Pieces may overlap, and starting a
+65th forgets the one that was created first.
+
+`summary OAR PIECE` also works while the piece is `running`, and uses all that's known when you ask.
+Until oar 8 has rowed in the piece, it's just a heading with `strokes 0`. After that, it's one
+datagram with a line for each other oar:
+
+    piece warm-up of oar 8, stopped, strokes 24, skipped 0
+    oar 1 late by 25.300 ms on average, uncertainty 8.028 ms (0 early, 20 late, 3 close, 1 unmeasured)
+    oar 2 refused: average difference 1.200 ms is within uncertainty 8.000 ms (2 early, 3 late, 19 close, 0 unmeasured)
+    oar 4 refused: too few strokes measured, last reason: no catch in this stroke (1 early, 0 late, 0 close, 23 unmeasured)
+
+The counts are of what `report` says of each stroke. `close` is a difference within its uncertainty,
+and `unmeasured` is any other refusal. A lead's catch whose whole report is refused is `skipped`, and
+counts nowhere else. The average includes the close strokes, and needs at least half the strokes to
+have been measured. More strokes don't shrink its uncertainty, since a clock can be out the same way
+every time.
+
+| Refusal | Meaning |
+|-|-|
+| `no piece PIECE` | It was never started, or has been forgotten |
+| `piece PIECE has already stopped` | Start the next piece under another name |
+| `piece PIECE would stop before it starts` | SECONDS_AGO is too large, and the piece is still running |
+| `piece PIECE is too old` | The lead's history is full, and no longer reaches back to the piece's start |
+
 ## The sensors' protocol
 
 Each frame is one datagram of text, of at most 256 bytes. Numbers are decimal, and never negative.
@@ -67,6 +104,9 @@ are taken to be exact in whole microseconds.
 - In the text that the coach is sent, a rower who's called early or late really was, by the amount
   shown, give or take the uncertainty shown, and in the stroke that was asked about. This holds for
   any true times that fit the two catches' readings and the probes that timed them.
+- In a summary's text, a rower who's called early or late really was on average over the measured
+  strokes, by the amount shown, give or take the uncertainty shown. This too holds for any true
+  times that fit the readings and the probes.
 - A sound clock's probes are never found to contradict each other.
 
 **Proved, whatever arrives:**
@@ -87,14 +127,22 @@ are taken to be exact in whole microseconds.
 - If just one of a rower's catches is clearly from the lead's stroke, and it hasn't been withdrawn,
   the rower gets a verdict exactly when the difference is greater than the combined uncertainty.
   Every other case is refused, for the reason that fits it.
+- A summary's strokes are the lead's catches in the piece that have a report, and the piece's other
+  catches are skipped. If there are any strokes, every other oar has a line. Its counts, average,
+  uncertainty and last reason follow from what those reports say, by the rules in NOTES.md, and it's
+  early or late exactly when enough strokes were measured and the average exceeds its uncertainty.
+- A kept piece is too old exactly when the lead's history is full and begins after the piece does.
+- A mark is the time that's read after its request arrives, less the seconds given. No request moves
+  a kept piece's start or stop, and a refused one changes nothing. A piece is forgotten only when a
+  65th is started, and it's the one that was created first.
 - A good echo sets the address that's kept for its sensor, and no other frame does.
-- Each oar's history is bounded, and the server never panics.
+- Each oar's history and the pieces are bounded, and the server never panics.
 
 **Only tested:**
 - Reading frames, so the proofs start from what the parser returns. Also the loop that receives
-  them, that every hello, echo and catch is acted on, and that tokens don't repeat.
-- The wording of probes, receipts, a report's heading and the reasons for refusals, the figures in
-  those reasons, and the order of a report's lines.
+  them, that every hello, echo, catch, start and stop is acted on, and that tokens don't repeat.
+- The wording of probes, receipts, headings, the replies to `start` and `stop` and the reasons for
+  refusals, the figures in all of those, and the order of a report's or a summary's lines.
 - When probes are sent and when they stop, and that they go to the address that's kept.
 - The options, that the drift rate in use is the coach's, and the exit codes.
 - That once a probe has shown a clock's jump, no recent catch that it mistimed stands. Until then a
@@ -102,4 +150,5 @@ are taken to be exact in whole microseconds.
   sensor restarts first, or if the catch is by then older than all the kept probes. NOTES.md gives the
   limit for a clock that's set back by more than a minute.
 - Whole outings, checked against the true times, with lost, repeated and reordered frames and
-  restarts. The built server is also run with 16 oars and full histories.
+  restarts. The built server is also run with 16 oars and full histories, where a summary takes
+  about 10 ms.
