@@ -168,6 +168,8 @@ pub fn Crew.report(self, lead: OarNumber, back: Size) -> Report fails NoReport {
 }
 
 fn Crew.others(self, lead: OarNumber) -> List<OarNumber> {
+  claim every number: OarNumber { result.has(number) == (number != lead and @oars.has(number)) }
+
   @oars.keys().filter(number => number != lead).sorted()
 }
 
