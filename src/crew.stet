@@ -168,7 +168,8 @@ pub fn Crew.report(self, lead: OarNumber, back: Size) -> Report fails NoReport {
 }
 
 fn Crew.others(self, lead: OarNumber) -> List<OarNumber> {
-  claim every number: OarNumber { result.has(number) == (number != lead and @oars.has(number)) }
+  claim every number in result { number != lead and @oars.has(number) }
+  claim every number, _ in @oars { number == lead or result.has(number) }
 
   @oars.keys().filter(number => number != lead).sorted()
 }
