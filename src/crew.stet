@@ -218,15 +218,19 @@ spec fn allows_lags(oar: Oar, strokes: [Catch], lags: [Int]) -> Bool {
   }
 }
 
-// Whether each row's average is true of the measured strokes, whenever their catches really were.
-pub spec fn Crew.bears_out_averages(self, found: Summary, lead: OarNumber, piece: Piece) -> Bool {
-  strokes = @strokes(lead, piece)
-  every row in found.rows {
-    @oars.get(row.oar) is some(oar) and every lags: List<Int> {
-      if allows_lags(oar, strokes, lags) {
-        row.tally.average.is_true_of(lags.sum(), strokes.size - row.tally.counts.unmeasured)
-      }
+// Whether the average is true of the measured strokes, whenever their catches really were.
+spec fn is_borne_out_on_average(found: Tally, oar: Oar, strokes: [Catch]) -> Bool {
+  opaque
+  every lags: List<Int> {
+    if allows_lags(oar, strokes, lags) {
+      found.average.is_true_of(lags.sum(), strokes.size - found.counts.unmeasured)
     }
+  }
+}
+
+pub spec fn Crew.bears_out_averages(self, found: Summary, lead: OarNumber, piece: Piece) -> Bool {
+  every row in found.rows {
+    @oars.has(row.oar) and is_borne_out_on_average(row.tally, @oars[row.oar], @strokes(lead, piece))
   }
 }
 
@@ -269,14 +273,8 @@ pub fn Crew.summary(self, lead: OarNumber, piece: Piece) -> Summary? {
     SummaryRow { oar: number, tally: tally_on(@oars[number], strokes) }
   })
 
-  prove every row in rows {
-    every lags: List<Int> {
-      if allows_lags(@oars[row.oar], strokes, lags) {
-        row.tally.average.is_true_of(lags.sum(), strokes.size - row.tally.counts.unmeasured)
-      }
-    }
-  } by {
-    average_is_borne_out(row.tally, leader, @oars[row.oar], strokes, lags)
+  prove every row in rows { is_borne_out_on_average(row.tally, @oars[row.oar], strokes) } by {
+    average_is_borne_out(row.tally, leader, @oars[row.oar], strokes)
   }
 
   Summary { strokes: strokes.size, skipped, rows }
@@ -303,19 +301,25 @@ fn tally_on(oar: Oar, strokes: [Catch]) -> Tally {
   found
 }
 
-proof fn average_is_borne_out(found: Tally, leader: Oar, oar: Oar, strokes: [Catch], lags: [Int]) {
+proof fn average_is_borne_out(found: Tally, leader: Oar, oar: Oar, strokes: [Catch]) {
   require leader.drift == oar.drift, every lead in strokes { leader.catches.has(lead) }
-  require found.sums_up(verdicts_on(oar, strokes)), allows_lags(oar, strokes, lags)
-  claim found.average.is_true_of(lags.sum(), strokes.size - found.counts.unmeasured)
+  require found.sums_up(verdicts_on(oar, strokes))
+  claim is_borne_out_on_average(found, oar, strokes)
 
   verdicts = verdicts_on(oar, strokes)
-  prove every i in 0..lags.size {
-    if verdicts[i].gap() is some(gap) { (lags[i] - gap.difference).abs() <= gap.uncertainty }
+  prove every lags: List<Int> {
+    if allows_lags(oar, strokes, lags) {
+      found.average.is_true_of(lags.sum(), strokes.size - found.counts.unmeasured)
+    }
   } by {
-    lag_is_covered(leader, oar, strokes[i], lags[i])
-  }
+    prove every i in 0..lags.size {
+      if verdicts[i].gap() is some(gap) { (lags[i] - gap.difference).abs() <= gap.uncertainty }
+    } by {
+      lag_is_covered(leader, oar, strokes[i], lags[i])
+    }
 
-  tally.is_fair(found, verdicts, lags)
+    tally.is_fair(found, verdicts, lags)
+  }
 }
 
 proof fn lag_is_covered(leader: Oar, oar: Oar, lead: Catch, lag: Int) {
