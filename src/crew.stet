@@ -292,6 +292,8 @@ fn tally_on(oar: Oar, strokes: [Catch]) -> Tally {
   }
 
   found = tally.sum_up(verdicts)
+
+  // These verdicts differ from the reports' only in why some strokes are unmeasured.
   spec exact = verdicts_on(oar, strokes)
   prove every i in 0..strokes.size {
     verdicts[i] == exact[i] or not (verdicts[i].has_figures() or exact[i].has_figures())
