@@ -17,6 +17,8 @@ None.
    amount shown, give or take the uncertainty shown.
 8. A summary and the reports on its strokes never disagree.
 9. No repeated request moves a kept piece's start or stop.
+10. `call` and `report`, given the same oar and number, speak of the same stroke.
+11. Asking for a `call` changes nothing.
 
 ## Other rules
 
@@ -50,6 +52,19 @@ None.
 - Only the lead's history makes a piece too old. A stroke that has left another rower's history is
   unmeasured for that rower, as it is in `report`.
 
+### Calls
+
+- By rules 1 and 2, a rower is named first or last in when their catch is ahead of, or behind, each
+  other rower's by more than those two catches' uncertainties added together. The lead's uncertainty
+  isn't added when two other rowers are compared. Each line is decided by itself.
+- A rower whom `report` refuses with `no catch in this stroke` or `sensor isn't synchronized` has no
+  catch that counts, and is left out. So a name can change when a late catch arrives.
+- A rower with several catches in the stroke, or only ones that may be from another stroke, is never
+  named, but isn't left out. A line is refused if any of those catches could change its name.
+- If any such catch, or a rower's only one, was withdrawn for a clock fault, both lines are refused,
+  since it could have been at any time.
+- The lead is named only if another rower's catch is certainly in the stroke.
+
 ### Sensors, reports and the server
 
 - A catch is timed once, when it arrives, by whichever of its boot's probes leaves it least
@@ -74,6 +89,6 @@ None.
 - Strokes are counted back through the lead's catches that have arrived, so a lost one isn't counted.
 - A report's heading gives the stroke's estimated age, which can be below zero by up to the lead's
   uncertainty.
-- A malformed `report`, `start`, `stop` or `summary` gets its usage line. Any other malformed
-  datagram gets no reply, and nor does one that's oversized or isn't UTF-8.
+- A malformed `report`, `call`, `start`, `stop` or `summary` gets its usage line. Any other
+  malformed datagram gets no reply, and nor does one that's oversized or isn't UTF-8.
 - The server exits with 2 for a bad option, 1 if it can't use the socket, and 0 on SIGTERM.
