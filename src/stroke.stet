@@ -145,6 +145,16 @@ pub fn compare(lead: Estimate, catches: [Catch]) -> Verdict {
   }
 }
 
+// Returns the catches that are certainly in the lead's stroke.
+pub fn surely_paired(lead: Estimate, catches: [Catch]) -> List<Catch> {
+  catches.filter(caught => gap_between(lead, caught.time).is_surely_under(shortest_stroke / 2))
+}
+
+// Returns the catches that aren't certainly outside it.
+pub fn possibly_paired(lead: Estimate, catches: [Catch]) -> List<Catch> {
+  catches.filter(caught => gap_between(lead, caught.time).may_be_under(shortest_stroke / 2))
+}
+
 // Like `compare`, but only looks at the catches that could be paired with the lead's. So it
 // measures the same strokes in the same way, but may give another reason for one that it can't
 // measure.
