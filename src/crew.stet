@@ -1,4 +1,5 @@
 // Every oar that the server has heard from.
+import ./call { Pick }
 import ./clock { Drift, Estimate, Reading, ServerTime }
 import ./oar { Catch, Oar, Probe, Receipt, Token, max_catches }
 import ./piece { Piece }
@@ -14,6 +15,9 @@ pub data Report { time: Estimate, rows: List<Row> }
 pub data Row { oar: OarNumber, verdict: Verdict }
 
 pub type NoReport = no_such_stroke | clock_fault | crowded
+
+// Who was first in and who was last, on the stroke that the lead began at `time`.
+pub data Call { time: Estimate, first: Pick, last: Pick }
 
 // How each of the other oars did over a piece. There are no rows if there were no strokes.
 pub data Summary { strokes: Size, skipped: Size, rows: List<SummaryRow> }
@@ -155,16 +159,32 @@ pub fn Crew.report(self, lead: OarNumber, back: Size) -> Report fails NoReport {
     }
   }
 
-  catches = @oars.get(lead)?.catches else fail NoReport.no_such_stroke
-  caught = catches.get(catches.size - 1 - back) else fail NoReport.no_such_stroke
-  if caught.is_discredited { fail NoReport.clock_fault }
-  if stroke.is_crowded(caught, catches) { fail NoReport.crowded }
-
+  caught = @lead_catch(lead, back)
   rows = @others(lead).map(number => {
     Row { oar: number, verdict: verdict_on(@oars[number], caught.time) }
   })
 
   Report { time: caught.time, rows }
+}
+
+// Names who was first in and who was last, on the stroke that `report` would be about.
+pub fn Crew.call(self, lead: OarNumber, back: Size) -> Call fails NoReport {
+  time = @lead_catch(lead, back).time
+  others = @others(lead).flat_map(number => call.entries(number, time, @oars[number].catches))
+  Call {
+    time,
+    first: call.pick(:first, lead, time, others),
+    last: call.pick(:last, lead, time, others),
+  }
+}
+
+// Returns the catch that's `back` before the lead's latest, if others can be compared with it.
+fn Crew.lead_catch(self, lead: OarNumber, back: Size) -> Catch fails NoReport {
+  catches = @oars.get(lead)?.catches else fail NoReport.no_such_stroke
+  caught = catches.get(catches.size - 1 - back) else fail NoReport.no_such_stroke
+  if caught.is_discredited { fail NoReport.clock_fault }
+  if stroke.is_crowded(caught, catches) { fail NoReport.crowded }
+  caught
 }
 
 fn Crew.others(self, lead: OarNumber) -> List<OarNumber> {

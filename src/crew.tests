@@ -1,5 +1,5 @@
 // Rows a crew over a network that loses, repeats and reorders frames, with sensors that drift and
-// restart, and checks every report and summary against what really happened.
+// restart, and checks every report, call and summary against what really happened.
 import random { Rng }
 import ./stroke { Gap, Refusal }
 import ./tally { Average, Counts }
@@ -29,9 +29,11 @@ type Outing {
   crew: Crew = Crew(drift),
   agenda: Map<Int, List<(OarNumber, Event)>> = Map(),  // by millisecond
   sensors: Map<OarNumber, Sensor> = Map(),
-  true_times: Map<(OarNumber, Int), Int> = Map(),  // by oar and stroke
+  true_times: Map<(OarNumber, Int), Int> = Map(),    // by oar and stroke
+  readings: Map<(OarNumber, Int), Reading> = Map(),  // likewise
   lead_strokes: Map<Reading, Int> = Map(),
   verdicts: Int = 0,
+  names: Int = 0,
 }
 
 fn Outing.plan(edit self, ms: Int, oar: OarNumber, event: Event) {
@@ -63,6 +65,7 @@ fn Outing.handle(edit self, ms: Int, oar: OarNumber, event: Event) {
     :echo_arrives(token, answer) => _ = @crew.record_echo(oar, token, answer, now)
     :blade_enters(index) => {
       @true_times[(oar, index)] = now
+      @readings[(oar, index)] = reading
       if oar == lead { @lead_strokes[reading] = index }
       @transmit(ms, oar, :catch_arrives(reading))
     }
@@ -79,6 +82,7 @@ fn Outing.check_reports(edit self) {
   readings = catches.map(caught => caught.reading)
   for back, reading in readings.reversed() {
     index = @lead_strokes[reading]
+    @check_call(back, index)
     for row in @crew.report(lead, back).rows {
       match row.verdict {
         :early(gap) | :late(gap) | :refused(:too_close(gap)) => {
@@ -89,6 +93,24 @@ fn Outing.check_reports(edit self) {
           if row.verdict is not :refused(_) { @verdicts += 1 }
         }
         :refused(why) => expect why is :no_catch | :unsynchronized | :unsure_of_stroke(_)
+      }
+    }
+  }
+}
+
+// Whoever is named really beat every other rower whose catch in that stroke has been counted.
+fn Outing.check_call(edit self, back: Size, index: Int) {
+  found = @crew.call(lead, back)
+  for (pick, sign) in [(found.first, 1), (found.last, -1)] {
+    :named(named) = pick else continue
+    @names += 1
+    for number, oar in @crew.oars {
+      reading = @readings.get((number, index)) else continue
+      is_counted = oar.catches.any(caught => caught.reading == reading)
+      if number == named {
+        expect is_counted
+      } else if is_counted {
+        expect sign * @true_times[(named, index)] < sign * @true_times[(number, index)]
       }
     }
   }
@@ -151,12 +173,13 @@ fn row_outing(seed: Int) -> Outing {
   outing
 }
 
-test "on a bad network, every report is true of the stroke that it's about" (seed: u32) {
+test "on a bad network, every report and call is true of the stroke that it's about" (seed: u32) {
   _ = row_outing(seed)
 }
 
-test "on a bad network, the coach still gets verdicts" {
-  expect row_outing(each(0..5)).verdicts > 0
+test "on a bad network, the coach still gets verdicts and names" {
+  outing = row_outing(each(0..5))
+  expect outing.verdicts > 0 and outing.names > 0
 }
 
 // Pieces of every length from two seconds to the whole outing.
@@ -269,6 +292,42 @@ test "whatever the sensors do, a summary agrees with the reports on its strokes"
     for stop in [none, some(start + near_quarter(edit rng, 20))] {
       piece = Piece { name: "a", start, stop }
       expect crew.summary(leader, piece) == summary_by_hand(crew, leader, piece)
+    }
+  }
+}
+
+test "whatever the sensors do, a call agrees with the report on its stroke" (seed: u32) {
+  var rng = random.new(seed)
+  crew = faulty_crew(edit rng)
+  for leader in 1..=oars {
+    for back in 0..20 {
+      report = crew.report(leader, back) catch reason {
+        expect crew.call(leader, back) fails reason
+        continue
+      }
+
+      found = crew.call(leader, back)
+      expect found.time == report.time
+
+      is_alone = report.rows.all(row => row.verdict is :refused(:no_catch | :unsynchronized))
+      for pick in [found.first, found.last] { expect (pick == :no_other_catch) == is_alone }
+      if found.first is :named(named) and named != leader {
+        expect report.rows.any(row => row.oar == named and row.verdict is :early(_))
+      }
+
+      if found.last is :named(named) and named != leader {
+        expect report.rows.any(row => row.oar == named and row.verdict is :late(_))
+      }
+
+      for row in report.rows {
+        if row.verdict is :early(_) | :refused(:too_close(_) | :clock_fault) {
+          expect found.first != :named(leader)
+        }
+
+        if row.verdict is :late(_) | :refused(:too_close(_) | :clock_fault) {
+          expect found.last != :named(leader)
+        }
+      }
     }
   }
 }
