@@ -591,3 +591,146 @@ test "a summary skips the catches that have no report" {
     expect send("coach", "summary 8 a") == "piece a of oar 8, running, strokes 0, skipped 5\n"
   })
 }
+
+// Rows the given number of strokes, 2 s apart, with just the lead, and returns their times.
+fn row_strokes(lead: Sensor, count: Int) -> List<Int> {
+  first = Clock.monotonic_micros() + 1_000_000
+  times = List.filled_by(count, index => first + index * 2_000_000)
+  wait(2s * count)
+  for time in times { lead.row(time) }
+  times
+}
+
+// The lines of a call that follow its heading.
+fn call(query: Str) -> List<Text> { report(query) }
+
+test "a call names who was first in and who was last, under the report's heading" {
+  with_server(drift_ppm: "0", () => {
+    crew = [8, 1, 2, 3].map(oar => synchronized(oar))
+    time = Clock.monotonic_micros()
+    wait(100ms)
+    for index, offset in [0, -40, 55, 20] { crew[index].follow([time], [offset]) }
+
+    // The request takes 2 ms to arrive.
+    wait(1us * (time + 410_000 - Clock.monotonic_micros()))
+    expect send("coach", "call 8") == """
+      stroke of oar 8, 0 back, 0.412 s ago
+      first in: oar 1
+      last in: oar 2
+
+      """
+  })
+}
+
+test "a call can name the lead, and be about an earlier stroke" {
+  with_server(drift_ppm: "0", () => {
+    rowers = [1, 2, 3].map(oar => synchronized(oar))
+    times = row_strokes(synchronized(8), 2)
+    for index, offset in [30, 90, 60] { rowers[index].follow(times, [offset, -offset]) }
+    expect call("call 8") == ["first in: oar 2", "last in: oar 8"]
+    expect call("call 8 1") == ["first in: oar 8", "last in: oar 2"]
+    expect send("coach", "call 8 1").starts_with("stroke of oar 8, 1 back, ")
+  })
+}
+
+test "a call uses the catches that have arrived by the time that it's asked" {
+  with_server(drift_ppm: "0", () => {
+    rowers = [1, 2, 3].map(oar => synchronized(oar))
+    times = row_strokes(synchronized(8), 1)
+    rowers[1].follow(times, [35])
+    rowers[2].follow(times, [-30])
+    expect call("call 8") == ["first in: oar 3", "last in: oar 2"]
+
+    for _ in 0..2 { rowers[0].follow(times, [-70]) }
+    expect call("call 8") == ["first in: oar 1", "last in: oar 2"]
+  })
+}
+
+test "a call names nobody if only the lead has a catch" {
+  with_server(drift_ppm: "0", () => {
+    rowers = [1, 2].map(oar => synchronized(oar))
+    times = row_strokes(synchronized(8), 2)
+    for rower in rowers { rower.follow(times, [30]) }
+    expect call("call 8") == [
+      "first in: refused: no other catch in this stroke",
+      "last in: refused: no other catch in this stroke",
+    ]
+  })
+}
+
+test "a call is refused whole when its report would be, in the same words" {
+  with_server(drift_ppm: "0", () => {
+    lead = synchronized(8)
+    times = row_strokes(lead, 1)
+    expect send("coach", "call 8 1") == "refused: oar 8 has no stroke 1 back\n"
+    expect send("coach", "call 9") == "refused: oar 9 has no stroke 0 back\n"
+
+    lead.follow(times, [300])
+    expect send("coach", "call 8") == "refused: oar 8 has two catches less than a second apart\n"
+
+    jumped = Sensor { oar: 8, jump: 100_000 }
+    jumped.skip_probes()
+    jumped.synchronize()
+    expect send("coach", "call 8")
+      == "refused: oar 8's clock moved by more than the drift rate allows\n"
+  })
+}
+
+test "a malformed call gets its usage line" {
+  with_server(() => {
+    for request in ["call", "call 17", "call 8 -1", "call 8 0 0"] {
+      expect send("coach", request) == "error: usage: call OAR [STROKES_BACK]\n"
+    }
+  })
+}
+
+test "a call says why it can't name a rower" {
+  with_server(drift_ppm: "0", () => {
+    rowers = [1, 2].map(oar => synchronized(oar))
+    times = row_strokes(synchronized(8), 2)
+    rowers[0].follow(times, [-40, -40])
+    rowers[1].follow(times, [-44, 499])
+    expect call("call 8 1")
+      == ["first in: refused: too close for the clocks to tell", "last in: oar 8"]
+    expect call("call 8")
+      == ["first in: oar 1", "last in: refused: can't tell which stroke oar 2's catch is in"]
+
+    rowers[1].follow(times, [-20])
+    expect call("call 8 1")
+      == ["first in: refused: oar 2 has several catches in this stroke", "last in: oar 8"]
+
+    jumped = Sensor { oar: 1, jump: 100_000 }
+    jumped.skip_probes()
+    jumped.synchronize()
+    why = "refused: oar 1's clock moved by more than the drift rate allows"
+    expect call("call 8") == ["first in: {why}", "last in: {why}"]
+  })
+}
+
+test "a call leaves out a restarted sensor until it's synchronized" {
+  with_server(drift_ppm: "0", () => {
+    rowers = [1, 2].map(oar => synchronized(oar))
+    times = row_strokes(synchronized(8), 1)
+    rowers[1].follow(times, [35])
+    restarted = Sensor { oar: 1, boot: 2, address: 2 }
+    reading = times[0] - 70_000 + restarted.clock() - Clock.monotonic_micros()
+    expect restarted.send_catch(reading).ends_with("unsynchronized\n")
+    expect call("call 8") == ["first in: oar 8", "last in: oar 2"]
+
+    restarted.synchronize()
+    expect restarted.send_catch(reading).starts_with("ack ")
+    expect call("call 8") == ["first in: oar 1", "last in: oar 2"]
+  })
+}
+
+test "coaches who call at the same time get the same names, and change no report" {
+  with_server(drift_ppm: "0", () => {
+    rower = synchronized(1)
+    rower.follow(row_strokes(synchronized(8), 1), [30])
+    before = report("report 8")
+    replies = tasks.map_index(4, index => send("coach-{index}", "call 8", 1s))
+    expect replies.all(reply => reply.ends_with(" ago\nfirst in: oar 8\nlast in: oar 1\n"))
+    expect send("coach", "call 9") == "refused: oar 9 has no stroke 0 back\n"
+    expect report("report 8") == before
+  })
+}

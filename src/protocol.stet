@@ -1,5 +1,6 @@
 // The frames on the wire. Each is one datagram of text, and README.md lists them.
-import ./clock { Reading, SensorTime, ServerTime }
+import ./call { Pick }
+import ./clock { Estimate, Reading, SensorTime, ServerTime }
 import ./crew { Crew, NoReport, OarNumber, Report, Row, Summary, SummaryRow }
 import ./oar { Receipt, Token }
 import ./piece { Name, Piece, Pieces, SecondsAgo }
@@ -13,6 +14,7 @@ pub type Request =
   | echo(oar: OarNumber, reading: Reading, token: Token)
   | caught(oar: OarNumber, reading: Reading)
   | report(lead: OarNumber, back: Size)
+  | call(lead: OarNumber, back: Size)
   | start(name: Name, ago: SecondsAgo)
   | stop(name: Name, ago: SecondsAgo)
   | summary(lead: OarNumber, name: Name)
@@ -21,6 +23,7 @@ pub type Request =
 // What the coach can ask.
 pub table Command | form: Str {
   report          | "report OAR [STROKES_BACK]"
+  call            | "call OAR [STROKES_BACK]"
   start           | "start PIECE [SECONDS_AGO]"
   stop            | "stop PIECE [SECONDS_AGO]"
   summary         | "summary OAR PIECE"
@@ -35,6 +38,8 @@ pub fn parse(datagram: [u8]) -> Request? {
     ["catch", oar, boot, time] => :caught(try parse_oar(oar), try parse_reading(boot, time))
     ["report", lead] => parse_report(lead, "0") else :malformed(:report)
     ["report", lead, back] => parse_report(lead, back) else :malformed(:report)
+    ["call", lead] => parse_call(lead, "0") else :malformed(:call)
+    ["call", lead, back] => parse_call(lead, back) else :malformed(:call)
     ["start", name] => parse_start(name, "0") else :malformed(:start)
     ["start", name, ago] => parse_start(name, ago) else :malformed(:start)
     ["stop", name] => parse_stop(name, "0") else :malformed(:stop)
@@ -46,8 +51,10 @@ pub fn parse(datagram: [u8]) -> Request? {
 }
 
 fn parse_report(lead: Str, back: Str) -> Request? {
-  :report(try parse_oar(lead), try Size.of(try back.parse_digits(10)))
+  :report(try parse_oar(lead), try parse_back(back))
 }
+
+fn parse_call(lead: Str, back: Str) -> Request? { :call(try parse_oar(lead), try parse_back(back)) }
 
 fn parse_start(name: Str, ago: Str) -> Request? { :start(try Name.of(name), try parse_ago(ago)) }
 
@@ -56,6 +63,8 @@ fn parse_stop(name: Str, ago: Str) -> Request? { :stop(try Name.of(name), try pa
 fn parse_summary(lead: Str, name: Str) -> Request? {
   :summary(try parse_oar(lead), try Name.of(name))
 }
+
+fn parse_back(word: Str) -> Size? { Size.of(try word.parse_digits(10)) }
 
 fn parse_ago(word: Str) -> SecondsAgo? { SecondsAgo.of(try word.parse_digits(10)) }
 
@@ -140,7 +149,7 @@ spec fn figures(micros: Int, uncertainty: Int) -> [u8] {
 fn report(lead: OarNumber, back: Size, found: Report, now: ServerTime) -> Text {
   claim shows_rows(result, found.rows)
 
-  var text = "stroke of oar {lead}, {back} back, {seconds(now - found.time.at)} ago\n"
+  var text = "{heading(lead, back, found.time, now)}\n"
   for at, row in found.rows {
     invariant shows_rows(text, found.rows[..at])
 
@@ -150,6 +159,10 @@ fn report(lead: OarNumber, back: Size, found: Report, now: ServerTime) -> Text {
   }
 
   text
+}
+
+fn heading(lead: OarNumber, back: Size, time: Estimate, now: ServerTime) -> Text {
+  "stroke of oar {lead}, {back} back, {seconds(now - time.at)} ago"
 }
 
 proof fn add_line(text: [u8], line: [u8]) {
@@ -170,6 +183,26 @@ fn no_report(lead: OarNumber, back: Size, reason: NoReport) -> Text {
     :no_such_stroke => "refused: oar {lead} has no stroke {back} back\n"
     :clock_fault => "refused: oar {lead}'s clock moved by more than the drift rate allows\n"
     :crowded => "refused: oar {lead} has two catches less than a second apart\n"
+  }
+}
+
+// The reply to the coach's `call LEAD BACK`.
+pub fn call_out(crew: Crew, lead: OarNumber, back: Size, now: ServerTime) -> Text {
+  found = crew.call(lead, back) catch reason { return no_report(lead, back, reason) }
+  first = describe_pick(found.first)
+  last = describe_pick(found.last)
+  "{heading(lead, back, found.time, now)}\nfirst in: {first}\nlast in: {last}\n"
+}
+
+fn describe_pick(pick: Pick) -> Text {
+  match pick {
+    :named(oar) => "oar {oar}"
+    :no_other_catch => "refused: no other catch in this stroke"
+    :too_close => "refused: too close for the clocks to tell"
+    :in_doubt(oar, :several_catches) => "refused: oar {oar} has several catches in this stroke"
+    :in_doubt(oar, :unsure_of_stroke) => "refused: can't tell which stroke oar {oar}'s catch is in"
+    :in_doubt(oar, :clock_fault) =>
+      "refused: oar {oar}'s clock moved by more than the drift rate allows"
   }
 }
 

@@ -9,6 +9,9 @@ expect parse("catch 2 7 1500") == :caught(2, Reading { boot: 7, micros: 1500 })
 expect parse("report 8") == :report(8, 0)
 expect parse("report 8 12\n") == :report(8, 12)
 expect parse(each("report", "report 17", "report 8 -1", "report 8 1 1")) == :malformed(:report)
+expect parse("call 8") == :call(8, 0)
+expect parse("call 16 12\r\n") == :call(16, 12)
+expect parse(each("call 0", "call eight", "call 8 1.5", "call 8 {1 << 57}")) == :malformed(:call)
 expect parse(each("start a", "start a 0\n")) == :start("a", 0)
 expect parse("start 0123456789-abcdefxyz 86400") == :start("0123456789-abcdefxyz", 86_400)
 expect parse("stop 30") == :stop("30", 0)
@@ -95,6 +98,7 @@ test "no reply is itself a request, so two servers can't keep each other talking
   expect parse(each(probe(1), usage(each(Command.all)), report(1, 0, found, 0))) is none
   expect parse(receipt(reading, each(Receipt.all))) is none
   expect parse(no_report(1, 0, each(NoReport.all))) is none
+  expect parse(call_out(crew_after(1, 5_000_000), 8, 0, 5_000_000)) is none
 
   var pieces = Pieces()
   expect parse(start(edit pieces, "a", 0, 0)) is none

@@ -130,6 +130,7 @@ fn Server.handle(edit self, datagram: [u8], sender: net.Peer) {
       @send(sender, protocol.receipt(reading, receipt))
     }
     :report(lead, back) => @send(sender, protocol.answer(@crew, lead, back, now))
+    :call(lead, back) => @send(sender, protocol.call_out(@crew, lead, back, now))
     :start(name, ago) => {
       reply = protocol.start(edit @pieces, name, ago, now)
       @send(sender, reply)

@@ -81,6 +81,24 @@ fn check_report(coach: net.Socket, back: Int) {
   for oar in 1..lead { check_row(oar, lines[oar]) }
 }
 
+// Five rowers tie for first and five for last, so nobody can be named.
+fn check_call(coach: net.Socket, back: Int) {
+  call = ask(coach, "call {lead} {back}")
+  why = "refused: too close for the clocks to tell"
+  is_right = call.starts_with("stroke of oar {lead}, {back} back, ")
+    and call.cut('\n').1 == "first in: {why}\nlast in: {why}\n"
+  if not is_right { panic("both ends were tied, but the call says {call}") }
+}
+
+// Rows one more stroke, in which each oar is 25 ms behind the one before it.
+fn check_ripple(coach: net.Socket, port: net.Port, time: Int) {
+  for oar in 1..=oars { send_catch(connect(port), oar, time - (lead - oar) * 25_000) }
+  call = ask(coach, "call {lead}")
+  if call.cut('\n').1 != "first in: oar 1\nlast in: oar {lead}\n" {
+    panic("the oars went in by number, but the call says {call}")
+  }
+}
+
 fn ask(coach: net.Socket, request: Str) -> Text {
   send(coach, request)
   receive(coach)
@@ -141,7 +159,10 @@ fn main() {
 
   coach = connect(port)
   send(coach, "x".repeat(65_000))  // This is too long, and gets no reply.
-  for back in 0..kept { check_report(coach, back) }
+  for back in 0..kept {
+    check_report(coach, back)
+    check_call(coach, back)
+  }
 
   send(coach, "report {lead} {kept}")
   if receive(coach) != "refused: oar {lead} has no stroke {kept} back\n" {
@@ -149,5 +170,6 @@ fn main() {
   }
 
   check_pieces(coach, oldest: first_stroke + (strokes - kept) * period)
+  check_ripple(coach, port, time: first_stroke + strokes * period)
   if exec.stop(server, :term, 10s) is not :exited(0) { panic("the server didn't stop cleanly") }
 }
