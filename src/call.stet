@@ -12,9 +12,42 @@ pub type Doubt = several_catches | unsure_of_stroke | clock_fault
 
 pub type Pick = named(OarNumber) | no_other_catch | too_close | in_doubt(OarNumber, Doubt)
 
+// Whether `caught` could be the catch in the lead's stroke of a rower who has these `catches`.
+pub spec fn is_in_running(lead: Estimate, catches: [Catch], caught: Catch) -> Bool {
+  stroke.is_clearly_paired(lead, caught.time)
+    or (stroke.may_be_paired(lead, caught.time)
+      and not catches.any(other => stroke.is_clearly_paired(lead, other.time)))
+}
+
 // Returns an entry for each of a rower's `catches` that could be their catch in the lead's stroke.
 // As in a report, a catch that's certainly in the stroke rules out those that only may be.
 pub fn entries(oar: OarNumber, lead: Estimate, catches: [Catch]) -> List<Entry> {
+  claim every caught in catches {
+    if is_in_running(lead, catches, caught) {
+      any entry in result {
+        entry.time == caught.time and (entry.doubt == :clock_fault) == caught.is_discredited
+      }
+    }
+  }
+
+  claim every entry in result {
+    entry.oar == oar and any caught in catches {
+      is_in_running(lead, catches, caught)
+        and entry.time == caught.time
+        and (entry.doubt == :clock_fault) == caught.is_discredited
+    }
+  }
+
+  // There's no doubt about just those rowers whom a report measures.
+  spec verdict = stroke.compare(lead, catches)
+  claim result.is_empty() == (verdict == :refused(:no_catch))
+  claim every entry in result { (entry.doubt is none) == verdict.has_figures() }
+  claim if verdict.has_figures() { result.size == 1 }
+  claim every entry in result {
+    entry.doubt == :clock_fault
+      or (entry.doubt == :unsure_of_stroke) == (verdict is :refused(:unsure_of_stroke(_)))
+  }
+
   paired = stroke.surely_paired(lead, catches)
   possible = if paired.is_empty() { stroke.possibly_paired(lead, catches) } else { copy paired }
   possible.map(caught => Entry { oar, time: caught.time, doubt: doubt_about(caught, paired.size) })
@@ -41,8 +74,52 @@ fn End.is_contested(self, time: Estimate, rival: Entry) -> Bool {
     or @rank(rival.time) - @rank(time) <= rival.time.uncertainty + time.uncertainty
 }
 
+// Whether `time` is nearer to this end of the stroke than `other` is.
+pub spec fn End.favors(self, time: Int, other: Int) -> Bool {
+  if self is :first { time < other } else { time > other }
+}
+
+// Whether that's so wherever the two really were within their estimates.
+pub spec fn End.surely_favors(self, time: Estimate, other: Estimate) -> Bool {
+  match self {
+    :first => time.at + time.uncertainty < other.at - other.uncertainty
+    :last => time.at - time.uncertainty > other.at + other.uncertainty
+  }
+}
+
+pub spec fn End.is_taken_by(self, entry: Entry, everyone: [Entry]) -> Bool {
+  entry.doubt is none and every rival in everyone {
+    rival.oar == entry.oar
+      or (rival.doubt != :clock_fault and @surely_favors(entry.time, rival.time))
+  }
+}
+
 // Picks the rower who was at this end of the stroke, given the other rowers' entries.
 pub fn pick(end: End, lead: OarNumber, lead_time: Estimate, others: [Entry]) -> Pick {
+  // A rower whose catch isn't in doubt has no other entry.
+  proved require every entry in others {
+    entry.oar != lead and every other in others {
+      if entry.doubt is none and other.oar == entry.oar { other == entry }
+    }
+  }
+
+  spec field = [Entry { oar: lead, time: lead_time }] + others
+  claim if result is :named(oar) {
+    any entry in field { entry.oar == oar and end.is_taken_by(entry, field) }
+  }
+
+  // The coach is told whenever the clocks can tell, if the lead certainly had company.
+  spec has_company = others.any(entry => entry.doubt != :unsure_of_stroke)
+  claim if result is :named(_) { has_company }
+  claim every entry in field {
+    if has_company and end.is_taken_by(entry, field) { result == :named(entry.oar) }
+  }
+
+  claim (result == :no_other_catch) == others.is_empty()
+  claim if result is :in_doubt(oar, doubt) {
+    any entry in others { entry.oar == oar and entry.doubt == doubt }
+  }
+
   other = others.first() else return :no_other_catch
 
   // The lead may be alone in this stroke, and mustn't be ranked against another stroke's catches.

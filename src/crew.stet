@@ -1,5 +1,5 @@
 // Every oar that the server has heard from.
-import ./call { Pick }
+import ./call { End, Entry, Pick }
 import ./clock { Drift, Estimate, Reading, ServerTime }
 import ./oar { Catch, Oar, Probe, Receipt, Token, max_catches }
 import ./piece { Piece }
@@ -167,15 +167,233 @@ pub fn Crew.report(self, lead: OarNumber, back: Size) -> Report fails NoReport {
   Report { time: caught.time, rows }
 }
 
+// Whether `caught` is certainly this rower's catch in the stroke that the lead began with `asked`.
+spec fn Crew.is_sure_of(
+  self,
+  lead: OarNumber,
+  asked: Catch,
+  number: OarNumber,
+  caught: Catch,
+) -> Bool {
+  if number == lead { return caught == asked }
+  @oars.get(number) is some(oar)
+    and oar.catches.has(caught)
+    and stroke.is_clearly_paired(asked.time, caught.time)
+    and stroke.compare(asked.time, oar.catches).has_figures()
+}
+
+// Whether it could be.
+spec fn Crew.is_in_running(
+  self,
+  lead: OarNumber,
+  asked: Catch,
+  number: OarNumber,
+  caught: Catch,
+) -> Bool {
+  if number == lead { return caught == asked }
+  @oars.get(number) is some(oar)
+    and oar.catches.has(caught)
+    and call.is_in_running(asked.time, oar.catches, caught)
+}
+
+// Whether a rower besides the lead certainly has a catch in that stroke.
+spec fn Crew.has_company(self, lead: OarNumber, asked: Catch) -> Bool {
+  any number, oar in @oars {
+    number != lead
+      and any caught in oar.catches { stroke.is_clearly_paired(asked.time, caught.time) }
+  }
+}
+
+// Whether the clocks are good enough to tell that this catch beat all the other rowers'.
+spec fn Crew.is_clearly_at(
+  self,
+  end: End,
+  lead: OarNumber,
+  asked: Catch,
+  named: OarNumber,
+  caught: Catch,
+) -> Bool {
+  @is_sure_of(lead, asked, named, caught) and every number: OarNumber {
+    every rival: Catch {
+      if number != named and @is_in_running(lead, asked, number, rival) {
+        not rival.is_discredited and end.surely_favors(caught.time, rival.time)
+      }
+    }
+  }
+}
+
+// Whether the pick names a rower exactly when the clocks can tell.
+spec fn Crew.is_due(self, end: End, pick: Pick, lead: OarNumber, asked: Catch) -> Bool {
+  (if pick is :named(named) {
+    @has_company(lead, asked)
+      and any caught: Catch { @is_clearly_at(end, lead, asked, named, caught) }
+  })
+    and every named: OarNumber {
+      every caught: Catch {
+        if @has_company(lead, asked) and @is_clearly_at(end, lead, asked, named, caught) {
+          pick == :named(named)
+        }
+      }
+    }
+}
+
+// Whether `caught` really was nearer to this end than `rival`, whenever the two happened. It
+// doesn't rely on the server's estimates.
+spec fn really_beats(end: End, caught: Catch, rival: Catch, drift: Drift) -> Bool {
+  not caught.is_discredited and not rival.is_discredited and every time: Int {
+    every rival_time: Int {
+      if caught.allows(time, drift) and rival.allows(rival_time, drift) {
+        end.favors(time, rival_time)
+      }
+    }
+  }
+}
+
+// Whether any rower who's named really beat each catch that could be another rower's.
+spec fn Crew.bears_out_pick(self, end: End, pick: Pick, lead: OarNumber, asked: Catch) -> Bool {
+  if pick is :named(named) {
+    any caught: Catch {
+      @is_sure_of(lead, asked, named, caught) and every number: OarNumber {
+        every rival: Catch {
+          if number != named and @is_in_running(lead, asked, number, rival) {
+            really_beats(end, caught, rival, @drift)
+          }
+        }
+      }
+    }
+  }
+}
+
+pub spec fn Crew.bears_out_call(self, found: Call, lead: OarNumber, back: Size) -> Bool {
+  @oars.get(lead) is some(leader)
+    and leader.catches.get(leader.catches.size - 1 - back) is some(asked)
+    and @bears_out_pick(:first, found.first, lead, asked)
+    and @bears_out_pick(:last, found.last, lead, asked)
+}
+
 // Names who was first in and who was last, on the stroke that `report` would be about.
 pub fn Crew.call(self, lead: OarNumber, back: Size) -> Call fails NoReport {
-  time = @lead_catch(lead, back).time
-  others = @others(lead).flat_map(number => call.entries(number, time, @oars[number].catches))
-  Call {
-    time,
-    first: call.pick(:first, lead, time, others),
-    last: call.pick(:last, lead, time, others),
+  // A rower who's named really was first or last in.
+  claim if succeeds { @bears_out_call(result, lead, back) }
+
+  claim if succeeds {
+    @oars.get(lead) is some(leader)
+      and leader.catches.get(leader.catches.size - 1 - back) is some(asked)
+      and @is_due(:first, result.first, lead, asked)
+      and @is_due(:last, result.last, lead, asked)
   }
+
+  asked = @lead_catch(lead, back)
+  first = @pick(:first, lead, asked)
+  last = @pick(:last, lead, asked)
+  proof pick_is_borne_out(self, :first, first, lead, asked)
+  proof pick_is_borne_out(self, :last, last, lead, asked)
+  Call { time: asked.time, first, last }
+}
+
+proof fn pick_is_borne_out(crew: Crew, end: End, pick: Pick, lead: OarNumber, asked: Catch) {
+  require crew.oars.has(lead), crew.oars[lead].catches.has(asked), not asked.is_discredited
+  require crew.is_due(end, pick, lead, asked)
+  claim crew.bears_out_pick(end, pick, lead, asked)
+
+  prove every number: OarNumber {
+    every caught: Catch {
+      if crew.is_in_running(lead, asked, number, caught) {
+        every time: Int {
+          if caught.allows(time, crew.drift) { caught.time.covers(time) }
+        }
+      }
+    }
+  } by {
+    estimates_cover(crew.oar(number))
+  }
+
+  prove every number: OarNumber {
+    every caught: Catch {
+      if crew.is_sure_of(lead, asked, number, caught) {
+        not caught.is_discredited and crew.is_in_running(lead, asked, number, caught)
+      }
+    }
+  }
+}
+
+fn Crew.pick(self, end: End, lead: OarNumber, asked: Catch) -> Pick {
+  proved require not asked.is_discredited
+  claim @is_due(end, result, lead, asked)
+
+  others = @entries(lead, asked.time)
+  spec field = [Entry { oar: lead, time: asked.time }] + others
+  prove every entry in field {
+    any caught: Catch {
+      @is_in_running(lead, asked, entry.oar, caught)
+        and entry.time == caught.time
+        and (entry.doubt == :clock_fault) == caught.is_discredited
+        and (entry.doubt is none) == @is_sure_of(lead, asked, entry.oar, caught)
+    }
+  }
+
+  prove every number: OarNumber {
+    every caught: Catch {
+      if @is_in_running(lead, asked, number, caught) {
+        any entry in field {
+          entry.oar == number
+            and entry.time == caught.time
+            and (entry.doubt == :clock_fault) == caught.is_discredited
+            and (entry.doubt is none) == @is_sure_of(lead, asked, number, caught)
+        }
+      }
+    }
+  }
+
+  prove if @has_company(lead, asked) { others.any(entry => entry.doubt != :unsure_of_stroke) }
+  prove every entry in others {
+    entry.doubt == :unsure_of_stroke or entry.doubt == :clock_fault or @has_company(lead, asked)
+  }
+
+  prove every entry in field {
+    if end.is_taken_by(entry, field) {
+      any caught: Catch { @is_clearly_at(end, lead, asked, entry.oar, caught) }
+    }
+  } by {
+    prove every caught: Catch {
+      if end.is_taken_by(entry, field)
+          and @is_sure_of(lead, asked, entry.oar, caught)
+          and caught.time == entry.time {
+        @is_clearly_at(end, lead, asked, entry.oar, caught)
+      }
+    }
+  }
+
+  prove every named: OarNumber {
+    every caught: Catch {
+      if @is_clearly_at(end, lead, asked, named, caught) {
+        any entry in field { entry.oar == named and end.is_taken_by(entry, field) }
+      }
+    }
+  }
+
+  call.pick(end, lead, asked.time, others)
+}
+
+// Returns the other rowers' entries in the stroke that the lead began at `time`.
+fn Crew.entries(self, lead: OarNumber, time: Estimate) -> List<Entry> {
+  claim every entry in result {
+    entry.oar != lead
+      and @oars.has(entry.oar)
+      and call.entries(entry.oar, time, @oars[entry.oar].catches).has(entry)
+  }
+
+  claim every number, oar in @oars {
+    number == lead or every entry in call.entries(number, time, oar.catches) { result.has(entry) }
+  }
+
+  numbers = @others(lead)
+  found = numbers.flat_map(number => call.entries(number, time, @oars[number].catches))
+  prove every number in numbers {
+    every entry in call.entries(number, time, @oars[number].catches) { found.has(entry) }
+  }
+
+  found
 }
 
 // Returns the catch that's `back` before the lead's latest, if others can be compared with it.

@@ -80,7 +80,7 @@ pub spec fn is_clearly_paired(lead: Estimate, rower: Estimate) -> Bool {
   (rower.at - lead.at).abs() + lead.uncertainty + rower.uncertainty < 500_000
 }
 
-spec fn may_be_paired(lead: Estimate, rower: Estimate) -> Bool {
+pub spec fn may_be_paired(lead: Estimate, rower: Estimate) -> Bool {
   (rower.at - lead.at).abs() - lead.uncertainty - rower.uncertainty < 500_000
 }
 
@@ -147,11 +147,15 @@ pub fn compare(lead: Estimate, catches: [Catch]) -> Verdict {
 
 // Returns the catches that are certainly in the lead's stroke.
 pub fn surely_paired(lead: Estimate, catches: [Catch]) -> List<Catch> {
+  claim result == catches.filter(caught => is_clearly_paired(lead, caught.time))
+
   catches.filter(caught => gap_between(lead, caught.time).is_surely_under(shortest_stroke / 2))
 }
 
 // Returns the catches that aren't certainly outside it.
 pub fn possibly_paired(lead: Estimate, catches: [Catch]) -> List<Catch> {
+  claim result == catches.filter(caught => may_be_paired(lead, caught.time))
+
   catches.filter(caught => gap_between(lead, caught.time).may_be_under(shortest_stroke / 2))
 }
 
