@@ -276,6 +276,13 @@ pub fn Crew.call(self, lead: OarNumber, back: Size) -> Call fails NoReport {
   // A rower who's named really was first or last in.
   claim if succeeds { @bears_out_call(result, lead, back) }
 
+  // It's about the report's stroke, and is refused whole just when the report is.
+  claim if @report(lead, back) returns found { succeeds and result.time == found.time }
+  claim every reason: NoReport {
+    if @report(lead, back) fails reason { fails reason }
+  }
+
+  // The coach is told whenever the clocks can tell.
   claim if succeeds {
     @oars.get(lead) is some(leader)
       and leader.catches.get(leader.catches.size - 1 - back) is some(asked)

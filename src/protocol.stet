@@ -1,7 +1,7 @@
 // The frames on the wire. Each is one datagram of text, and README.md lists them.
 import ./call { Pick }
 import ./clock { Estimate, Reading, SensorTime, ServerTime }
-import ./crew { Crew, NoReport, OarNumber, Report, Row, Summary, SummaryRow }
+import ./crew { Call, Crew, NoReport, OarNumber, Report, Row, Summary, SummaryRow }
 import ./oar { Receipt, Token }
 import ./piece { Name, Piece, Pieces, SecondsAgo }
 import ./stroke { Refusal, Verdict }
@@ -148,10 +148,12 @@ spec fn figures(micros: Int, uncertainty: Int) -> [u8] {
 
 fn report(lead: OarNumber, back: Size, found: Report, now: ServerTime) -> Text {
   claim shows_rows(result, found.rows)
+  claim result.parts('\n')[0] == heading(lead, back, found.time, now)
 
   var text = "{heading(lead, back, found.time, now)}\n"
   for at, row in found.rows {
     invariant shows_rows(text, found.rows[..at])
+    invariant text.parts('\n')[0] == heading(lead, back, found.time, now)
 
     line = row_line(row)
     proof add_line(text, line)
@@ -188,13 +190,56 @@ fn no_report(lead: OarNumber, back: Size, reason: NoReport) -> Text {
 
 // The reply to the coach's `call LEAD BACK`.
 pub fn call_out(crew: Crew, lead: OarNumber, back: Size, now: ServerTime) -> Text {
+  // What the coach reads is true of the real catch times, or else is the report's refusal.
+  claim if crew.call(lead, back) returns found {
+    crew.bears_out_call(found, lead, back) and shows_picks(result, found.first, found.last)
+  } else {
+    result == answer(crew, lead, back, now)
+  }
+
+  // It has the report's heading.
+  claim result.parts('\n')[0] == answer(crew, lead, back, now).parts('\n')[0]
+
   found = crew.call(lead, back) catch reason { return no_report(lead, back, reason) }
-  first = describe_pick(found.first)
-  last = describe_pick(found.last)
-  "{heading(lead, back, found.time, now)}\nfirst in: {first}\nlast in: {last}\n"
+  call_text(lead, back, found, now)
+}
+
+// Whether the text is a heading, then a line for each end of the stroke, and nothing more.
+spec fn shows_picks(text: [u8], first: Pick, last: Pick) -> Bool {
+  lines = text.parts('\n')
+  lines.size == 4
+    and shows_pick(lines[1], "first in: ", first)
+    and shows_pick(lines[2], "last in: ", last)
+    and lines[3] == ""
+}
+
+spec fn shows_pick(line: [u8], label: [u8], pick: Pick) -> Bool {
+  if pick is :named(oar) {
+    line == label + "oar " + signed_decimal(oar)
+  } else {
+    line.starts_with(label + "refused: ")
+  }
+}
+
+fn call_text(lead: OarNumber, back: Size, found: Call, now: ServerTime) -> Text {
+  claim shows_picks(result, found.first, found.last)
+  claim result.parts('\n')[0] == heading(lead, back, found.time, now)
+
+  var text = "{heading(lead, back, found.time, now)}\n"
+  first = "first in: {describe_pick(found.first)}"
+  proof add_line(text, first)
+  text.add("{first}\n")
+
+  last = "last in: {describe_pick(found.last)}"
+  proof add_line(text, last)
+  text.add("{last}\n")
+  text
 }
 
 fn describe_pick(pick: Pick) -> Text {
+  claim shows_pick(result, "", pick)
+  claim not result.has('\n')
+
   match pick {
     :named(oar) => "oar {oar}"
     :no_other_catch => "refused: no other catch in this stroke"

@@ -77,6 +77,16 @@ fn Server.handle(edit self, datagram: [u8], sender: net.Peer) {
   }
 
   claim before Udp.reply(_, to, frame) {
+    if protocol.parse(datagram) is some(:call(lead, back)) {
+      any protocol.call_out(asked, asked_lead, asked_back, _) returned text {
+        identical(asked, old @crew)
+          and (asked_lead, asked_back) == (lead, back)
+          and (to, frame) == (sender, text)
+      }
+    }
+  }
+
+  claim before Udp.reply(_, to, frame) {
     if protocol.parse(datagram) is some(:summary(lead, name)) {
       any protocol.sum_up(asked, pieces, asked_lead, asked_name) returned text {
         identical((asked, pieces), (old @crew, old @pieces))
@@ -86,7 +96,14 @@ fn Server.handle(edit self, datagram: [u8], sender: net.Peer) {
     }
   }
 
-  claim if protocol.parse(datagram) is some(:report(_, _) | :summary(_, _)) { Udp.reply called }
+  claim if protocol.parse(datagram) is some(:report(_, _) | :call(_, _) | :summary(_, _)) {
+    Udp.reply called
+  }
+
+  // Asking for a call changes nothing.
+  claim if protocol.parse(datagram) is some(:call(_, _) | :malformed(:call)) {
+    identical((@crew, @contacts, @pieces), old (@crew, @contacts, @pieces))
+  }
 
   // A mark is the moment of its request's arrival, less the seconds that it gave.
   claim before Pieces.start(_, name, at) {
