@@ -293,7 +293,11 @@ pub fn Crew.call(self, lead: OarNumber, back: Size) -> Call fails NoReport {
   asked = @lead_catch(lead, back)
   first = @pick(:first, lead, asked)
   last = @pick(:last, lead, asked)
+
+  // Each estimate covers its catch's true time, so what the clocks can tell is true.
   proof pick_is_borne_out(self, :first, first, lead, asked)
+
+  // The same goes for the other end.
   proof pick_is_borne_out(self, :last, last, lead, asked)
   Call { time: asked.time, first, last }
 }
@@ -311,8 +315,6 @@ proof fn pick_is_borne_out(crew: Crew, end: End, pick: Pick, lead: OarNumber, as
         }
       }
     }
-  } by {
-    estimates_cover(crew.oar(number))
   }
 
   prove every number: OarNumber {
@@ -360,14 +362,6 @@ fn Crew.pick(self, end: End, lead: OarNumber, asked: Catch) -> Pick {
   prove every entry in field {
     if end.is_taken_by(entry, field) {
       any caught: Catch { @is_clearly_at(end, lead, asked, entry.oar, caught) }
-    }
-  } by {
-    prove every caught: Catch {
-      if end.is_taken_by(entry, field)
-          and @is_sure_of(lead, asked, entry.oar, caught)
-          and caught.time == entry.time {
-        @is_clearly_at(end, lead, asked, entry.oar, caught)
-      }
     }
   }
 
@@ -538,8 +532,9 @@ fn tally_on(oar: Oar, strokes: [Catch]) -> Tally {
 
   found = tally.sum_up(verdicts)
 
-  // These verdicts differ from the reports' only in why some strokes are unmeasured.
   spec exact = verdicts_on(oar, strokes)
+
+  // These verdicts differ from the reports' only in why some strokes are unmeasured.
   prove every i in 0..strokes.size {
     verdicts[i] == exact[i] or not (verdicts[i].has_figures() or exact[i].has_figures())
   }

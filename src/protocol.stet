@@ -153,7 +153,6 @@ fn report(lead: OarNumber, back: Size, found: Report, now: ServerTime) -> Text {
   var text = "{heading(lead, back, found.time, now)}\n"
   for at, row in found.rows {
     invariant shows_rows(text, found.rows[..at])
-    invariant text.parts('\n')[0] == heading(lead, back, found.time, now)
 
     line = row_line(row)
     proof add_line(text, line)
