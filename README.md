@@ -2,7 +2,8 @@
 
 A UDP server that aligns the clocks of a crew's oar sensors, and tells the coach how early or late
 each rower's catch was against the *lead*, the rower who sets the rhythm. When the clocks are too
-uncertain to tell, it says so and blames nobody. It can also sum up each rower over a piece.
+uncertain to tell, it says so and blames nobody. It can also name just who was first in and who
+was last, or sum up each rower over a piece.
 
 ## Running it
 
@@ -43,6 +44,33 @@ catch. A line shows the rower's and the lead's added together. The other refusal
 
 The whole report is refused if the lead's own clock moved like that, or if the lead has another
 catch that's certainly less than a second from this one.
+
+## Calling who was first in, and who was last
+
+Between strokes there's only time for two names. `call OAR [STROKES_BACK]` picks its stroke as
+`report` does, and has the same heading:
+
+    exec 3<>/dev/udp/127.0.0.1/9000; echo "call 8" >&3; timeout 1 cat <&3
+
+    stroke of oar 8, 0 back, 0.412 s ago
+    first in: oar 1
+    last in: oar 2
+
+The lead counts as a rower. Anyone whom the report refuses with `no catch in this stroke` or `sensor
+isn't synchronized` is left out, so asking again can give another name once a late frame has
+arrived. If the report would be refused whole, the call gets that same one line.
+
+A rower is named only if they beat each of the others by more than the two catches' uncertainties
+added together. Otherwise that line reads `first in: refused: REASON` or `last in: refused: REASON`,
+and the other line may still have a name.
+
+| Reason | Meaning |
+|-|-|
+| `no other catch in this stroke` | Only the lead has a catch |
+| `too close for the clocks to tell` | It's a tie, or the difference is within the two catches' uncertainty |
+| `oar N has several catches in this stroke` | One of them could be at this end, and there's no telling which is real |
+| `can't tell which stroke oar N's catch is in` | It may be half a second or more from the lead's. If it isn't, it could be at this end, or nobody else has a catch that's certainly in the stroke |
+| `oar N's clock moved by more than the drift rate allows` | Its catch could have been at any time, so both lines are refused |
 
 ## Marking and summing up a piece
 
@@ -107,6 +135,9 @@ are taken to be exact in whole microseconds.
 - In a summary's text, a rower who's called early or late really was on average over the measured
   strokes, by the amount shown, give or take the uncertainty shown. This too holds for any true
   times that fit the readings and the probes.
+- In a call's text, a rower who's named really was before, or after, each catch that counts for
+  another rower in that stroke, again for any true times that fit. That includes the catches that
+  only may be in the stroke, unless their rower has one that certainly is.
 - A sound clock's probes are never found to contradict each other.
 
 **Proved, whatever arrives:**
@@ -127,6 +158,11 @@ are taken to be exact in whole microseconds.
 - If just one of a rower's catches is clearly from the lead's stroke, and it hasn't been withdrawn,
   the rower gets a verdict exactly when the difference is greater than the combined uncertainty.
   Every other case is refused, for the reason that fits it.
+- A call has the report's heading and is about the same catch of the lead's, or else is the report's
+  one line of refusal. Asking for one changes no oar, piece or sensor's address.
+- A call names a rower exactly when they're the lead or the report measures them, somebody besides
+  the lead certainly has a catch in the stroke, and each catch that could be another rower's stands
+  and is beaten by more than the two uncertainties.
 - A summary's strokes are the lead's catches in the piece that have a report, and the piece's other
   catches are skipped. If there are any strokes, every other oar has a line. Its counts, average,
   uncertainty and last reason follow from what those reports say, by the rules in NOTES.md, and it's
@@ -143,6 +179,7 @@ are taken to be exact in whole microseconds.
   them, that every hello, echo, catch, start and stop is acted on, and that tokens don't repeat.
 - The wording of probes, receipts, headings, the replies to `start` and `stop` and the reasons for
   refusals, the figures in all of those, and the order of a report's or a summary's lines.
+- Which reason a call gives when it names nobody.
 - When probes are sent and when they stop, and that they go to the address that's kept.
 - The options, that the drift rate in use is the coach's, and the exit codes.
 - That once a probe has shown a clock's jump, no recent catch that it mistimed stands. Until then a
@@ -151,4 +188,4 @@ are taken to be exact in whole microseconds.
   limit for a clock that's set back by more than a minute.
 - Whole outings, checked against the true times, with lost, repeated and reordered frames and
   restarts. The built server is also run with 16 oars and full histories, where a summary takes
-  about 10 ms.
+  about 10 ms and a call about 1 ms.
