@@ -135,20 +135,24 @@ are taken to be exact in whole microseconds.
 - In a summary's text, a rower who's called early or late really was on average over the measured
   strokes, by the amount shown, give or take the uncertainty shown. This too holds for any true
   times that fit the readings and the probes.
-- In a call's text, a rower who's named really was before, or after, each catch that counts for
-  another rower in that stroke, again for any true times that fit. That includes the catches that
-  only may be in the stroke, unless their rower has one that certainly is.
+- In a call's text, a rower who's named really was first, or last, among the rowers who weren't left
+  out, again for any true times that fit. If another rower has no catch that's certainly in the
+  stroke, the named rower beat each one that may be.
 - A sound clock's probes are never found to contradict each other.
 
-**Proved, whatever arrives:**
+**Proved, whatever arrives.** These go by each catch's *estimated* time, which is wrong if its clock
+has jumped. A catch is *withdrawn* when the server stops trusting that time, but it still counts as
+being in the stroke where it seemed to be. So after a large jump, a call can name the wrong rower, and
+a report can refuse a good stroke or give the wrong reason (bugs 2 and 3 in REVIEWS.md).
 - A probe's time is read before it's sent, and an echo's after it has arrived. An echo counts only
   for an open probe with its token. Each probe, echo and catch changes only its own oar.
 - A catch is timed by the least uncertain of the kept probes from its own boot, and is stored once.
   If there's no such probe, a new catch is turned away.
 - A new catch leaves the earlier ones as they were, apart from the oldest in a full history. An echo
   loses and retimes none.
-- A contradiction drops all of that boot's earlier probes, and withdraws just the catches that
-  NOTES.md says it does. A withdrawn catch never comes back while it's in the history, and never gets
+- When a boot's probes contradict each other, its earlier probes are dropped and just its recent
+  catches are withdrawn. A catch is recent if a kept probe timed it, or its estimated time is after
+  the oldest kept probe. A withdrawn catch never comes back while it's in the history, and never gets
   a verdict.
 - After a contradiction, a catch is withdrawn as it arrives if the clock could already have shown
   its reading, within the limits in NOTES.md. So is any of the last 4,096 that were turned away as
@@ -157,12 +161,14 @@ are taken to be exact in whole microseconds.
   within a second of another. Otherwise every other oar has a line.
 - If just one of a rower's catches is clearly from the lead's stroke, and it hasn't been withdrawn,
   the rower gets a verdict exactly when the difference is greater than the combined uncertainty.
-  Every other case is refused, for the reason that fits it.
+  Every other case is refused, for the reason that fits the estimated times.
 - A call has the report's heading and is about the same catch of the lead's, or else is the report's
   one line of refusal. Asking for one changes no oar, piece or sensor's address.
-- A call names a rower exactly when they're the lead or the report measures them, somebody besides
-  the lead certainly has a catch in the stroke, and each catch that could be another rower's stands
-  and is beaten by more than the two uncertainties.
+- A call names a rower exactly when all of these hold:
+  - They're the lead, or the report gives their difference from the lead.
+  - Somebody besides the lead certainly has a catch in the stroke.
+  - They beat each other rower's catches in the stroke by more than the two uncertainties, and none
+    of those is withdrawn. If a rower has none that's certainly in it, any that may be count instead.
 - A summary's strokes are the lead's catches in the piece that have a report, and the piece's other
   catches are skipped. If there are any strokes, every other oar has a line. Its counts, average,
   uncertainty and last reason follow from what those reports say, by the rules in NOTES.md, and it's
@@ -184,8 +190,9 @@ are taken to be exact in whole microseconds.
 - The options, that the drift rate in use is the coach's, and the exit codes.
 - That once a probe has shown a clock's jump, no recent catch that it mistimed stands. Until then a
   verdict can be wrong. It stays wrong if no probe shows the jump, because it's too small or the
-  sensor restarts first, or if the catch is by then older than all the kept probes. NOTES.md gives the
-  limit for a clock that's set back by more than a minute.
+  sensor restarts first, or if the catch by then seems older than all the kept probes. A clock that's
+  set back can make a new catch seem that old (bug 1 in REVIEWS.md). NOTES.md gives the limit for a
+  clock that's set back by more than a minute.
 - Whole outings, checked against the true times, with lost, repeated and reordered frames and
   restarts. The built server is also run with 16 oars and full histories, where a summary takes
   about 10 ms and a call about 1 ms.
