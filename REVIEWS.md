@@ -83,3 +83,73 @@ README.md or NOTES.md allows each of these. I tried them, and each could hurt a 
   catch of the lead's was `late by 449.783 ms` in the stroke before.
 - **A stranger can act as a sensor.** A hello, an echo and one catch for oar 8 from another address
   got the lead's stroke refused. Anyone can also push out every piece by starting 64 more.
+
+## 2027-01-06, of 4a4d330
+
+The review above used quick links, so this one tried slow and stalled ones. It found two more bugs,
+both seen in the built server over UDP, with sound clocks and sensors that follow the protocol.
+
+Also tried, with no bug found:
+- Eight outings of 8 oars and 60 strokes, with each oar as lead in turn, and every verdict and name
+  checked against the true times. Clocks drifted at nearly the limit, from 0 to 100000 ppm. Frames of
+  every kind were lost, repeated or held up to 6 s, and sensors restarted, some at new ports.
+- Two sensors with one oar number, a sensor that restarts under another number, a server that's
+  paused for 14 s, and clocks that steadily drift 5 to 400 times faster than the coach allowed.
+- 1.2 million frames with round trips under 0.1 ms, where memory settled at 9 MB. Also odd options.
+
+Below, oar 8 leads, the drift rate is 50 ppm, and frames take 2 ms each way unless it says otherwise.
+
+### Bug 4: on a slow link, the lead's crowded catches aren't refused, and a rower is blamed
+
+**Input:** the lead's frames take 105 ms each way. It catches eight times, 0.8 s apart, and oar 1 is
+430 ms early each time. Every frame arrives. Ask `report 8 3`, `call 8 3` and for a summary.
+
+**Right answer:** `refused: oar 8 has two catches less than a second apart`, and `strokes 0, skipped 8`,
+as on a quick link. README.md promises that when another catch is "certainly less than a second" away.
+These certainly are: one boot's clock read them 0.8 s apart, and it can drift only 0.04 ms in that
+time, whatever the round trip. NOTES.md allows a wrong pairing above 60 strokes a minute only if the
+lead's neighboring catches haven't arrived.
+
+**The program:** `oar 1 late by 369.945 ms, uncertainty 107.622 ms`, from its catch in the next
+stroke, and `last in: oar 1`. The summary has `strokes 8, skipped 0` and `0 early, 7 late`. So a worse
+link turns a refusal into blame.
+
+It also happens at an ordinary rate, if the lead's sensor fires twice. Frames take 410 ms to reach the
+lead, and 2 ms back. It catches at 3 s and fires again at 3.6 s, and oar 1 is 150 ms late. `report 8`
+says `oar 1 early by 246.069 ms, uncertainty 208.511 ms`, `call 8` says `first in: oar 1`, and the
+summary has `strokes 2, skipped 0` and calls oar 1 early on average.
+
+### Bug 5: after the lead's link stalls, its strokes are counted out of order
+
+**Input:** the lead says hello at 0 s. All that it sends after that, from its first echo on, is held
+until 5.1 s and then arrives in order. It catches at 1, 3, 5 and 7 s. In the stroke at 7 s, oar 1 is at
+-40 ms and oar 2 at +50 ms. At 7.2 s, ask `call 8`.
+
+**Right answer:** `0 back, 0.200 s ago`, `first in: oar 1` and `last in: oar 2`. README.md says that
+it's about the lead's latest stroke. That catch has arrived, is well timed, and has its boot's highest
+reading, and the other three had arrived before it happened. Rule 2 says that the coach is told.
+
+**The program:** `0 back, -0.346 s ago`, and both lines are refused with `can't tell which stroke oar
+1's catch is in`. That's the stroke at 5 s, and the latest is under `call 8 1`. `report` does the same,
+and the two stay swapped after more probes and another stroke.
+
+With a restart, the coach gets the wrong names instead. The lead catches at 2, 4, 6 and 8 s, and
+restarts at 6.5 s. Its probe of 3 s is held until 9 s, and all else that's sent to it from 3 s to
+10.5 s is lost. Oars 1 and 2 are at -40 and +50 ms, but change places in the last stroke. At 12 s, that
+catch has been acknowledged, yet `call 8` says `0 back, 6.001 s ago`, `first in: oar 1` and `last in:
+oar 2`. It should be about the stroke at 8 s, and name nobody or the reverse.
+
+### More known gaps, for the owner to decide
+
+README.md or NOTES.md allows each of these. I tried them, and each could hurt a user.
+
+- **While the lead's catch is missing, a call gives the names from the stroke before.** That's so even
+  when the server has just turned that catch away as `unsynchronized`. A rower who had just been first
+  was `last in`, and the only sign was `2.400 s ago` in the heading.
+- **A lead's second firing passes for the catch, if the real one is lost.** With one 0.3 s after it, a
+  rower who was in time was `early by 299.950 ms` and `first in`.
+- **So can a rower's, if the real one is near half a second off.** With round trips of 120 ms, a rower
+  at -450 ms whose sensor fired again at +100 ms was `late by 100.100 ms` and `last in`. On a quick
+  link, that's refused as `several catches`.
+- **A better probe never retimes a catch.** A rower who was 100 ms late just after a first probe of
+  300 ms stays `within uncertainty 153.711 ms`, though a probe of 4 ms came 0.3 s after the catch.
