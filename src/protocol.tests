@@ -1,3 +1,4 @@
+import ./boat { Boat }
 import ./clock { Estimate }
 import ./crew { Row }
 import ./stroke { Gap }
@@ -140,4 +141,59 @@ test "a piece holds a catch at its start, but not one at its stop" {
   _ = stop(edit pieces, "a", 1, now)
   expect sum_up(crew_after(4, now), pieces, 8, "a")
     == "piece a of oar 8, stopped, strokes 2, skipped 0\n"
+}
+
+const crowded: List<Text> = ["refused: oar 8 has two catches less than a second apart"]
+
+// The lead's frames take 105 ms each way, and oar 1 is `offset` behind in each of eight strokes.
+fn on_slow_link(period: Int, offset: Int) -> Boat {
+  var boat = Boat()
+  boat.join(8, outward: 105, back: 105)
+  boat.join(1)
+  for index in 0..8 {
+    boat.row(8, 1000 + index * period, delay: 105)
+    boat.row(1, 1000 + index * period + offset)
+  }
+
+  boat
+}
+
+test "on a slow link, 75 strokes a minute are refused" {
+  var boat = on_slow_link(period: 800, offset: -430)
+  for request in ["report 8 3", "call 8 3"] { expect boat.ask(7500, request) == crowded }
+  expect boat.ask(7500, "summary 8 p") == ["piece p of oar 8, running, strokes 0, skipped 8"]
+}
+
+test "on a slow link, strokes that are over a second apart are measured" {
+  var boat = on_slow_link(period: 1100, offset: -200)
+  expect boat.ask(9500, "summary 8 p") == [
+    "piece p of oar 8, running, strokes 8, skipped 0",
+    "oar 1 early by 200.000 ms on average, uncertainty 107.052 ms "
+      + "(8 early, 0 late, 0 close, 0 unmeasured)",
+  ]
+}
+
+test "on a slow link, a lead's sensor that fires twice gets nobody blamed" {
+  var boat = Boat()
+  boat.join(8, outward: 410)
+  boat.join(1)
+  for at in [3000, 3600] { boat.row(8, at) }
+  boat.row(1, 3150)
+  for request in ["report 8", "report 8 1", "call 8"] { expect boat.ask(4500, request) == crowded }
+  expect boat.ask(4500, "summary 8 p") == ["piece p of oar 8, running, strokes 0, skipped 2"]
+}
+
+test "the lead's catches are crowded just when the slowest clock would still put them under 1 s" {
+  (drift, shown) = each((0, 1_000_000), (50, 999_950), (100_000, 900_000))
+  is_under = each(true, false)
+  var crew = Crew(drift)
+  crew.record_probe(8, oar.Probe { token: 1, sent_at: 0 })
+  expect crew.record_echo(8, 1, Reading { boot: 1, micros: 0 }, 210_000)
+  for micros in [1_000_000, 1_000_000 + shown - if is_under { 1 } else { 0 }] {
+    expect crew.record_catch(8, Reading { boot: 1, micros }, 3_000_000) == :counted
+  }
+
+  for back in 0..2 {
+    expect (answer(crew, 8, back, 3_000_000) == "{crowded[0]}\n") == is_under
+  }
 }
