@@ -32,7 +32,7 @@ pub type Uncertainty = Int where 0 <= it <= 1 << 53
 pub spec fn Estimate.covers(self, time: Int) -> Bool { (time - @at).abs() <= @uncertainty }
 
 // Whether a clock that keeps within `drift` could advance by `shown` while `elapsed` really passed.
-spec fn keeps_time(shown: Int, elapsed: Int, drift: Int) -> Bool {
+pub spec fn keeps_time(shown: Int, elapsed: Int, drift: Int) -> Bool {
   (shown - elapsed).abs() * million <= drift * elapsed.abs()
 }
 

@@ -126,10 +126,30 @@ pub spec fn Crew.bears_out(self, report: Report, lead: OarNumber, back: Size) ->
     }
 }
 
+// Whether each other catch that the same clock read could really be a second or more from `asked`.
+// It doesn't rely on the probes, so it's the same on any link.
+spec fn has_room(asked: Catch, catches: [Catch], drift: Drift) -> Bool {
+  every other in catches {
+    if other.clock() == asked.clock() and other.reading != asked.reading {
+      any elapsed: Int {
+        elapsed.abs() >= 1_000_000
+          and clock.keeps_time(other.reading.micros - asked.reading.micros, elapsed, drift)
+      }
+    }
+  }
+}
+
 // Reports on the stroke that's `back` strokes before the lead's latest.
 pub fn Crew.report(self, lead: OarNumber, back: Size) -> Report fails NoReport {
   // A rower who's called early or late really was, in this stroke and by the amount that's given.
   claim if succeeds { @bears_out(result, lead, back) }
+
+  // Nobody is measured against a catch that the lead's own clock shows to be crowded.
+  claim if succeeds {
+    @oars.get(lead) is some(leader)
+      and leader.catches.get(leader.catches.size - 1 - back) is some(asked)
+      and has_room(asked, leader.catches, @drift)
+  }
 
   // It's about the stroke that was asked for, and is refused only for these three reasons.
   claim match @oars.get(lead) {

@@ -21,6 +21,10 @@ pub data Catch {
   is_discredited: Bool = false,  // whether another probe showed that `time` can't be relied on
 }
 
+// Identifies the clock that read a catch. A restart begins a new one, and so does a fault, which
+// moves `trusted_from`. Readings can only be compared with others from the same clock.
+pub fn Catch.clock(self) -> (Boot, Int) { (@reading.boot, @sync.trusted_from) }
+
 // Whether the blade could really have gone in at `time`, going only by the catch's reading, the
 // probe that was answered in the same boot, and a clock that keeps within `drift`.
 pub spec fn Catch.allows(self, time: Int, drift: Drift) -> Bool {

@@ -1,3 +1,4 @@
+import random { Rng }
 import ./boat { Boat }
 import ./clock { Estimate }
 import ./crew { Row }
@@ -195,5 +196,39 @@ test "the lead's catches are crowded just when the slowest clock would still put
 
   for back in 0..2 {
     expect (answer(crew, 8, back, 3_000_000) == "{crowded[0]}\n") == is_under
+  }
+}
+
+fn any_delay(edit rng: Rng) -> Int {
+  longest = [5, 300, 2000, 8000][rng.below(4)]
+  1 + rng.below(longest)
+}
+
+// The lead catches at these times, on a link where any frame may take several seconds.
+fn on_any_link(edit rng: Rng, times: [Int]) -> Boat {
+  var boat = Boat()
+  for at in 0..30_000 by 3000 { boat.probe(8, at, any_delay(edit rng), any_delay(edit rng)) }
+  for at in times { boat.row(8, at, any_delay(edit rng)) }
+  boat
+}
+
+test "on any link, just the lead's catches that were under a second apart are refused" (seed: u32) {
+  var rng = random.new(seed), times: List<Int> = [9000]
+  for index in 0..9 {
+    times.push(times[index] + [1, 600, 999, 1000, 1001, 2000][rng.below(6)])
+  }
+
+  var boat = on_any_link(edit rng, times)
+  skipped = times.count(time => times.any(other => 0 < (other - time).abs() < 1000))
+  expect boat.ask(40_000, "summary 8 p")
+    == ["piece p of oar 8, running, strokes {10 - skipped}, skipped {skipped}"]
+
+  for command in ["report", "call"] {
+    var refused = 0
+    for back in 0..10 {
+      if boat.ask(40_000, "{command} 8 {back}") == crowded { refused += 1 }
+    }
+
+    expect refused == skipped
   }
 }
