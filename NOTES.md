@@ -19,6 +19,7 @@ None.
 9. No repeated request moves a kept piece's start or stop.
 10. `call` and `report`, given the same oar and number, speak of the same stroke.
 11. Asking for a `call` changes nothing.
+12. With a sound clock, the lead's crowded catches in one boot are refused, however slow the link.
 
 ## Other rules
 

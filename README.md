@@ -43,7 +43,9 @@ catch. A line shows the rower's and the lead's added together. The other refusal
 | `clock moved by more than the drift rate allows` | The sensor's probes from around the time of the catch contradict each other, or the catch arrived before it could have happened |
 
 The whole report is refused if the lead's own clock moved like that, or if the lead has another
-catch that's certainly less than a second from this one.
+catch that's certainly less than a second from this one. Two catches that one clock read go by their
+readings, allowing for drift, so the round trip makes no difference. Across a restart or a jump, only
+their estimated times can show it, and a slow link may hide it.
 
 ## Calling who was first in, and who was last
 
@@ -138,6 +140,8 @@ are taken to be exact in whole microseconds.
 - In a call's text, a rower who's named really was first, or last, among the rowers who weren't left
   out, again for any true times that fit. If another rower has no catch that's certainly in the
   stroke, the named rower beat each one that may be.
+- No stroke is reported, called or summed up if the lead has another catch from the same boot that
+  was certainly less than a second away by their readings, however slow the probes were.
 - A sound clock's probes are never found to contradict each other.
 
 **Proved, whatever arrives.** These go by each catch's *estimated* time, which is wrong if its clock

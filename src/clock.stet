@@ -43,6 +43,16 @@ pub spec fn Sync.allows(self, answered_at: Int, reading: Reading, time: Int, dri
     and keeps_time(reading.micros - @reading.micros, time - answered_at, drift)
 }
 
+// Whether less than a second really passed while a clock advanced by `shown`, however slow it ran.
+pub fn is_under_a_second(shown: SensorTime, drift: Drift) -> Bool {
+  claim result == every elapsed: Int {
+    if keeps_time(shown, elapsed, drift) { elapsed < 1_000_000 }
+  }
+
+  prove shown < million - drift or keeps_time(shown, max(shown, million), drift)
+  shown < million - drift
+}
+
 // The most that a clock can be out by once it has advanced by `age`. A slow clock understates its
 // age too, which is why this divides by less than a million.
 fn drift_error(age: SensorTime, drift: Drift) -> Int {

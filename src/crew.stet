@@ -139,6 +139,19 @@ spec fn has_room(asked: Catch, catches: [Catch], drift: Drift) -> Bool {
   }
 }
 
+proof fn uncrowded_has_room(asked: Catch, catches: [Catch], drift: Drift) {
+  require not stroke.is_crowded(asked, catches, drift)
+  claim has_room(asked, catches, drift)
+
+  prove every other in catches {
+    shown = other.reading.micros - asked.reading.micros
+    elapsed = if shown < 0 { min(shown, -1_000_000) } else { max(shown, 1_000_000) }
+    if other.clock() == asked.clock() and other.reading != asked.reading {
+      clock.keeps_time(shown, elapsed, drift)
+    }
+  }
+}
+
 // Reports on the stroke that's `back` strokes before the lead's latest.
 pub fn Crew.report(self, lead: OarNumber, back: Size) -> Report fails NoReport {
   // A rower who's called early or late really was, in this stroke and by the amount that's given.
@@ -157,7 +170,7 @@ pub fn Crew.report(self, lead: OarNumber, back: Size) -> Report fails NoReport {
       caught = oar.catches[oar.catches.size - 1 - back]
       if caught.is_discredited {
         fails NoReport.clock_fault
-      } else if stroke.is_crowded(caught, oar.catches) {
+      } else if stroke.is_crowded(caught, oar.catches, @drift) {
         fails NoReport.crowded
       } else {
         succeeds and result.time == caught.time
@@ -180,6 +193,7 @@ pub fn Crew.report(self, lead: OarNumber, back: Size) -> Report fails NoReport {
   }
 
   caught = @lead_catch(lead, back)
+  proof uncrowded_has_room(caught, @oars[lead].catches, @drift)
   rows = @others(lead).map(number => {
     Row { oar: number, verdict: verdict_on(@oars[number], caught.time) }
   })
@@ -422,7 +436,7 @@ fn Crew.lead_catch(self, lead: OarNumber, back: Size) -> Catch fails NoReport {
   catches = @oars.get(lead)?.catches else fail NoReport.no_such_stroke
   caught = catches.get(catches.size - 1 - back) else fail NoReport.no_such_stroke
   if caught.is_discredited { fail NoReport.clock_fault }
-  if stroke.is_crowded(caught, catches) { fail NoReport.crowded }
+  if stroke.is_crowded(caught, catches, @drift) { fail NoReport.crowded }
   caught
 }
 
@@ -443,7 +457,7 @@ spec fn Crew.held(self, lead: OarNumber, piece: Piece) -> [Catch] {
 // Those of them that have a report.
 spec fn Crew.strokes(self, lead: OarNumber, piece: Piece) -> [Catch] {
   @held(lead, piece).filter(caught => {
-    not caught.is_discredited and not stroke.is_crowded(caught, @oar(lead).catches)
+    not caught.is_discredited and not stroke.is_crowded(caught, @oar(lead).catches, @drift)
   })
 }
 
@@ -520,10 +534,7 @@ pub fn Crew.summary(self, lead: OarNumber, piece: Piece) -> Summary? {
   if catches.size == max_catches and catches[0].time.at > piece.start { return none }
 
   held = catches.filter(caught => piece.holds(caught.time.at))
-  strokes = held.filter(caught => {
-    not caught.is_discredited and not stroke.is_crowded_nearby(caught, leader)
-  })
-
+  strokes = stroke.reportable(held, leader)
   prove held == @held(lead, piece)
   prove strokes == @strokes(lead, piece)
   skipped = held.size - strokes.size

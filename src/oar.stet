@@ -299,6 +299,39 @@ pub fn Oar.catches_near(self, at: EstimatedTime, reach: Uncertainty) -> [Catch] 
   @catches[from..to]
 }
 
+// Where the catch comes when each clock's catches are listed in turn, by their readings.
+fn Catch.place(self) -> ((Boot, Int), Int) { (@clock(), @reading.micros) }
+
+pub spec fn is_by_reading(catches: [Catch]) -> Bool {
+  every i in 0..catches.size {
+    every j in 0..i { catches[j].place() <= catches[i].place() }
+  }
+}
+
+// Returns each clock's catches in turn, in the order that it read them.
+pub fn Oar.catches_by_reading(self) -> List<Catch> {
+  claim is_permutation(result, @catches), is_by_reading(result)
+
+  @catches.sorted_by(caught => caught.place())
+}
+
+// Returns the catches that the same clock read less than `reach` from `middle`.
+pub fn read_near(by_reading: [Catch], middle: Catch, reach: Uncertainty) -> [Catch] {
+  proved require is_by_reading(by_reading)
+  claim every caught in result { by_reading.has(caught) }
+  claim every caught in by_reading {
+    if caught.clock() == middle.clock()
+        and (caught.reading.micros - middle.reading.micros).abs() < reach {
+      result.has(caught)
+    }
+  }
+
+  (clock, micros) = middle.place()
+  from = by_reading.partition_point(caught => caught.place() <= (clock, micros - reach))
+  rest = by_reading[from..]
+  rest[..rest.partition_point(caught => caught.place() < (clock, micros + reach))]
+}
+
 proof fn in_order(catches: [Catch]) {
   require every i in 1..catches.size { catches[i - 1].time.at <= catches[i].time.at }
   claim every i in 0..catches.size {

@@ -232,3 +232,12 @@ test "on any link, just the lead's catches that were under a second apart are re
     expect refused == skipped
   }
 }
+
+test "a clock that's set back doesn't crowd its earlier strokes by showing their readings again" {
+  var boat = Boat()
+  boat.join(8)
+  boat.row(8, 1000)
+  boat.jump(8, 30_500, -30_000)
+  boat.row(8, 31_300)
+  expect boat.ask(32_000, "report 8 1") == ["stroke of oar 8, 1 back, 31.000 s ago"]
+}

@@ -1,6 +1,6 @@
 // Decides which catches belong to one stroke, and what may be said about their timing. The lead is
 // the rower who sets the rhythm.
-import ./clock { Estimate }
+import ./clock { Drift, Estimate }
 import ./oar { Catch, Oar }
 
 const shortest_stroke = 1_000_000  // in microseconds, which is 60 strokes a minute
@@ -183,24 +183,42 @@ proof fn pairs_are_nearby(lead: Estimate, catches: [Catch], reach: Int) {
     == catches.filter(caught => is_clearly_paired(lead, caught.time))
 }
 
-// Like `is_crowded`, but only looks at the catches that could crowd this one.
-pub fn is_crowded_nearby(lead: Catch, leader: Oar) -> Bool {
-  claim result == is_crowded(lead, leader.catches)
+// Returns those of the lead's `catches` that others can be compared with.
+pub fn reportable(catches: [Catch], leader: Oar) -> List<Catch> {
+  claim result == catches.filter(caught => {
+    not caught.is_discredited and not is_crowded(caught, leader.catches, leader.drift)
+  })
 
-  is_crowded(lead, leader.catches_near(lead.time.at, shortest_stroke))
+  by_reading = leader.catches_by_reading()
+  catches.filter(caught => {
+    not caught.is_discredited and not is_crowded_nearby(caught, leader, by_reading)
+  })
+}
+
+// Like `is_crowded`, but only looks at the catches that could crowd this one.
+fn is_crowded_nearby(lead: Catch, leader: Oar, by_reading: [Catch]) -> Bool {
+  proved require is_permutation(by_reading, leader.catches), oar.is_by_reading(by_reading)
+  claim result == is_crowded(lead, leader.catches, leader.drift)
+
+  is_crowded(lead, leader.catches_near(lead.time.at, shortest_stroke), leader.drift)
+    or is_crowded(lead, oar.read_near(by_reading, lead, shortest_stroke), leader.drift)
 }
 
 // Whether another of the lead's own `catches` is too near this one to be a separate stroke. Pairing
-// by time is then unsafe.
-pub fn is_crowded(lead: Catch, catches: [Catch]) -> Bool {
+// by time is then unsafe. One clock's readings show that however slow its probes were, and only the
+// estimates can show it across a restart or a fault.
+pub fn is_crowded(lead: Catch, catches: [Catch], drift: Drift) -> Bool {
   claim result == any other in catches {
+    apart = (other.time.at - lead.time.at).abs() + other.time.uncertainty + lead.time.uncertainty
+    shown = (other.reading.micros - lead.reading.micros).abs()
     other.reading != lead.reading
-      and (other.time.at - lead.time.at).abs() + other.time.uncertainty + lead.time.uncertainty
-        < 1_000_000
+      and (apart < 1_000_000 or (other.clock() == lead.clock() and shown < 1_000_000 - drift))
   }
 
   catches.any(other => {
+    shown = (other.reading.micros - lead.reading.micros).abs()
     other.reading != lead.reading
-      and gap_between(lead.time, other.time).is_surely_under(shortest_stroke)
+      and (gap_between(lead.time, other.time).is_surely_under(shortest_stroke)
+        or (other.clock() == lead.clock() and clock.is_under_a_second(shown, drift)))
   })
 }

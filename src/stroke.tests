@@ -48,10 +48,18 @@ test "two catches in one stroke are refused" {
   expect compare(lead, [caught(-50_000), caught(50_000)]) == :refused(:several_catches)
 }
 
-test "a lead's catches have to be a second apart, as far as can be told" {
+test "one clock's catches have to be a second apart by its readings" {
   side = each(-1, 1)
-  expect is_crowded(caught(0), [caught(0), caught(side * 995_999)])
-  expect not is_crowded(caught(0), [caught(0), caught(side * 996_000)])
+  expect is_crowded(caught(0), [caught(0), caught(side * 999_999)], 0)
+  expect not is_crowded(caught(0), [caught(0), caught(side * 1_000_000)], 0)
+}
+
+test "across a restart or a fault, they have to be a second apart as far as can be told" {
+  side = each(-1, 1)
+  var first = caught(0)
+  if each(true, false) { first.reading.boot = 2 } else { first.sync.trusted_from = 1 }
+  expect is_crowded(first, [first, caught(side * 995_999)], 0)
+  expect not is_crowded(first, [first, caught(side * 996_000)], 0)
 }
 
 test "a discredited catch isn't judged" {
