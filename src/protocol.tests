@@ -241,3 +241,32 @@ test "a clock that's set back doesn't crowd its earlier strokes by showing their
   boat.row(8, 31_300)
   expect boat.ask(32_000, "report 8 1") == ["stroke of oar 8, 1 back, 31.000 s ago"]
 }
+
+// The lead catches at `at`, and oars 1, 2 and so on are `offsets` behind.
+fn row_together(edit boat: Boat, at: Int, offsets: [Int]) {
+  boat.row(8, at)
+  for index, offset in offsets { boat.row(index + 1, at + offset) }
+}
+
+test "a call ends with the rowers whom it left out" {
+  var boat = Boat()
+  for oar in [8, 4, 3, 2, 1] { boat.join(oar) }
+  boat.restart(4, 1200)
+  row_together(edit boat, 1300, [600, 30, -40, 90])
+  row_together(edit boat, 3300, [60, 30, -40, 90])
+  boat.row(8, 5300)
+
+  expect boat.ask(1950, "call 8") == [
+    "stroke of oar 8, 0 back, 0.650 s ago",
+    "first in: oar 3",
+    "last in: oar 2",
+    "left out: oar 1, oar 4",
+  ]
+  expect boat.ask(3000, "call 8")[1..] == ["first in: oar 3", "last in: oar 4", "left out: oar 1"]
+  expect boat.ask(4000, "call 8")[1..] == ["first in: oar 3", "last in: oar 4"]
+  expect boat.ask(6000, "call 8")[1..] == [
+    "first in: refused: no other catch in this stroke",
+    "last in: refused: no other catch in this stroke",
+    "left out: oar 1, oar 2, oar 3, oar 4",
+  ]
+}
