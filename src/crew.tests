@@ -1,6 +1,7 @@
 // Rows a crew over a network that loses, repeats and reorders frames, with sensors that drift and
 // restart, and checks every report, call and summary against what really happened.
 import random { Rng }
+import ./protocol
 import ./stroke { Gap, Refusal }
 import ./tally { Average, Counts }
 
@@ -327,6 +328,27 @@ test "whatever the sensors do, a call agrees with the report on its stroke" (see
         if row.verdict is :late(_) | :refused(:too_close(_) | :clock_fault) {
           expect found.last != :named(leader)
         }
+      }
+    }
+  }
+}
+
+test "whatever the sensors do, a call's text lists just whom the report's has missing" (seed: u32) {
+  var rng = random.new(seed)
+  crew = faulty_crew(edit rng)
+  reasons = ["no catch in this stroke", "sensor isn't synchronized"]
+  for leader in 1..=oars {
+    for back in 0..20 {
+      report = protocol.answer(crew, leader, back, 0)
+      missing = List.filled_by(oars, index => "oar {index + 1}").filter(oar => {
+        reasons.any(reason => report.contains("\n{oar} refused: {reason}\n"))
+      })
+
+      text = protocol.call_out(crew, leader, back, 0)
+      if missing.is_empty() {
+        expect not text.contains("left out")
+      } else {
+        expect text.ends_with("\nleft out: {missing.join(", ")}\n")
       }
     }
   }
