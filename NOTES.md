@@ -20,6 +20,7 @@ None.
 10. `call` and `report`, given the same oar and number, speak of the same stroke.
 11. Asking for a `call` changes nothing.
 12. With a sound clock, the lead's crowded catches in one boot are refused, however slow the link.
+13. A call tells the coach of every rower whom it left out.
 
 ## Other rules
 

@@ -57,9 +57,11 @@ Between strokes there's only time for two names. `call OAR [STROKES_BACK]` picks
     stroke of oar 8, 0 back, 0.412 s ago
     first in: oar 1
     last in: oar 2
+    left out: oar 4, oar 7
 
 The lead counts as a rower. Anyone whom the report refuses with `no catch in this stroke` or `sensor
-isn't synchronized` is left out, so asking again can give another name once a late frame has
+isn't synchronized` is left out, and may really have been first or last. The final line lists them,
+lowest first, and isn't there if nobody was. Asking again can give another name once a late frame has
 arrived. If the report would be refused whole, the call gets that same one line.
 
 A rower is named only if they beat each of the others by more than the two catches' uncertainties
@@ -168,6 +170,8 @@ a report can refuse a good stroke or give the wrong reason (bugs 2 and 3 in REVI
   Every other case is refused, for the reason that fits the estimated times.
 - A call has the report's heading and is about the same catch of the lead's, or else is the report's
   one line of refusal. Asking for one changes no oar, piece or sensor's address.
+- A call's text lists as left out just the oars that the report refuses for having no catch or not
+  being synchronized. If it names anyone, every other oar was either compared or is listed.
 - A call names a rower exactly when all of these hold:
   - They're the lead, or the report gives their difference from the lead.
   - Somebody besides the lead certainly has a catch in the stroke.
@@ -188,7 +192,7 @@ a report can refuse a good stroke or give the wrong reason (bugs 2 and 3 in REVI
 - Reading frames, so the proofs start from what the parser returns. Also the loop that receives
   them, that every hello, echo, catch, start and stop is acted on, and that tokens don't repeat.
 - The wording of probes, receipts, headings, the replies to `start` and `stop` and the reasons for
-  refusals, the figures in all of those, and the order of a report's or a summary's lines.
+  refusals, the figures in all of those, and the order of the oars in a reply.
 - Which reason a call gives when it names nobody.
 - When probes are sent and when they stop, and that they go to the address that's kept.
 - The options, that the drift rate in use is the coach's, and the exit codes.

@@ -16,8 +16,9 @@ pub data Row { oar: OarNumber, verdict: Verdict }
 
 pub type NoReport = no_such_stroke | clock_fault | crowded
 
-// Who was first in and who was last, on the stroke that the lead began at `time`.
-pub data Call { time: Estimate, first: Pick, last: Pick }
+// Who was first in and who was last, on the stroke that the lead began at `time`, and who had no
+// catch to compare.
+pub data Call { time: Estimate, first: Pick, last: Pick, left_out: List<OarNumber> }
 
 // How each of the other oars did over a piece. There are no rows if there were no strokes.
 pub data Summary { strokes: Size, skipped: Size, rows: List<SummaryRow> }
@@ -324,16 +325,56 @@ pub fn Crew.call(self, lead: OarNumber, back: Size) -> Call fails NoReport {
       and @is_due(:last, result.last, lead, asked)
   }
 
+  // Nobody is named over a rower who wasn't compared, unless the coach is told of that rower.
+  claim if succeeds and (result.first is :named(_) or result.last is :named(_)) {
+    every number, oar in @oars {
+      number == lead
+        or result.left_out.has(number)
+        or any caught in oar.catches { call.is_in_running(result.time, oar.catches, caught) }
+    }
+  }
+
+  // It lists just the oars for which the report has no catch.
+  claim if @report(lead, back) returns found {
+    succeeds and every number: OarNumber {
+      result.left_out.has(number) == any row in found.rows {
+        row.oar == number and row.verdict is :refused(:no_catch | :unsynchronized)
+      }
+    }
+  }
+
   asked = @lead_catch(lead, back)
-  first = @pick(:first, lead, asked)
-  last = @pick(:last, lead, asked)
+  others = @entries(lead, asked.time)
+  first = @pick(:first, lead, asked, others)
+  last = @pick(:last, lead, asked, others)
 
   // Each estimate covers its catch's true time, so what the clocks can tell is true.
   proof pick_is_borne_out(self, :first, first, lead, asked)
 
   // The same goes for the other end.
   proof pick_is_borne_out(self, :last, last, lead, asked)
-  Call { time: asked.time, first, last }
+  Call { time: asked.time, first, last, left_out: @left_out(lead, asked.time) }
+}
+
+// Returns the oars that have no catch in the stroke that the lead began at `time`, lowest first.
+fn Crew.left_out(self, lead: OarNumber, time: Estimate) -> List<OarNumber> {
+  claim every number: OarNumber {
+    result.has(number)
+      == (number != lead
+        and @oars.get(number) is some(oar)
+        and verdict_on(oar, time) is :refused(:no_catch | :unsynchronized))
+  }
+
+  // Each of the others has a catch for a call to compare.
+  claim every number, oar in @oars {
+    number == lead
+      or result.has(number)
+      or any caught in oar.catches { call.is_in_running(time, oar.catches, caught) }
+  }
+
+  @others(lead).filter(number => {
+    verdict_on(@oars[number], time) is :refused(:no_catch | :unsynchronized)
+  })
 }
 
 proof fn pick_is_borne_out(crew: Crew, end: End, pick: Pick, lead: OarNumber, asked: Catch) {
@@ -360,11 +401,10 @@ proof fn pick_is_borne_out(crew: Crew, end: End, pick: Pick, lead: OarNumber, as
   }
 }
 
-fn Crew.pick(self, end: End, lead: OarNumber, asked: Catch) -> Pick {
-  proved require not asked.is_discredited
+fn Crew.pick(self, end: End, lead: OarNumber, asked: Catch, others: [Entry]) -> Pick {
+  proved require not asked.is_discredited, @has_entries(lead, asked.time, others)
   claim @is_due(end, result, lead, asked)
 
-  others = @entries(lead, asked.time)
   spec field = [Entry { oar: lead, time: asked.time }] + others
   prove every entry in field {
     any caught: Catch {
@@ -410,17 +450,20 @@ fn Crew.pick(self, end: End, lead: OarNumber, asked: Catch) -> Pick {
   call.pick(end, lead, asked.time, others)
 }
 
-// Returns the other rowers' entries in the stroke that the lead began at `time`.
-fn Crew.entries(self, lead: OarNumber, time: Estimate) -> List<Entry> {
-  claim every entry in result {
+// Whether these are the other rowers' entries in the stroke that the lead began at `time`.
+spec fn Crew.has_entries(self, lead: OarNumber, time: Estimate, found: [Entry]) -> Bool {
+  (every entry in found {
     entry.oar != lead
       and @oars.has(entry.oar)
       and call.entries(entry.oar, time, @oars[entry.oar].catches).has(entry)
-  }
+  })
+    and every number, oar in @oars {
+      number == lead or every entry in call.entries(number, time, oar.catches) { found.has(entry) }
+    }
+}
 
-  claim every number, oar in @oars {
-    number == lead or every entry in call.entries(number, time, oar.catches) { result.has(entry) }
-  }
+fn Crew.entries(self, lead: OarNumber, time: Estimate) -> List<Entry> {
+  claim @has_entries(lead, time, result)
 
   numbers = @others(lead)
   found = numbers.flat_map(number => call.entries(number, time, @oars[number].catches))

@@ -639,7 +639,7 @@ test "a call uses the catches that have arrived by the time that it's asked" {
     times = row_strokes(synchronized(8), 1)
     rowers[1].follow(times, [35])
     rowers[2].follow(times, [-30])
-    expect call("call 8") == ["first in: oar 3", "last in: oar 2"]
+    expect call("call 8") == ["first in: oar 3", "last in: oar 2", "left out: oar 1"]
 
     for _ in 0..2 { rowers[0].follow(times, [-70]) }
     expect call("call 8") == ["first in: oar 1", "last in: oar 2"]
@@ -654,6 +654,7 @@ test "a call names nobody if only the lead has a catch" {
     expect call("call 8") == [
       "first in: refused: no other catch in this stroke",
       "last in: refused: no other catch in this stroke",
+      "left out: oar 1, oar 2",
     ]
   })
 }
@@ -715,7 +716,7 @@ test "a call leaves out a restarted sensor until it's synchronized" {
     restarted = Sensor { oar: 1, boot: 2, address: 2 }
     reading = times[0] - 70_000 + restarted.clock() - Clock.monotonic_micros()
     expect restarted.send_catch(reading).ends_with("unsynchronized\n")
-    expect call("call 8") == ["first in: oar 8", "last in: oar 2"]
+    expect call("call 8") == ["first in: oar 8", "last in: oar 2", "left out: oar 1"]
 
     restarted.synchronize()
     expect restarted.send_catch(reading).starts_with("ack ")

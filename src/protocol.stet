@@ -191,7 +191,7 @@ fn no_report(lead: OarNumber, back: Size, reason: NoReport) -> Text {
 pub fn call_out(crew: Crew, lead: OarNumber, back: Size, now: ServerTime) -> Text {
   // What the coach reads is true of the real catch times, or else is the report's refusal.
   claim if crew.call(lead, back) returns found {
-    crew.bears_out_call(found, lead, back) and shows_picks(result, found.first, found.last)
+    crew.bears_out_call(found, lead, back) and shows_call(result, found)
   } else {
     result == answer(crew, lead, back, now)
   }
@@ -203,13 +203,23 @@ pub fn call_out(crew: Crew, lead: OarNumber, back: Size, now: ServerTime) -> Tex
   call_text(lead, back, found, now)
 }
 
-// Whether the text is a heading, then a line for each end of the stroke, and nothing more.
-spec fn shows_picks(text: [u8], first: Pick, last: Pick) -> Bool {
+// Whether the text is a heading, then a line for each end of the stroke, then one for any oars that
+// were left out, and nothing more.
+spec fn shows_call(text: [u8], found: Call) -> Bool {
   lines = text.parts('\n')
-  lines.size == 4
-    and shows_pick(lines[1], "first in: ", first)
-    and shows_pick(lines[2], "last in: ", last)
-    and lines[3] == ""
+  lines.size == (if found.left_out.is_empty() { 4 } else { 5 })
+    and shows_pick(lines[1], "first in: ", found.first)
+    and shows_pick(lines[2], "last in: ", found.last)
+    and (found.left_out.is_empty() or lines[3] == "left out: " + oar_list(found.left_out))
+    and lines[lines.size - 1] == ""
+}
+
+spec fn oar_list(oars: [OarNumber]) -> [u8] {
+  claim not result.has('\n')
+
+  last = oars.last() else return []
+  earlier = if oars.size == 1 { "" } else { oar_list(oars[..oars.size - 1]) + ", " }
+  earlier + "oar " + signed_decimal(last)
 }
 
 spec fn shows_pick(line: [u8], label: [u8], pick: Pick) -> Bool {
@@ -221,7 +231,7 @@ spec fn shows_pick(line: [u8], label: [u8], pick: Pick) -> Bool {
 }
 
 fn call_text(lead: OarNumber, back: Size, found: Call, now: ServerTime) -> Text {
-  claim shows_picks(result, found.first, found.last)
+  claim shows_call(result, found)
   claim result.parts('\n')[0] == heading(lead, back, found.time, now)
 
   var text = "{heading(lead, back, found.time, now)}\n"
@@ -232,6 +242,25 @@ fn call_text(lead: OarNumber, back: Size, found: Call, now: ServerTime) -> Text 
   last = "last in: {describe_pick(found.last)}"
   proof add_line(text, last)
   text.add("{last}\n")
+  if found.left_out.is_empty() { return text }
+
+  left_out = "left out: {describe_oars(found.left_out)}"
+  proof add_line(text, left_out)
+  text.add("{left_out}\n")
+  text
+}
+
+fn describe_oars(oars: [OarNumber]) -> Text {
+  claim result == oar_list(oars)
+
+  var text = ""
+  for at, oar in oars {
+    invariant text == oar_list(oars[..at])
+
+    if at > 0 { text.add(", ") }
+    text.add("oar {oar}")
+  }
+
   text
 }
 
