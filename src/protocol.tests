@@ -270,3 +270,37 @@ test "a call ends with the rowers whom it left out" {
     "left out: oar 1, oar 2, oar 3, oar 4",
   ]
 }
+
+const clock_moved = "clock moved by more than the drift rate allows"
+
+// The two lines of a call that's refused because of oar 1's clock.
+const spoiled_call: List<Text> = [
+  "first in: refused: oar 1's {clock_moved}",
+  "last in: refused: oar 1's {clock_moved}",
+]
+
+test "after a large jump, the strokes that its catch could have been in get no names" {
+  var boat = Boat()
+  for oar in [8, 2] { boat.join(oar) }
+
+  // The echo that shows the jump arrives at 2.004 s, or at 2.4 s, after the catch is sent again.
+  echo_delay = each(2, 398)
+  for at in 0..10_000 by 1000 {
+    boat.probe(1, at, back: if at == 2000 { echo_delay } else { 2 })
+  }
+
+  boat.jump(1, 1150, each(-700, -2000, 700))
+  for at in [1300, 9300] { row_together(edit boat, at, [90, 30]) }
+  boat.row(8, 7300)
+  boat.row(2, 7330)
+
+  expect boat.ask(3500, "call 8")[1..] == spoiled_call
+  expect boat.ask(3500, "report 8")[1..]
+    == ["oar 1 refused: {clock_moved}", "oar 2 late by 30.000 ms, uncertainty 4.032 ms"]
+  expect boat.ask(3500, "summary 8 p")[1].contains("last reason: {clock_moved} (")
+
+  expect boat.ask(8000, "report 8")[1] == "oar 1 refused: no catch in this stroke"
+  expect boat.ask(8000, "call 8")[1..] == ["first in: oar 8", "last in: oar 2", "left out: oar 1"]
+  expect boat.ask(10_000, "report 8")[1].starts_with("oar 1 late by 90.000 ms")
+  expect boat.ask(10_000, "call 8")[1..] == ["first in: oar 8", "last in: oar 1"]
+}
