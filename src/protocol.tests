@@ -304,3 +304,39 @@ test "after a large jump, the strokes that its catch could have been in get no n
   expect boat.ask(10_000, "report 8")[1].starts_with("oar 1 late by 90.000 ms")
   expect boat.ask(10_000, "call 8")[1..] == ["first in: oar 8", "last in: oar 1"]
 }
+
+// The crew rows 20 strokes, in which oar 2 is 30 ms late and oar 1 is 90 ms late. Oar 1's clock
+// jumps once, by up to half a minute, and all of its catches arrive in the end.
+fn with_any_jump(edit rng: Rng) -> Boat {
+  var boat = Boat()
+  for oar in [8, 1, 2] { boat.join(oar) }
+  for at in 300..40_000 by 2000 {
+    boat.row(8, at)
+    boat.row(2, at + 30)
+    boat.row(1, at + 90, any_delay(edit rng))
+  }
+
+  // The amount is odd, since no server could tell a catch from an earlier one with its reading.
+  largest = [200, 1500, 15_000][rng.below(3)]
+  boat.jump(1, 1000 + rng.below(39_000), (21 + 2 * rng.below(largest)) * [-1, 1][rng.below(2)])
+  boat
+}
+
+// Every stroke gets the truth, or else a refusal that points at oar 1's sensor.
+fn expect_no_false_blame(edit boat: Boat) {
+  for back in 0..20 {
+    line = boat.ask(80_000, "report 8 {back}")[1]
+    picks = boat.ask(80_000, "call 8 {back}")[1..]
+    if line.starts_with("oar 1 late by 90.000 ms") {
+      expect picks[0] == "first in: oar 8" and picks[1..] == ["last in: oar 1"]
+    } else {
+      expect line.ends_with(clock_moved) or line.ends_with("several catches in this stroke")
+      expect picks == spoiled_call
+    }
+  }
+}
+
+test "once a jump of any size is known, nobody is blamed for it or said to be missing" (seed: u32) {
+  var rng = random.new(seed), boat = with_any_jump(edit rng)
+  expect_no_false_blame(edit boat)
+}
