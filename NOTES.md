@@ -64,7 +64,7 @@ None.
 - A rower with several catches in the stroke, or only ones that may be from another stroke, is never
   named, but isn't left out. A line is refused if any of those catches could change its name.
 - If any such catch, or a rower's only one, was withdrawn for a clock fault, both lines are refused,
-  since it could have been at any time.
+  since it could have been at any time. If several oars' faults spoil a stroke, the lowest is named.
 - The lead is named only if another rower's catch is certainly in the stroke.
 
 ### Sensors, reports and the server
@@ -85,6 +85,11 @@ None.
   a probe that contradicts a kept one, or one that timed a recent catch that stands. It drops all of
   that boot's earlier probes, and its recent catches are refused from then on. Older catches stand,
   as do another boot's.
+- A fault casts doubt from the sending of the oldest probe that it drops, or else of the oldest that's
+  kept, to the arrival of the echo that showed it. A stroke overlaps that time if the lead's catch
+  may be less than half a second from it. There, only a catch that stands and is certainly in the
+  stroke spares the oar, so `clock moved` takes the place of any other reason.
+- An oar keeps 4,096 such times. After that the oldest two are joined, along with the gap between.
 - After a fault, a catch is acknowledged but refused in reports if that boot's clock could already
   have shown its reading, on either side of the jump. This reaches at most a minute past the faulting
   probe's reading, and is remembered for as long as any of that boot's probes is kept.

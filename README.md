@@ -40,7 +40,12 @@ catch. A line shows the rower's and the lead's added together. The other refusal
 | `sensor isn't synchronized` | There's no catch, and the oar has answered no probe, or none since a catch was turned away as `unsynchronized` |
 | `can't tell which stroke, with uncertainty …` | The catch may be half a second or more from the lead's |
 | `several catches in this stroke` | The sensor fired twice, or two sensors have the same oar number |
-| `clock moved by more than the drift rate allows` | The sensor's probes from around the time of the catch contradict each other, or the catch arrived before it could have happened |
+| `clock moved by more than the drift rate allows` | The sensor's probes from around the time of the stroke or the catch contradict each other, or the catch arrived before it could have happened |
+
+A probe that contradicts earlier ones is a *fault*. It *withdraws* that sensor's recent catches, and
+casts doubt on the time from the oldest probe that it drops, usually 16 s earlier, until itself.
+Nobody can know which strokes those catches were in. So in every stroke that overlaps that time, the
+oar's reason is that its clock moved, unless it has a catch there that stands.
 
 The whole report is refused if the lead's own clock moved like that, or if the lead has another
 catch that's certainly less than a second from this one. Two catches that one clock read go by their
@@ -74,7 +79,7 @@ and the other line may still have a name.
 | `too close for the clocks to tell` | It's a tie, or the difference is within the two catches' uncertainty |
 | `oar N has several catches in this stroke` | One of them could be at this end, and there's no telling which is real |
 | `can't tell which stroke oar N's catch is in` | It may be half a second or more from the lead's. If it isn't, it could be at this end, or nobody else has a catch that's certainly in the stroke |
-| `oar N's clock moved by more than the drift rate allows` | Its catch could have been at any time, so both lines are refused |
+| `oar N's clock moved by more than the drift rate allows` | Its catch was withdrawn, or a fault may have hidden it. It could have been at any time, so both lines are refused |
 
 ## Marking and summing up a piece
 
@@ -147,9 +152,8 @@ are taken to be exact in whole microseconds.
 - A sound clock's probes are never found to contradict each other.
 
 **Proved, whatever arrives.** These go by each catch's *estimated* time, which is wrong if its clock
-has jumped. A catch is *withdrawn* when the server stops trusting that time, but it still counts as
-being in the stroke where it seemed to be. So after a large jump, a call can name the wrong rower, and
-a report can refuse a good stroke or give the wrong reason (bugs 2 and 3 in REVIEWS.md).
+has jumped. A withdrawn catch still counts as being in the stroke where it seemed to be. So after a
+large jump, a report can refuse a good stroke or give the wrong reason (bug 3 in REVIEWS.md).
 - A probe's time is read before it's sent, and an echo's after it has arrived. An echo counts only
   for an open probe with its token. Each probe, echo and catch changes only its own oar.
 - A catch is timed by the least uncertain of the kept probes from its own boot, and is stored once.
@@ -160,6 +164,9 @@ a report can refuse a good stroke or give the wrong reason (bugs 2 and 3 in REVI
   catches are withdrawn. A catch is recent if a kept probe timed it, or its estimated time is after
   the oldest kept probe. A withdrawn catch never comes back while it's in the history, and never gets
   a verdict.
+- In a stroke that overlaps the time on which a fault cast doubt, an oar with no catch there that
+  stands is refused because its clock moved, and so are both lines of the call. That doubt is never
+  forgotten.
 - After a contradiction, a catch is withdrawn as it arrives if the clock could already have shown
   its reading, within the limits in NOTES.md. So is any of the last 4,096 that were turned away as
   being in the future.
@@ -174,7 +181,7 @@ a report can refuse a good stroke or give the wrong reason (bugs 2 and 3 in REVI
   being synchronized. If it names anyone, every other oar was either compared or is listed.
 - A call names a rower exactly when all of these hold:
   - They're the lead, or the report gives their difference from the lead.
-  - Somebody besides the lead certainly has a catch in the stroke.
+  - Somebody besides the lead certainly has a catch in the stroke, and no fault may have hidden one.
   - They beat each other rower's catches in the stroke by more than the two uncertainties, and none
     of those is withdrawn. If a rower has none that's certainly in it, any that may be count instead.
 - A summary's strokes are the lead's catches in the piece that have a report, and the piece's other

@@ -91,12 +91,15 @@ fn after_catch(take oar: Oar, reading: Reading, now: ServerTime) -> (Oar, Receip
 fn verdict_on(oar: Oar, lead: Estimate) -> Verdict {
   // This only ever changes the reason for a refusal.
   spec compared = stroke.compare(lead, oar.catches)
-  claim if compared is :refused(:no_catch) and not oar.is_synchronized {
+  claim if stroke.is_spoiled(lead, oar) {
+    result == :refused(:clock_fault) and not compared.has_figures()
+  } else if compared is :refused(:no_catch) and not oar.is_synchronized {
     result == :refused(:unsynchronized)
   } else {
     result == compared
   }
 
+  if stroke.is_spoiled(lead, oar) { return :refused(:clock_fault) }
   verdict = stroke.compare(lead, oar.catches)
   if verdict is :refused(:no_catch) and not oar.is_synchronized { return :refused(:unsynchronized) }
   verdict
@@ -306,6 +309,10 @@ pub spec fn Crew.bears_out_call(self, found: Call, lead: OarNumber, back: Size) 
     and @bears_out_pick(:last, found.last, lead, asked)
 }
 
+spec fn Crew.is_spoiled(self, lead: OarNumber, time: Estimate) -> Bool {
+  any number, oar in @oars { number != lead and stroke.is_spoiled(time, oar) }
+}
+
 // Names who was first in and who was last, on the stroke that `report` would be about.
 pub fn Crew.call(self, lead: OarNumber, back: Size) -> Call fails NoReport {
   // A rower who's named really was first or last in.
@@ -317,8 +324,15 @@ pub fn Crew.call(self, lead: OarNumber, back: Size) -> Call fails NoReport {
     if @report(lead, back) fails reason { fails reason }
   }
 
-  // The coach is told whenever the clocks can tell.
-  claim if succeeds {
+  // Nobody is named if a fault may have hidden another rower's catch.
+  claim if succeeds and @is_spoiled(lead, result.time) {
+    result.first is :in_doubt(number, :clock_fault)
+      and stroke.is_spoiled(result.time, @oar(number))
+      and result.last == result.first
+  }
+
+  // Otherwise the coach is told whenever the clocks can tell.
+  claim if succeeds and not @is_spoiled(lead, result.time) {
     @oars.get(lead) is some(leader)
       and leader.catches.get(leader.catches.size - 1 - back) is some(asked)
       and @is_due(:first, result.first, lead, asked)
@@ -344,6 +358,12 @@ pub fn Crew.call(self, lead: OarNumber, back: Size) -> Call fails NoReport {
   }
 
   asked = @lead_catch(lead, back)
+  left_out = @left_out(lead, asked.time)
+  if @spoiler(lead, asked.time) is some(number) {
+    refusal = Pick.in_doubt(number, :clock_fault)
+    return Call { time: asked.time, first: refusal, last: refusal, left_out }
+  }
+
   others = @entries(lead, asked.time)
   first = @pick(:first, lead, asked, others)
   last = @pick(:last, lead, asked, others)
@@ -353,7 +373,15 @@ pub fn Crew.call(self, lead: OarNumber, back: Size) -> Call fails NoReport {
 
   // The same goes for the other end.
   proof pick_is_borne_out(self, :last, last, lead, asked)
-  Call { time: asked.time, first, last, left_out: @left_out(lead, asked.time) }
+  Call { time: asked.time, first, last, left_out }
+}
+
+// Returns the lowest oar whose fault spoils the stroke that the lead began at `time`.
+fn Crew.spoiler(self, lead: OarNumber, time: Estimate) -> OarNumber? {
+  claim (result is not none) == @is_spoiled(lead, time)
+  claim if result is some(number) { stroke.is_spoiled(time, @oar(number)) }
+
+  @others(lead).first_where(number => stroke.is_spoiled(time, @oars[number]))
 }
 
 // Returns the oars that have no catch in the stroke that the lead began at `time`, lowest first.
@@ -365,8 +393,8 @@ fn Crew.left_out(self, lead: OarNumber, time: Estimate) -> List<OarNumber> {
         and verdict_on(oar, time) is :refused(:no_catch | :unsynchronized))
   }
 
-  // Each of the others has a catch for a call to compare.
-  claim every number, oar in @oars {
+  // Each of the others has a catch for a call to compare, unless a fault may have hidden it.
+  claim @is_spoiled(lead, time) or every number, oar in @oars {
     number == lead
       or result.has(number)
       or any caught in oar.catches { call.is_in_running(time, oar.catches, caught) }

@@ -42,6 +42,27 @@ spec fn Catch.after_fault(self, boot: Boot, kept: [Sync]) -> Catch {
   Catch { ..self, is_discredited: @is_discredited or is_doubted }
 }
 
+// A stretch of the server's time in which a clock may have mistimed its catches by any amount.
+pub data Span { from: ServerTime, to: ServerTime }
+
+spec fn Span.holds(self, other: Span) -> Bool { @from <= other.from and other.to <= @to }
+
+// Adds a span to a list. A full one makes room by joining its oldest two, so no doubt is forgotten.
+fn with_span(take spans: List<Span>, span: Span) -> List<Span> {
+  proved require spans.size <= max_catches
+  claim result.size <= max_catches, result.last() == span
+  claim if (old spans).size < 4096 { result == old spans + [span] }
+  claim every earlier in old spans { result.any(kept => kept.holds(earlier)) }
+
+  if spans.size == max_catches {
+    oldest = spans.remove(0)
+    spans[0] = Span { from: min(oldest.from, spans[0].from), to: max(oldest.to, spans[0].to) }
+  }
+
+  spans.push(span)
+  spans
+}
+
 pub type Receipt = counted | unsynchronized | in_future
 
 // No boot is treated as the current one. Each reading is only ever used with syncs from its own
@@ -55,11 +76,14 @@ pub type Oar {
   // The catches that were turned away as being in the future, oldest first.
   pub readonly premature: List<Reading> = [],
 
+  // The time on which each fault cast doubt, oldest first.
+  pub readonly doubted: List<Span> = [],
+
   // True from an echo until a catch is turned away for want of one. It only explains a refusal.
   pub readonly is_synchronized: Bool = false,
 }
   claim @probes.size <= max_probes and @syncs.size <= max_syncs and @catches.size <= max_catches
-  claim @premature.size <= max_catches
+  claim @premature.size <= max_catches and @doubted.size <= max_catches
 
   // A catch that has been in the future isn't believed once its time has come.
   claim every caught in @catches { caught.is_discredited or not @premature.has(caught.reading) }
@@ -94,6 +118,7 @@ pub type Oar {
 pub fn Oar.new(drift: Drift) -> Oar {
   claim result.drift == drift and not result.is_synchronized and result.premature.is_empty()
   claim result.probes.is_empty() and result.syncs.is_empty() and result.catches.is_empty()
+  claim result.doubted.is_empty()
 
   Oar { drift }
 }
@@ -162,6 +187,14 @@ pub fn Oar.record_echo(edit self, token: Token, reading: Reading, now: ServerTim
     @catches == old @catches
   }
 
+  // A fault casts doubt on the time from the oldest probe that it drops until this echo.
+  claim if result and @syncs.last() is some(latest) and (old self).is_faulted_by(latest) {
+    @doubted
+      == with_span(old @doubted, Span { from: (old self).doubt_start(reading.boot), to: now })
+  } else {
+    @doubted == old @doubted
+  }
+
   // Once a clock is shown to have jumped, nothing rests on the syncs that were kept for its boot,
   // since any of them may be from before the jump.
   claim if result
@@ -189,7 +222,11 @@ pub fn Oar.record_echo(edit self, token: Token, reading: Reading, now: ServerTim
   // An earlier probe that's answered after this one could only have a longer round trip.
   @probes.remove_range(0, index + 1)
   trusted_from = @first_trusted(sync)
-  if not @contradicted_by(sync).is_empty() { @discredit(reading.boot) }
+  if not @contradicted_by(sync).is_empty() {
+    @doubted = with_span(@doubted, Span { from: @doubt_start(reading.boot), to: now })
+    @discredit(reading.boot)
+  }
+
   if @syncs.size == max_syncs { _ = @syncs.remove(0) }
   @syncs.push(Sync { ..sync, trusted_from })
   @is_synchronized = true
@@ -247,6 +284,14 @@ fn Oar.first_trusted(self, latest: Sync) -> Int {
   })
 
   min(max(inherited.max() else 0, fresh.max() else 0), latest.reading.micros + max_doubt)
+}
+
+// Returns when the oldest probe that a fault would drop was sent. If another boot has pushed them
+// all out, the oldest that's kept stands in, since the catches after it are still withdrawn.
+fn Oar.doubt_start(self, boot: Boot) -> ServerTime {
+  proved require not @syncs.is_empty()
+
+  @syncs[@syncs.find_where(sync => sync.reading.boot == boot) else 0].sent_at
 }
 
 // Gives up on the syncs and the recent catches of a clock that has jumped, or drifts faster than

@@ -170,6 +170,33 @@ test "a contradiction drops all of its own boot's syncs, and spares those of ano
   expect oar.withdrawals() == [false, false]
 }
 
+test "a fault casts doubt from the oldest probe that it drops to the one that showed it" {
+  var oar = Oar(100)
+  oar.synchronize(0, 2000, boot: 2)
+  for round in 1..=3 { oar.synchronize(round * second, 2000) }
+  expect oar.doubted.is_empty()
+
+  oar.synchronize_jumped(4 * second, 50_000)
+  expect oar.doubted == [Span { from: second, to: 4 * second + 2000 }]
+}
+
+test "a fault that has no probe left to drop casts doubt from the oldest that's kept" {
+  var oar = Oar(100)
+  oar.synchronize(0, 2000)
+  for round in 1..max_syncs { oar.synchronize(round * second, 2000, boot: 2) }
+  expect oar.record_catch(reading(115 * second), 15 * second + 500_000) == :counted
+  oar.synchronize(16 * second, 2000, boot: 2)
+  oar.synchronize_jumped(17 * second, 50_000)
+  expect oar.doubted == [Span { from: second, to: 17 * second + 2000 }]
+}
+
+test "a clock that's at fault on every probe fills no more than the list, and stays doubted" {
+  var oar = Oar(100)
+  for round in 0..=max_catches + 2 { oar.synchronize_jumped(round * second, round * 50_000) }
+  expect oar.doubted.size == max_catches
+  expect oar.doubted[0] == Span { from: 0, to: 3 * second + 2000 }
+}
+
 test "a recent catch is withdrawn even if the sync that timed it has just been pushed out" {
   var oar = Oar(100)
   oar.synchronize(0, 2000)

@@ -340,3 +340,31 @@ test "once a jump of any size is known, nobody is blamed for it or said to be mi
   var rng = random.new(seed), boat = with_any_jump(edit rng)
   expect_no_false_blame(edit boat)
 }
+
+test "a fault spoils the strokes that may overlap its time, and no others" {
+  // The fault drops the probes from 10 s on, and is shown at 26.004 s. The lead is sure to 2 ms.
+  (at, is_spoiled) = each((9498, false), (9499, true), (26_505, true), (26_506, false))
+  var boat = Boat(drift: 0)
+  for oar in [8, 1] { boat.join(oar) }
+  boat.jump(1, 25_500, 5000)
+  boat.row(8, at)
+  reason = if is_spoiled { clock_moved } else { "no catch in this stroke" }
+  expect boat.ask(27_000, "report 8")[1] == "oar 1 refused: {reason}"
+  expect (boat.ask(27_000, "call 8")[1..] == spoiled_call) == is_spoiled
+}
+
+test "in a stroke that overlaps a fault, only a catch that stands in it is any help" {
+  var boat = Boat(drift: 0)
+  for oar in [8, 1, 2] { boat.join(oar) }
+  boat.jump(1, 1150, 700)
+
+  // Oar 1 has two withdrawn catches in the first stroke. In the second, it has one that stands,
+  // which is certainly in that stroke or else may not be.
+  offset = each(90, 499)
+  row_together(edit boat, 500, [90, 30])
+  boat.row(1, 700)
+  row_together(edit boat, 2300, [offset, 30])
+  expect boat.ask(3000, "report 8 1")[1] == "oar 1 refused: {clock_moved}"
+  picks = boat.ask(3000, "call 8")[1..]
+  expect picks == if offset == 90 { ["first in: oar 8", "last in: oar 1"] } else { spoiled_call }
+}

@@ -159,6 +159,24 @@ pub fn possibly_paired(lead: Estimate, catches: [Catch]) -> List<Catch> {
   catches.filter(caught => gap_between(lead, caught.time).may_be_under(shortest_stroke / 2))
 }
 
+// Whether a fault may have hidden the rower's catch in this stroke. A clock can jump by any amount,
+// so where its withdrawn catches seem to be says nothing about which strokes they were in.
+pub fn is_spoiled(lead: Estimate, rower: Oar) -> Bool {
+  spec overlaps = any span in rower.doubted {
+    span.from - (lead.at + lead.uncertainty) < 500_000
+      and (lead.at - lead.uncertainty) - span.to < 500_000
+  }
+
+  claim result
+    == (overlaps and every caught in rower.catches {
+      caught.is_discredited or not is_clearly_paired(lead, caught.time)
+    })
+
+  reach = shortest_stroke / 2 + lead.uncertainty
+  rower.doubted.any(span => span.from < lead.at + reach and lead.at - reach < span.to)
+    and surely_paired(lead, rower.catches).all(caught => caught.is_discredited)
+}
+
 // Like `compare`, but only looks at the catches that could be paired with the lead's. So it
 // measures the same strokes in the same way, but may give another reason for one that it can't
 // measure.
