@@ -368,3 +368,40 @@ test "in a stroke that overlaps a fault, only a catch that stands in it is any h
   picks = boat.ask(3000, "call 8")[1..]
   expect picks == if offset == 90 { ["first in: oar 8", "last in: oar 1"] } else { spoiled_call }
 }
+
+test "after the lead's link stalls, its strokes are still counted in order" {
+  var boat = Boat()
+  for oar in [1, 2] { boat.join(oar) }
+
+  // All that the lead sends is held until 5.1 s, when its repeated hello also gets it a probe.
+  boat.probe(8, 0, back: 5098)
+  for at in [5100, 6000, 7000, 8000, 9000] { boat.probe(8, at) }
+  for at in [1000, 3000, 5000] { boat.row(8, at, delay: 5100 - at) }
+  for (oar, offset) in [(1, -40), (2, 50)] { boat.row(oar, 5000 + offset) }
+  row_together(edit boat, 7000, [-40, 50])
+  boat.row(8, 9000)
+
+  for (at, back, age) in [(7200, 0, "0.200"), (9200, 1, "2.200")] {
+    expect boat.ask(at, "call 8 {back}")
+      == ["stroke of oar 8, {back} back, {age} s ago", "first in: oar 1", "last in: oar 2"]
+    expect boat.ask(at, "report 8 {back}")[1].starts_with("oar 1 early by 40.000 ms")
+  }
+}
+
+test "a stroke after the lead's restart isn't passed over because it's poorly timed" {
+  var boat = Boat()
+  for oar in [1, 2] { boat.join(oar) }
+  for at in [0, 1000, 2000, 11_000] { boat.probe(8, at) }
+  boat.probe(8, 3000, outward: 6000)
+  for at in [2000, 4000, 6000] { row_together(edit boat, at, [-40, 50]) }
+  boat.restart(8, 6500)
+  row_together(edit boat, 8000, [50, -40])
+
+  // The stroke at 8 s is timed at 5 s, give or take 3 s.
+  heading = "stroke of oar 8, 0 back, 6.999 s ago"
+  why = "refused: can't tell which stroke oar 1's catch is in"
+  expect boat.ask(12_000, "call 8") == [heading, "first in: {why}", "last in: {why}"]
+  expect boat.ask(12_000, "report 8")[0] == heading
+  expect boat.ask(12_000, "call 8 1")
+    == ["stroke of oar 8, 1 back, 6.000 s ago", "first in: oar 1", "last in: oar 2"]
+}
