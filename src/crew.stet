@@ -511,6 +511,16 @@ fn Crew.lead_catch(self, lead: OarNumber, back: Size) -> Catch fails NoReport {
   caught
 }
 
+// With a sound clock, a stroke that's further back was rowed earlier, however slow the probes were.
+pub proof fn counts_back_in_order(crew: Crew, lead: OarNumber, back: Size, further: Size) {
+  require back < further
+  claim if crew.lead_catch(lead, back) returns later
+      and crew.lead_catch(lead, further) returns earlier
+      and earlier.clock() == later.clock() {
+    earlier.reading.micros < later.reading.micros
+  }
+}
+
 fn Crew.others(self, lead: OarNumber) -> List<OarNumber> {
   claim every number in result { number != lead and @oars.has(number) }
   claim every number, _ in @oars { number == lead or result.has(number) }

@@ -27,12 +27,14 @@ fn Sensor.read(self, ms: Int) -> Reading {
 
 type Outing {
   rng: Rng,
+  delays: [Int; 4],  // in milliseconds, and each frame's is less than one of them
   crew: Crew = Crew(drift),
   agenda: Map<Int, List<(OarNumber, Event)>> = Map(),  // by millisecond
   sensors: Map<OarNumber, Sensor> = Map(),
   true_times: Map<(OarNumber, Int), Int> = Map(),    // by oar and stroke
   readings: Map<(OarNumber, Int), Reading> = Map(),  // likewise
   lead_strokes: Map<Reading, Int> = Map(),
+  counted_at: Map<Reading, Int> = Map(),
   verdicts: Int = 0,
   names: Int = 0,
 }
@@ -41,10 +43,10 @@ fn Outing.plan(edit self, ms: Int, oar: OarNumber, event: Event) {
   @agenda.get_or_insert(ms, []).push((oar, event))
 }
 
-// Delivers up to three copies. Most are quick, but some take longer than a stroke.
+// Delivers up to three copies.
 fn Outing.transmit(edit self, ms: Int, oar: OarNumber, event: Event) {
   for _ in 0..@rng.below(4) {
-    longest = [3, 30, 300, 3000][@rng.below(4)]
+    longest = @delays[@rng.below(4)]
     @plan(ms + 1 + @rng.below(longest), oar, event)
   }
 }
@@ -71,18 +73,39 @@ fn Outing.handle(edit self, ms: Int, oar: OarNumber, event: Event) {
       @transmit(ms, oar, :catch_arrives(reading))
     }
     :catch_arrives(caught) => {
-      expect @crew.record_catch(oar, caught, now) != :in_future
+      receipt = @crew.record_catch(oar, caught, now)
+      expect receipt != :in_future
+      if receipt == :counted { _ = @counted_at.get_or_insert(caught, now) }
       @check_reports()
     }
     :restart => @start_sensor(ms, oar)
   }
 }
 
+// The lead's catches as the coach counts them, latest first.
+fn Outing.counted_back(self) -> List<Catch> {
+  List.filled_by(@crew.oars.get(lead)?.catches.size else 0, back => @crew.lead_catch(lead, back))
+}
+
+// A stroke is counted as later than one that followed it only if there was a restart between them,
+// and neither its estimate nor its arrival rules that out.
+fn Outing.check_order(self) {
+  catches = @counted_back()
+  expect Set.of(catches.map(caught => caught.reading)).size == catches.size
+  for back, caught in catches {
+    for further in catches[back + 1..] {
+      time = @true_times[(lead, @lead_strokes[further.reading])]
+      if time < @true_times[(lead, @lead_strokes[caught.reading])] { continue }
+      expect caught.reading.boot != further.reading.boot
+      expect caught.time.at + caught.time.uncertainty >= time
+      expect @counted_at[caught.reading] >= time
+    }
+  }
+}
+
 fn Outing.check_reports(edit self) {
-  catches = @crew.oars.get(lead)?.catches else return
-  readings = catches.map(caught => caught.reading)
-  for back, reading in readings.reversed() {
-    index = @lead_strokes[reading]
+  for back, caught in @counted_back() {
+    index = @lead_strokes[caught.reading]
     @check_call(back, index)
     for row in @crew.report(lead, back).rows {
       match row.verdict {
@@ -124,7 +147,7 @@ fn Outing.check_summary(self, piece: Piece) -> Int {
   expect summary == summary_by_hand(@crew, lead, piece)
   for row in summary.rows {
     var lags = List<Int>()
-    for back, caught in @crew.oars[lead].catches.reversed() {
+    for back, caught in @counted_back() {
       if not piece.holds(caught.time.at) { continue }
       index = @lead_strokes[caught.reading]
       if @crew.report(lead, back).rows
@@ -144,8 +167,9 @@ fn Outing.check_summary(self, piece: Piece) -> Int {
   summary.rows.count(row => row.tally.average is :early(_) | :late(_))
 }
 
-fn row_outing(seed: Int) -> Outing {
-  var outing = Outing { rng: random.new(seed) }
+// Most frames are usually quick, but some take longer than a stroke.
+fn row_outing(seed: Int, delays: [Int; 4] = [3, 30, 300, 3000]) -> Outing {
+  var outing = Outing { rng: random.new(seed), delays }
 
   // The rate is up to 60 a minute, and a rower is anything from perfect to nearly half a second
   // off.
@@ -176,6 +200,10 @@ fn row_outing(seed: Int) -> Outing {
 
 test "on a bad network, every report and call is true of the stroke that it's about" (seed: u32) {
   _ = row_outing(seed)
+}
+
+test "on a stalling link, strokes are counted back in the order that they were rowed" (seed: u32) {
+  row_outing(seed, delays: [3, 6000, 12_000, 24_000]).check_order()
 }
 
 test "on a bad network, the coach still gets verdicts and names" {
