@@ -19,7 +19,8 @@ None.
 9. No repeated request moves a kept piece's start or stop.
 10. `call` and `report`, given the same oar and number, speak of the same stroke.
 11. Asking for a `call` changes nothing.
-12. With a sound clock, the lead's crowded catches in one boot are refused, however slow the link.
+12. With a sound clock, the lead's crowded catches in one boot are refused, and its strokes there are
+    counted in order, however slow the link.
 13. A call tells the coach of every rower whom it left out.
 
 ## Other rules
@@ -51,6 +52,7 @@ None.
 - A summary's average is the mean over the measured strokes, close ones included, rounded toward
   zero to a microsecond. Its uncertainty is the mean of theirs, rounded up, plus a microsecond if
   the average was rounded. It's refused if fewer than half the strokes were measured.
+- A summary's last reason is from the last unmeasured stroke in the order that `report` counts them.
 - Only the lead's history makes a piece too old. A stroke that has left another rower's history is
   unmeasured for that rower, as it is in `report`.
 

@@ -31,6 +31,12 @@ it's one datagram with a line for each other oar that the server has heard from:
     oar 3 refused: difference 1.200 ms is within uncertainty 3.100 ms
     oar 4 refused: no catch in this stroke
 
+Strokes are counted in the order that they were rowed, which one sound clock's readings settle on any
+link. Across a restart or a fault, each goes by the latest that it can have happened, given its
+uncertainty, its arrival and its clock's later catches. So a stroke from before a restart can be
+counted after one that followed it, but only if it's so poorly timed, and arrived so late, that it
+could have been the later one.
+
 A catch's uncertainty is half the round trip of a probe, plus the drift between that probe and the
 catch. A line shows the rower's and the lead's added together. The other refusals are:
 
@@ -149,6 +155,7 @@ are taken to be exact in whole microseconds.
   stroke, the named rower beat each one that may be.
 - No stroke is reported, called or summed up if the lead has another catch from the same boot that
   was certainly less than a second away by their readings, however slow the probes were.
+- Reports and calls count the lead's strokes in one boot in the order of their readings, each once.
 - A sound clock's probes are never found to contradict each other.
 
 **Proved, whatever arrives.** These go by each catch's *estimated* time, which is wrong if its clock
@@ -200,6 +207,7 @@ large jump, a report can refuse a good stroke or give the wrong reason (bug 3 in
   them, that every hello, echo, catch, start and stop is acted on, and that tokens don't repeat.
 - The wording of probes, receipts, headings, the replies to `start` and `stop` and the reasons for
   refusals, the figures in all of those, and the order of the oars in a reply.
+- The order of the lead's strokes across a restart or a fault.
 - Which reason a call gives when it names nobody.
 - When probes are sent and when they stop, and that they go to the address that's kept.
 - The options, that the drift rate in use is the coach's, and the exit codes.

@@ -19,6 +19,12 @@ pub spec fn is_in_running(lead: Estimate, catches: [Catch], caught: Catch) -> Bo
       and not catches.any(other => stroke.is_clearly_paired(lead, other.time)))
 }
 
+// A rower has such a catch unless a report finds none.
+pub proof fn has_runner(lead: Estimate, catches: [Catch]) {
+  claim stroke.compare(lead, catches) == :refused(:no_catch)
+    or any caught in catches { is_in_running(lead, catches, caught) }
+}
+
 // Returns an entry for each of a rower's `catches` that could be their catch in the lead's stroke.
 // As in a report, a catch that's certainly in the stroke rules out those that only may be.
 pub fn entries(oar: OarNumber, lead: Estimate, catches: [Catch]) -> List<Entry> {

@@ -4,7 +4,12 @@ import ./clock { Reading, Sync }
 fn caught(offset: Int, uncertainty: Int = 2000) -> Catch {
   reading = Reading { boot: 1, micros: 10_000_000 + offset }
   sync = Sync { sent_at: 0, reading, received_at: 0 }
-  Catch { reading, sync, time: Estimate { at: reading.micros, uncertainty } }
+  Catch {
+    reading,
+    sync,
+    time: Estimate { at: reading.micros, uncertainty },
+    arrived_at: 20_000_000,
+  }
 }
 
 fn withdrawn(offset: Int) -> Catch { Catch { ..caught(offset), is_discredited: true } }

@@ -99,6 +99,10 @@ fn verdict_on(oar: Oar, lead: Estimate) -> Verdict {
     result == compared
   }
 
+  // Only the reason for an unmeasured stroke takes a search of the whole history.
+  nearby = stroke.compare_nearby(lead, oar)
+  if nearby.gap() is not none { return nearby }
+
   if stroke.is_spoiled(lead, oar) { return :refused(:clock_fault) }
   verdict = stroke.compare(lead, oar.catches)
   if verdict is :refused(:no_catch) and not oar.is_synchronized { return :refused(:unsynchronized) }
@@ -121,7 +125,7 @@ spec fn is_borne_out(verdict: Verdict, lead: Catch, rower: Catch, drift: Drift) 
 // catch that the coach asked about.
 pub spec fn Crew.bears_out(self, report: Report, lead: OarNumber, back: Size) -> Bool {
   @oars.get(lead) is some(leader)
-    and leader.catches.get(leader.catches.size - 1 - back) is some(asked)
+    and leader.catch_back(back) is some(asked)
     and every row in report.rows {
       if row.verdict.has_figures() {
         @oars.get(row.oar) is some(oar)
@@ -164,23 +168,21 @@ pub fn Crew.report(self, lead: OarNumber, back: Size) -> Report fails NoReport {
   // Nobody is measured against a catch that the lead's own clock shows to be crowded.
   claim if succeeds {
     @oars.get(lead) is some(leader)
-      and leader.catches.get(leader.catches.size - 1 - back) is some(asked)
+      and leader.catch_back(back) is some(asked)
       and has_room(asked, leader.catches, @drift)
   }
 
   // It's about the stroke that was asked for, and is refused only for these three reasons.
-  claim match @oars.get(lead) {
-    some(oar) if back < oar.catches.size => {
-      caught = oar.catches[oar.catches.size - 1 - back]
-      if caught.is_discredited {
-        fails NoReport.clock_fault
-      } else if stroke.is_crowded(caught, oar.catches, @drift) {
-        fails NoReport.crowded
-      } else {
-        succeeds and result.time == caught.time
-      }
+  claim if @oars.get(lead) is some(oar) and oar.catch_back(back) is some(caught) {
+    if caught.is_discredited {
+      fails NoReport.clock_fault
+    } else if stroke.is_crowded(caught, oar.catches, @drift) {
+      fails NoReport.crowded
+    } else {
+      succeeds and result.time == caught.time
     }
-    else => fails NoReport.no_such_stroke
+  } else {
+    fails NoReport.no_such_stroke
   }
 
   // Every other oar is reported on, by its own catches.
@@ -202,7 +204,27 @@ pub fn Crew.report(self, lead: OarNumber, back: Size) -> Report fails NoReport {
     Row { oar: number, verdict: verdict_on(@oars[number], caught.time) }
   })
 
+  prove every row in rows {
+    if row.verdict.has_figures() {
+      any rower in @oars[row.oar].catches { is_borne_out(row.verdict, caught, rower, @drift) }
+    }
+  } by {
+    verdict_is_borne_out(@oars[lead], @oars[row.oar], caught)
+  }
+
   Report { time: caught.time, rows }
+}
+
+proof fn verdict_is_borne_out(leader: Oar, oar: Oar, lead: Catch) {
+  require leader.drift == oar.drift, leader.catches.has(lead), not lead.is_discredited
+  claim if verdict_on(oar, lead.time).has_figures() {
+    any caught in oar.catches {
+      is_borne_out(verdict_on(oar, lead.time), lead, caught, oar.drift)
+    }
+  }
+
+  estimates_cover(leader)
+  estimates_cover(oar)
 }
 
 // Whether `caught` is certainly this rower's catch in the stroke that the lead began with `asked`.
@@ -304,7 +326,7 @@ spec fn Crew.bears_out_pick(self, end: End, pick: Pick, lead: OarNumber, asked: 
 
 pub spec fn Crew.bears_out_call(self, found: Call, lead: OarNumber, back: Size) -> Bool {
   @oars.get(lead) is some(leader)
-    and leader.catches.get(leader.catches.size - 1 - back) is some(asked)
+    and leader.catch_back(back) is some(asked)
     and @bears_out_pick(:first, found.first, lead, asked)
     and @bears_out_pick(:last, found.last, lead, asked)
 }
@@ -334,7 +356,7 @@ pub fn Crew.call(self, lead: OarNumber, back: Size) -> Call fails NoReport {
   // Otherwise the coach is told whenever the clocks can tell.
   claim if succeeds and not @is_spoiled(lead, result.time) {
     @oars.get(lead) is some(leader)
-      and leader.catches.get(leader.catches.size - 1 - back) is some(asked)
+      and leader.catch_back(back) is some(asked)
       and @is_due(:first, result.first, lead, asked)
       and @is_due(:last, result.last, lead, asked)
   }
@@ -398,6 +420,13 @@ fn Crew.left_out(self, lead: OarNumber, time: Estimate) -> List<OarNumber> {
     number == lead
       or result.has(number)
       or any caught in oar.catches { call.is_in_running(time, oar.catches, caught) }
+  }
+
+  prove every _, oar in @oars {
+    stroke.compare(time, oar.catches) == :refused(:no_catch)
+      or any caught in oar.catches { call.is_in_running(time, oar.catches, caught) }
+  } by {
+    call.has_runner(time, oar.catches)
   }
 
   @others(lead).filter(number => {
@@ -504,10 +533,10 @@ fn Crew.entries(self, lead: OarNumber, time: Estimate) -> List<Entry> {
 
 // Returns the catch that's `back` before the lead's latest, if others can be compared with it.
 fn Crew.lead_catch(self, lead: OarNumber, back: Size) -> Catch fails NoReport {
-  catches = @oars.get(lead)?.catches else fail NoReport.no_such_stroke
-  caught = catches.get(catches.size - 1 - back) else fail NoReport.no_such_stroke
+  leader = @oars.get(lead) else fail NoReport.no_such_stroke
+  caught = leader.catch_back(back) else fail NoReport.no_such_stroke
   if caught.is_discredited { fail NoReport.clock_fault }
-  if stroke.is_crowded(caught, catches, @drift) { fail NoReport.crowded }
+  if stroke.is_crowded(caught, leader.catches, @drift) { fail NoReport.crowded }
   caught
 }
 
@@ -528,9 +557,9 @@ fn Crew.others(self, lead: OarNumber) -> List<OarNumber> {
   @oars.keys().filter(number => number != lead).sorted()
 }
 
-// The lead's catches in a piece.
+// The lead's catches in a piece, as they were rowed.
 spec fn Crew.held(self, lead: OarNumber, piece: Piece) -> [Catch] {
-  @oar(lead).catches.filter(caught => {
+  @oar(lead).catches_as_rowed().filter(caught => {
     caught.time.at >= piece.start and (if piece.stop is some(stop) { caught.time.at < stop })
   })
 }
@@ -614,7 +643,7 @@ pub fn Crew.summary(self, lead: OarNumber, piece: Piece) -> Summary? {
   catches = leader.catches
   if catches.size == max_catches and catches[0].time.at > piece.start { return none }
 
-  held = catches.filter(caught => piece.holds(caught.time.at))
+  held = leader.catches_as_rowed().filter(caught => piece.holds(caught.time.at))
   strokes = stroke.reportable(held, leader)
   prove held == @held(lead, piece)
   prove strokes == @strokes(lead, piece)
@@ -623,6 +652,12 @@ pub fn Crew.summary(self, lead: OarNumber, piece: Piece) -> Summary? {
   rows = @others(lead).map(number => {
     SummaryRow { oar: number, tally: tally_on(@oars[number], strokes) }
   })
+
+  prove every caught in held { leader.catches.has(caught) }
+  prove every caught in strokes { leader.catches.has(caught) }
+  prove every row in rows {
+    @oars.has(row.oar) and row.tally.sums_up(verdicts_on(@oars[row.oar], strokes))
+  }
 
   prove every row in rows { is_borne_out_on_average(row.tally, @oars[row.oar], strokes) } by {
     average_is_borne_out(row.tally, leader, @oars[row.oar], strokes)

@@ -18,6 +18,7 @@ pub data Catch {
   reading: Reading,
   sync: Sync,
   time: Estimate,
+  arrived_at: ServerTime,
   is_discredited: Bool = false,  // whether another probe showed that `time` can't be relied on
 }
 
@@ -71,7 +72,7 @@ pub type Oar {
   pub readonly drift: Drift,
   pub readonly probes: List<Probe> = [],   // the unanswered ones, oldest first
   pub readonly syncs: List<Sync> = [],     // oldest first
-  pub readonly catches: List<Catch> = [],  // in order of time
+  pub readonly catches: List<Catch> = [],  // in order of estimated time
 
   // The catches that were turned away as being in the future, oldest first.
   pub readonly premature: List<Reading> = [],
@@ -360,6 +361,68 @@ pub fn Oar.catches_by_reading(self) -> List<Catch> {
   @catches.sorted_by(caught => caught.place())
 }
 
+// A catch, and the latest that it can have happened.
+data Bounded { caught: Catch, latest: Int }
+
+// A catch was no later than its estimate allows, its arrival, or the next that its clock read.
+fn bound_times(by_reading: [Catch]) -> List<Bounded> {
+  proved require is_by_reading(by_reading)
+  claim result.map(bounded => bounded.caught) == by_reading
+  claim every i in 0..result.size {
+    every j in 0..i {
+      if by_reading[j].clock() == by_reading[i].clock() { result[j].latest <= result[i].latest }
+    }
+  }
+
+  var times = by_reading.map(caught => {
+    Bounded { caught, latest: min(caught.time.at + caught.time.uncertainty, caught.arrived_at) }
+  })
+
+  for next in reverse 1..times.size {
+    invariant times.size == by_reading.size
+    invariant every i in 0..times.size { times[i].caught == by_reading[i] }
+    invariant every i in 0..times.size {
+      every j in max(next - 1, 0)..i {
+        if by_reading[j].clock() == by_reading[i].clock() { times[j].latest <= times[i].latest }
+      }
+    }
+
+    if by_reading[next - 1].clock() == by_reading[next].clock() {
+      times[next - 1].latest = min(times[next - 1].latest, times[next].latest)
+    }
+  }
+
+  times
+}
+
+// Returns the catches in the order that they were rowed. A slow probe can put the estimates out of
+// order, but not one clock's readings. Those of different clocks go by the latest that they can
+// have happened, which is right wherever the order isn't in doubt.
+pub fn Oar.catches_as_rowed(self) -> List<Catch> {
+  claim never panics
+  claim terminates
+  claim is_permutation(result, @catches)
+  claim every i in 0..result.size {
+    every j in 0..i {
+      if result[j].clock() == result[i].clock() {
+        result[j].reading.micros < result[i].reading.micros
+      }
+    }
+  }
+
+  var times = bound_times(@catches_by_reading())
+  times.sort_by(bounded => (bounded.latest, bounded.caught.reading.micros))
+  times.map(bounded => bounded.caught)
+}
+
+// Returns the catch that was rowed `back` before the latest.
+pub fn Oar.catch_back(self, back: Size) -> Catch? {
+  claim (result is none) == (back >= @catches.size)
+  claim if result is some(caught) { @catches.has(caught) }
+
+  @catches_as_rowed().get(@catches.size - 1 - back)
+}
+
 // Returns the catches that the same clock read less than `reach` from `middle`.
 pub fn read_near(by_reading: [Catch], middle: Catch, reach: Uncertainty) -> [Catch] {
   proved require is_by_reading(by_reading)
@@ -436,7 +499,8 @@ pub fn Oar.record_catch(edit self, reading: Reading, now: ServerTime) -> Receipt
     } else if (old @catches).size == 4096 and time.at < (old @catches)[0].time.at {
       result == :counted and @catches == old @catches
     } else {
-      result == :counted and @catches.has(Catch { reading, sync, time, is_discredited })
+      result == :counted
+        and @catches.has(Catch { reading, sync, time, arrived_at: now, is_discredited })
     }
   }
 
@@ -473,7 +537,7 @@ pub fn Oar.record_catch(edit self, reading: Reading, now: ServerTime) -> Receipt
 
   is_discredited = @premature.has(reading) or reading.micros < sync.trusted_from
   index = @catches.find_where(caught => caught.time.at > time.at) else @catches.size
-  @catches.insert(index, Catch { reading, sync, time, is_discredited })
+  @catches.insert(index, Catch { reading, sync, time, arrived_at: now, is_discredited })
   if @catches.size > max_catches { _ = @catches.remove(0) }
   :counted
 }

@@ -409,3 +409,13 @@ fn FaultySensor.is_wronged_by(self, caught: Catch) -> Bool {
 test "once a jump is seen, no mistimed catch stands, from either side of it" (seed: u32) {
   row_with_faults(seed, (sensor, caught) => { expect not sensor.is_wronged_by(caught) })
 }
+
+test "two sensors with one number have their catches counted in turn, where the clocks can tell" {
+  var oar = Oar(100)
+  for boot in [1, 2] { oar.synchronize(boot, 2000, boot) }
+  for (at, boot) in [(7, 1), (5, 2), (3, 1), (1, 2)] {
+    expect oar.record_catch(reading((100 + at) * second, boot), 8 * second) == :counted
+  }
+
+  expect oar.catches_as_rowed().map(caught => caught.reading.boot) == [2, 1, 2, 1]
+}

@@ -405,3 +405,33 @@ test "a stroke after the lead's restart isn't passed over because it's poorly ti
   expect boat.ask(12_000, "call 8 1")
     == ["stroke of oar 8, 1 back, 6.000 s ago", "first in: oar 1", "last in: oar 2"]
 }
+
+test "a stalled boot's strokes come before the next boot's, if they arrived before it rowed" {
+  var boat = Boat()
+  boat.probe(8, 0, back: 5098)
+  for at in [1000, 3000, 5000] { boat.row(8, at, delay: 5100 - at) }
+  boat.restart(8, 5500)
+  boat.probe(8, 6000)
+  boat.row(8, 7000)
+  expect boat.ask(7200, "report 8") == ["stroke of oar 8, 0 back, 0.200 s ago"]
+}
+
+test "the strokes on both sides of a jump are counted in order, though their readings aren't" {
+  var boat = Boat()
+  for at in 0..100_000 by 1000 { boat.probe(8, at) }
+  boat.jump(8, 30_500, -100_000)
+  for at in [1000, 95_000] { boat.row(8, at) }
+  expect boat.ask(96_000, "report 8") == ["stroke of oar 8, 0 back, 1.000 s ago"]
+  expect boat.ask(96_000, "report 8 1") == ["stroke of oar 8, 1 back, 95.000 s ago"]
+}
+
+test "a summary's last reason is that of the stroke that was rowed last" {
+  var boat = Boat()
+  boat.join(1)
+  boat.probe(8, 0, back: 5098)
+  boat.probe(8, 6000)
+  boat.row(8, 5000, delay: 100)
+  boat.row(1, 5000)
+  boat.row(8, 7000)
+  expect boat.ask(7200, "summary 8 p")[1].contains("last reason: no catch in this stroke (")
+}

@@ -6,7 +6,12 @@ const lead: Estimate = Estimate { at: 10_000_000, uncertainty: 1000 }
 fn caught(difference: Int, uncertainty: Int = 2000) -> Catch {
   reading = Reading { boot: 1, micros: lead.at + difference }
   sync = Sync { sent_at: 0, reading, received_at: 0 }
-  Catch { reading, sync, time: Estimate { at: lead.at + difference, uncertainty } }
+  Catch {
+    reading,
+    sync,
+    time: Estimate { at: lead.at + difference, uncertainty },
+    arrived_at: 20_000_000,
+  }
 }
 
 fn gap(difference: Int) -> Gap { Gap { difference, uncertainty: 3000 } }
