@@ -435,3 +435,28 @@ test "a summary's last reason is that of the stroke that was rowed last" {
   boat.row(8, 7000)
   expect boat.ask(7200, "summary 8 p")[1].contains("last reason: no catch in this stroke (")
 }
+
+test "a catch that seems 20 s old because of a jump isn't compared with the stroke from then" {
+  var boat = Boat()
+  for oar in [8, 2] { boat.join(oar) }
+
+  // The probe at 4 s times the last catch, and is pushed out by an echo from before the jump.
+  for at in 0..24_000 by 1000 {
+    each_way = if at == 4000 { 1 } else { 3 }
+    boat.probe(1, at, each_way, back: if at == 20_000 { 303 } else { each_way })
+  }
+
+  boat.row(8, 200)
+  boat.row(2, 230)
+  for at in 2200..20_000 by 2000 { row_together(edit boat, at, [0, 30]) }
+  boat.jump(1, 20_200, -20_000)
+  row_together(edit boat, 20_200, [90, 30])
+
+  oldest = boat.ask(23_500, "report 8 10")
+  expect oldest[1] == "oar 1 refused: {clock_moved}"
+  expect oldest[2].starts_with("oar 2 late by 30.000 ms")
+  expect boat.ask(23_500, "call 8 10")[1..] == spoiled_call
+  expect boat.ask(23_500, "summary 8 p")[1].contains("(0 early, 0 late, ")
+  expect boat.ask(23_500, "report 8")[1] == "oar 1 refused: {clock_moved}"
+  expect boat.ask(23_500, "report 8 9")[1].starts_with("oar 1 refused: difference 0.000 ms is ")
+}
