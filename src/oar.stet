@@ -209,6 +209,16 @@ pub fn Oar.record_echo(edit self, token: Token, reading: Reading, now: ServerTim
       }
   }
 
+  // A catch of that boot's stands only if it was here before any kept probe was sent. That goes by
+  // the server's clock alone, so no jump can make a new catch pass for an old one.
+  claim if result and @syncs.last() is some(latest) and (old self).is_faulted_by(latest) {
+    every caught in @catches {
+      if caught.reading.boot == reading.boot and not caught.is_discredited {
+        (old @syncs).first() is some(oldest) and caught.arrived_at < oldest.sent_at
+      }
+    }
+  }
+
   // No other sync is made up, and no catch is lost or retimed.
   claim every sync in @syncs { (old @syncs).has(sync) or @syncs.last() == sync }
   claim @catches.size == (old @catches).size

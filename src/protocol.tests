@@ -460,3 +460,21 @@ test "a catch that seems 20 s old because of a jump isn't compared with the stro
   expect boat.ask(23_500, "report 8")[1] == "oar 1 refused: {clock_moved}"
   expect boat.ask(23_500, "report 8 9")[1].starts_with("oar 1 refused: difference 0.000 ms is ")
 }
+
+test "a rower who's in time isn't blamed for a set-back clock, once it's known" (seed: u32) {
+  var rng = random.new(seed), boat = Boat()
+  boat.join(8)
+
+  // Half of the echoes are held until after the next catch, and half of the older catches are lost.
+  for at in 0..60_000 by 1000 { boat.probe(1, at, back: [2, 950][rng.below(2)]) }
+  for at in 900..56_000 by 1000 {
+    boat.row(8, at)
+    if at > 40_000 or rng.below(2) == 0 { boat.row(1, at) }
+  }
+
+  boat.jump(1, 40_000 + rng.below(10_000), -2000 - rng.below(38_000))
+  expect boat.ask(60_000, "summary 8 p")[1].contains("(0 early, 0 late, ")
+  for back in 0..56 {
+    expect boat.ask(60_000, "call 8 {back}")[1..3].all(line => line.contains(" in: refused: "))
+  }
+}
