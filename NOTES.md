@@ -22,6 +22,7 @@ None.
 12. With a sound clock, the lead's crowded catches in one boot are refused, and its strokes there are
     counted in order, however slow the link.
 13. A call tells the coach of every rower whom it left out.
+14. Once my clock is known to have jumped, my recent catches get nobody blamed.
 
 ## Other rules
 
@@ -83,10 +84,10 @@ None.
 - A catch that would certainly be later than its own arrival gets `retry … future`. If it's sent
   again once that time has come, it's acknowledged but refused in reports. An oar remembers its last
   4,096 such catches.
-- A catch is *recent* if its probe is still kept, or it's newer than the oldest that is. A *fault* is
-  a probe that contradicts a kept one, or one that timed a recent catch that stands. It drops all of
-  that boot's earlier probes, and its recent catches are refused from then on. Older catches stand,
-  as do another boot's.
+- A catch is *recent* if its probe is still kept, if it's newer than the oldest that is, or if it was
+  first acknowledged since that one was sent. A *fault* is a probe that contradicts a kept one, or
+  one that timed a recent catch that stands. It drops all of that boot's earlier probes, and its
+  recent catches are refused from then on. Older catches stand, as do another boot's.
 - A fault casts doubt from the sending of the oldest probe that it drops, or else of the oldest that's
   kept, to the arrival of the echo that showed it. A stroke overlaps that time if the lead's catch
   may be less than half a second from it. There, only a catch that stands and is certainly in the

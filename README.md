@@ -168,9 +168,9 @@ large jump, a report can refuse a good stroke or give the wrong reason (bug 3 in
 - A new catch leaves the earlier ones as they were, apart from the oldest in a full history. An echo
   loses and retimes none.
 - When a boot's probes contradict each other, its earlier probes are dropped and just its recent
-  catches are withdrawn. A catch is recent if a kept probe timed it, or its estimated time is after
-  the oldest kept probe. A withdrawn catch never comes back while it's in the history, and never gets
-  a verdict.
+  catches are withdrawn. A catch is recent if a kept probe timed it, or if its arrival or its
+  estimated time is since the oldest kept probe was sent. A withdrawn catch never comes back while
+  it's in the history, and never gets a verdict.
 - In a stroke that overlaps the time on which a fault cast doubt, an oar with no catch there that
   stands is refused because its clock moved, and so are both lines of the call. That doubt is never
   forgotten.
@@ -213,8 +213,7 @@ large jump, a report can refuse a good stroke or give the wrong reason (bug 3 in
 - The options, that the drift rate in use is the coach's, and the exit codes.
 - That once a probe has shown a clock's jump, no recent catch that it mistimed stands. Until then a
   verdict can be wrong. It stays wrong if no probe shows the jump, because it's too small or the
-  sensor restarts first, or if the catch by then seems older than all the kept probes. A clock that's
-  set back can make a new catch seem that old (bug 1 in REVIEWS.md). NOTES.md gives the limit for a
+  sensor restarts first, or if the catch is by then no longer recent. NOTES.md gives the limit for a
   clock that's set back by more than a minute.
 - Whole outings, checked against the true times, with lost, repeated and reordered frames and
   restarts. The built server is also run with 16 oars and full histories, where a summary takes

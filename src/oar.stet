@@ -34,8 +34,12 @@ pub spec fn Catch.allows(self, time: Int, drift: Drift) -> Bool {
 }
 
 spec fn Catch.is_newer_than_oldest(self, kept: [Sync]) -> Bool {
-  kept.first() is some(oldest) and @time.at > oldest.sent_at
+  kept.first() is some(oldest) and (@time.at > oldest.sent_at or @arrived_at >= oldest.sent_at)
 }
+
+// Whether the catch may have happened since `time`. A clock that's set back makes a new catch seem
+// old, so its estimate isn't enough to go by.
+fn Catch.may_follow(self, time: ServerTime) -> Bool { @time.at > time or @arrived_at >= time }
 
 // The catch as it stands after a fault in `boot`, where `kept` are the syncs from before that.
 spec fn Catch.after_fault(self, boot: Boot, kept: [Sync]) -> Catch {
@@ -171,8 +175,7 @@ pub fn Oar.record_echo(edit self, token: Token, reading: Reading, now: ServerTim
 
   // The latest 16 syncs are kept. A fault leaves out those of its own boot, and no others.
   claim if result and @syncs.last() is some(latest) {
-    is_fault = (old self).is_faulted_by(latest)
-    sound = if is_fault {
+    sound = if (old self).is_faulted_by(latest) {
       (old @syncs).filter(sync => sync.reading.boot != reading.boot)
     } else {
       old @syncs
@@ -233,7 +236,10 @@ pub fn Oar.record_echo(edit self, token: Token, reading: Reading, now: ServerTim
   // An earlier probe that's answered after this one could only have a longer round trip.
   @probes.remove_range(0, index + 1)
   trusted_from = @first_trusted(sync)
-  if not @contradicted_by(sync).is_empty() {
+  is_fault = not @contradicted_by(sync).is_empty()
+  prove is_fault == (old self).is_faulted_by(sync)
+  prove is_fault == (old self).is_faulted_by(Sync { ..sync, trusted_from })
+  if is_fault {
     @doubted = with_span(@doubted, Span { from: @doubt_start(reading.boot), to: now })
     @discredit(reading.boot)
   }
@@ -253,7 +259,7 @@ fn Oar.contradicted_by(self, latest: Sync) -> List<Sync> {
   }
 
   recent_since = @syncs.first()?.sent_at else return []
-  recent = @catches.filter(caught => not caught.is_discredited and caught.time.at > recent_since)
+  recent = @catches.filter(caught => not caught.is_discredited and caught.may_follow(recent_since))
   in_use = @syncs + recent.map(caught => caught.sync)
   prove every sync in in_use { @relies_on(sync) }
   prove every caught in recent { in_use.has(caught.sync) }
@@ -315,7 +321,8 @@ fn Oar.discredit(edit self, boot: Boot) {
       @catches[i] == if i < at { earlier.after_fault(boot, @syncs) } else { earlier }
     }
 
-    if caught.reading.boot == boot and (caught.time.at > recent_since or @syncs.has(caught.sync)) {
+    if caught.reading.boot == boot
+        and (caught.may_follow(recent_since) or @syncs.has(caught.sync)) {
       caught.is_discredited = true
     }
   }

@@ -107,7 +107,7 @@ test "a late catch takes its place in a full history, and only the oldest makes 
 test "a clock that jumps loses its recent syncs, and the catches that they timed" {
   var oar = Oar(100)
   oar.synchronize(0, 2000)
-  expect oar.record_catch(reading(101 * second), second) == :counted
+  expect oar.record_catch(reading(101 * second - 1), second - 1) == :counted
   for round in 1..=max_syncs { oar.synchronize(round * second, 2000) }
   expect oar.record_catch(reading(117 * second), 17 * second) == :counted
   expect not oar.catches.any(caught => caught.is_discredited)
@@ -121,7 +121,7 @@ test "a clock that jumps loses its recent syncs, and the catches that they timed
   // A repeat doesn't bring a discredited catch back.
   expect oar.record_catch(reading(117 * second), 19 * second) == :counted
   expect oar.syncs.size == 1
-  expect oar.catch_times() == [second, 17 * second, 19 * second]
+  expect oar.catch_times() == [second - 1, 17 * second, 19 * second]
   expect oar.catches.map(caught => caught.is_discredited) == [false, true, false]
 }
 
@@ -210,6 +210,27 @@ test "a recent catch is withdrawn even if the sync that timed it has just been p
   // The next echo is too slow to show the jump, and takes that sync's place.
   oar.synchronize_jumped(16 * second, 50_000, round_trip: 200_000)
   expect oar.withdrawals() == [false]
+  oar.synchronize_jumped(17 * second, 50_000)
+  expect oar.withdrawals() == [true]
+}
+
+test "a catch that seems old is recent if it first arrived since the oldest kept probe was sent" {
+  (arrived_at, is_withdrawn) = each((2 * second - 1, false), (2 * second, true))
+  var oar = Oar(100)
+  oar.synchronize(0, 2000)
+  expect oar.record_catch(reading(101 * second), arrived_at) == :counted
+  for round in 2..2 + max_syncs { oar.synchronize(round * second, 2000) }
+  expect oar.record_catch(reading(101 * second), 18 * second) == :counted
+  oar.synchronize_jumped(18 * second, 50_000)
+  expect oar.withdrawals() == [is_withdrawn]
+}
+
+test "the probe that timed such a catch can show a fault that the kept ones are too slow to" {
+  var oar = Oar(100)
+  oar.synchronize(0, 2000)
+  for round in 1..max_syncs { oar.synchronize(round * second, 200_000) }
+  expect oar.record_catch(reading(100 * second + 500_000), 16 * second) == :counted
+  oar.synchronize(16 * second, 200_000)
   oar.synchronize_jumped(17 * second, 50_000)
   expect oar.withdrawals() == [true]
 }
@@ -333,13 +354,17 @@ fn FaultySensor.answer_probe(edit self, sent_at: ServerTime) {
   expect @oar.record_echo(sent_at, sync.reading, sync.received_at)
 }
 
+fn FaultySensor.is_older(self, caught: Catch, since: ServerTime) -> Bool {
+  caught.time.at <= since and @first_arrivals[caught.reading] < since
+}
+
 fn FaultySensor.note_exposure(edit self, latest: Sync) {
   since = @oar.syncs.first()?.sent_at else return
-  recent = @oar.catches.filter(caught => caught.time.at > since and not caught.is_discredited)
+  recent = @oar.catches.filter(caught => not @is_older(caught, since) and not caught.is_discredited)
   evidence = @oar.syncs + recent.map(caught => caught.sync)
   if evidence.any(sync => sync.contradicts(latest, @oar.drift)) and @exposed_boots.add(@boot) {
     for caught in @oar.catches {
-      if caught.time.at <= since and not @oar.syncs.has(caught.sync) {
+      if @is_older(caught, since) and not @oar.syncs.has(caught.sync) {
         @out_of_reach.add(caught.reading)
       }
     }
