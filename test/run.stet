@@ -99,6 +99,16 @@ fn check_ripple(coach: net.Socket, port: net.Port, time: Int) {
   }
 }
 
+// Rows a stroke with just the lead, so every other oar's whole history is searched in vain.
+fn check_left_out(coach: net.Socket, port: net.Port, time: Int) {
+  send_catch(connect(port), lead, time)
+  call = ask(coach, "call {lead}")
+  everyone = List.filled_by(oars - 1, index => "oar {index + 1}").join(", ")
+  if not call.ends_with("\nleft out: {everyone}\n") {
+    panic("only the lead rowed, but the call says {call}")
+  }
+}
+
 fn ask(coach: net.Socket, request: Str) -> Text {
   send(coach, request)
   receive(coach)
@@ -148,7 +158,7 @@ fn main() {
     else panic("the server didn't start")
   if Exec.stream(server, :output)?.next() is none { panic("the server didn't start") }
 
-  first_stroke = Clock.monotonic_micros() - strokes * period
+  first_stroke = Clock.monotonic_micros() - (strokes + 1) * period
   for oar in 1..=oars {
     sensor = connect(port)
     synchronize(sensor, oar)
@@ -171,5 +181,6 @@ fn main() {
 
   check_pieces(coach, oldest: first_stroke + (strokes - kept) * period)
   check_ripple(coach, port, time: first_stroke + strokes * period)
+  check_left_out(coach, port, time: first_stroke + (strokes + 1) * period)
   if exec.stop(server, :term, 10s) is not :exited(0) { panic("the server didn't stop cleanly") }
 }
