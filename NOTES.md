@@ -6,6 +6,8 @@ None.
 
 ## Rules that must always hold
 
+The owner accepts the cases under Limits in README.md as the only exceptions to 1, 2, 3, 7 and 14.
+
 1. Nobody is called early or late because of clock error.
 2. When the clocks are good enough to tell, the coach is told. When they aren't, the coach is told why.
 3. My catch is never compared with a catch from another stroke, whatever frames are lost, repeated
@@ -31,7 +33,7 @@ None.
 - A catch belongs to the stroke whose lead catch is certainly less than half a second from it, since
   we take it that nobody rows above 60 strokes a minute. A rower who's further off gets `no catch in
   this stroke`, even at a slow rate. Above 60, one who's far off can be paired with the wrong stroke
-  if the lead's neighboring catches haven't arrived.
+  if the lead's neighboring catches haven't arrived, or are across a restart or a fault on a slow link.
 - A difference that equals its uncertainty is refused, since the blades may have gone in together.
 - Anyone who can reach the port may act as a sensor or the coach. The server is meant for the boat's
   private network.

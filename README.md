@@ -138,6 +138,38 @@ Each frame is one datagram of text, of at most 256 bytes. Numbers are decimal, a
 - `TIME` is the sensor's own steady clock in microseconds, up to 2^53.
 - `BOOT` is below 2^63, and **has to change whenever the sensor restarts**. A random number will do.
 
+## Limits
+
+These can get a rower blamed wrongly:
+- **A jump that no probe has shown.** A verdict is given at once, so it can be wrong until the next
+  probe. It stays wrong if the jump is too small to show, if the sensor restarts first, or if 16 more
+  probes are answered before one shows it.
+- **A clock that's set back by more than a minute.** A catch from before the jump that arrives over a
+  minute after the fault can be paired with a current stroke.
+- **A coarse clock.** Its tick isn't part of the uncertainty, so ticks of 10 ms on a quick link can
+  make a rower who was in time seem early or late.
+- **Over 60 strokes a minute.** If the lead's neighboring catches haven't arrived, nothing shows that
+  the stroke is crowded, and a rower who's far off can be paired with the wrong one. The same goes
+  for two catches on either side of a restart or a fault, on a slow link.
+- **A sensor that fires twice.** The second firing passes for the catch if the real one is lost. A
+  rower's also does if the real one may be half a second off, which is likelier on a slow link.
+- **A stranger on the network** can act as any sensor, or push out every piece by starting 64 more.
+
+These can give the coach another stroke than was meant:
+- **A lead's catch that's missing isn't counted,** even if it was just turned away as
+  `unsynchronized`. `0 back` is then the stroke before, and only the heading's age shows it.
+- **The lead's restart** can leave the order in doubt, as described under the coach's query. And a
+  catch that the lead's jump mistimed is counted where it seemed to be, not where it was rowed.
+
+These only cost an answer:
+- **A withdrawn catch still counts in the stroke where it seemed to be.** After a large jump, that may
+  be an old and good one, which is then refused for `several catches`, or for `two catches less than
+  a second apart` if the clock is the lead's.
+- **A catch is never retimed,** so it keeps a slow probe's uncertainty even if a quick one follows.
+  Its estimated time also gives its heading's age, and decides which pieces it's in.
+- **A rower who's half a second or more off isn't measured,** so a call lists them as left out, and
+  not as first or last in.
+
 ## What's proved, and what's tested
 
 **Proved, if the clocks and the crew behave.** These assume that each clock keeps within the drift
@@ -159,8 +191,7 @@ are taken to be exact in whole microseconds.
 - A sound clock's probes are never found to contradict each other.
 
 **Proved, whatever arrives.** These go by each catch's *estimated* time, which is wrong if its clock
-has jumped. A withdrawn catch still counts as being in the stroke where it seemed to be. So after a
-large jump, a report can refuse a good stroke or give the wrong reason (bug 3 in REVIEWS.md).
+has jumped.
 - A probe's time is read before it's sent, and an echo's after it has arrived. An echo counts only
   for an open probe with its token. Each probe, echo and catch changes only its own oar.
 - A catch is timed by the least uncertain of the kept probes from its own boot, and is stored once.
@@ -172,8 +203,8 @@ large jump, a report can refuse a good stroke or give the wrong reason (bug 3 in
   estimated time is since the oldest kept probe was sent. A withdrawn catch never comes back while
   it's in the history, and never gets a verdict.
 - In a stroke that overlaps the time on which a fault cast doubt, an oar with no catch there that
-  stands is refused because its clock moved, and so are both lines of the call. That doubt is never
-  forgotten.
+  stands is refused because its clock moved, and neither line of the call has a name. That doubt is
+  never forgotten.
 - After a contradiction, a catch is withdrawn as it arrives if the clock could already have shown
   its reading, within the limits in NOTES.md. So is any of the last 4,096 that were turned away as
   being in the future.
@@ -211,10 +242,8 @@ large jump, a report can refuse a good stroke or give the wrong reason (bug 3 in
 - Which reason a call gives when it names nobody.
 - When probes are sent and when they stop, and that they go to the address that's kept.
 - The options, that the drift rate in use is the coach's, and the exit codes.
-- That once a probe has shown a clock's jump, no recent catch that it mistimed stands. Until then a
-  verdict can be wrong. It stays wrong if no probe shows the jump, because it's too small or the
-  sensor restarts first, or if the catch is by then no longer recent. NOTES.md gives the limit for a
-  clock that's set back by more than a minute.
+- That once a probe has shown a clock's jump, no recent catch that it mistimed stands, and no call
+  names the wrong rower because of one, within the limits above.
 - Whole outings, checked against the true times, with lost, repeated and reordered frames and
   restarts. The built server is also run with 16 oars and full histories, where a summary takes
   about 10 ms and a call about 1 ms.
