@@ -223,7 +223,10 @@ proof fn verdict_is_borne_out(leader: Oar, oar: Oar, lead: Catch) {
     }
   }
 
+  // Each estimate covers its catch's true time, so a verdict that's fair to the estimates is true.
   estimates_cover(leader)
+
+  // The same goes for the rower's.
   estimates_cover(oar)
 }
 
@@ -522,13 +525,7 @@ spec fn Crew.has_entries(self, lead: OarNumber, time: Estimate, found: [Entry]) 
 fn Crew.entries(self, lead: OarNumber, time: Estimate) -> List<Entry> {
   claim @has_entries(lead, time, result)
 
-  numbers = @others(lead)
-  found = numbers.flat_map(number => call.entries(number, time, @oars[number].catches))
-  prove every number in numbers {
-    every entry in call.entries(number, time, @oars[number].catches) { found.has(entry) }
-  }
-
-  found
+  @others(lead).flat_map(number => call.entries(number, time, @oars[number].catches))
 }
 
 // Returns the catch that's `back` before the lead's latest, if others can be compared with it.

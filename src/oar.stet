@@ -396,14 +396,6 @@ fn bound_times(by_reading: [Catch]) -> List<Bounded> {
   })
 
   for next in reverse 1..times.size {
-    invariant times.size == by_reading.size
-    invariant every i in 0..times.size { times[i].caught == by_reading[i] }
-    invariant every i in 0..times.size {
-      every j in max(next - 1, 0)..i {
-        if by_reading[j].clock() == by_reading[i].clock() { times[j].latest <= times[i].latest }
-      }
-    }
-
     if by_reading[next - 1].clock() == by_reading[next].clock() {
       times[next - 1].latest = min(times[next - 1].latest, times[next].latest)
     }

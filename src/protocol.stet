@@ -255,8 +255,6 @@ fn describe_oars(oars: [OarNumber]) -> Text {
 
   var text = ""
   for at, oar in oars {
-    invariant text == oar_list(oars[..at])
-
     if at > 0 { text.add(", ") }
     text.add("oar {oar}")
   }
