@@ -329,9 +329,13 @@ fn expect_no_false_blame(edit boat: Boat) {
     picks = boat.ask(80_000, "call 8 {back}")[1..]
     if line.starts_with("oar 1 late by 90.000 ms") {
       expect picks[0] == "first in: oar 8" and picks[1..] == ["last in: oar 1"]
+    } else if line.ends_with("several catches in this stroke") {
+      // A withdrawn catch has landed beside one that stands, and either may be a line's reason.
+      several = "refused: oar 1 has several catches in this stroke"
+      expect picks[0] == spoiled_call[0]
+      expect picks[1..] == [spoiled_call[1]] or picks[1..] == ["last in: {several}"]
     } else {
-      expect line.ends_with(clock_moved) or line.ends_with("several catches in this stroke")
-      expect picks == spoiled_call
+      expect line.ends_with(clock_moved) and picks == spoiled_call
     }
   }
 }
@@ -339,6 +343,13 @@ fn expect_no_false_blame(edit boat: Boat) {
 test "once a jump of any size is known, nobody is blamed for it or said to be missing" (seed: u32) {
   var rng = random.new(seed), boat = with_any_jump(edit rng)
   expect_no_false_blame(edit boat)
+}
+
+test "a withdrawn catch that lands in a good stroke gets nobody named there" {
+  var rng = random.new(2_130_062_190), boat = with_any_jump(edit rng)
+  expect boat.ask(80_000, "report 8 12")[1] == "oar 1 refused: several catches in this stroke"
+  expect boat.ask(80_000, "call 8 12")[1..]
+    == [spoiled_call[0], "last in: refused: oar 1 has several catches in this stroke"]
 }
 
 test "a fault spoils the strokes that may overlap its time, and no others" {
