@@ -1,5 +1,6 @@
 // A crew whose frames take as long as a test says, with the coach's requests answered as the server
 // answers them. Times are in milliseconds, and piece p starts at 0.
+import random { Rng }
 import ./clock { Drift, Reading }
 import ./crew { Crew, OarNumber }
 import ./oar { Probe, Token }
@@ -39,6 +40,12 @@ pub fn Boat.join(edit self, oar: OarNumber, outward: Int = 2, back: Int = 2) {
 // The frame takes `delay` to arrive, and is sent every half second until it's acknowledged.
 pub fn Boat.row(edit self, oar: OarNumber, at: Int, delay: Int = 2) {
   @plan(at, oar, :blade_enters(delay))
+}
+
+// The lead catches at `at`, and oars 1, 2 and so on are `offsets` behind.
+pub fn Boat.row_together(edit self, at: Int, offsets: [Int]) {
+  @row(8, at)
+  for index, offset in offsets { @row(index + 1, at + offset) }
 }
 
 pub fn Boat.jump(edit self, oar: OarNumber, at: Int, amount: Int) { @plan(at, oar, :jump(amount)) }
@@ -89,4 +96,10 @@ fn Boat.handle(edit self, oar: OarNumber, event: Event) {
     :jump(amount) => @sensors[oar].jump += amount
     :restart => @sensors[oar].boot += 1
   }
+}
+
+// A frame's delay on a link that may stall for several seconds.
+pub fn any_delay(edit rng: Rng) -> Int {
+  longest = [5, 300, 2000, 8000][rng.below(4)]
+  1 + rng.below(longest)
 }

@@ -1,3 +1,4 @@
+import ./boat { Boat }
 import ./clock { Reading, Sync }
 
 // A catch that was measured to be `offset` after the lead's.
@@ -87,4 +88,27 @@ test "a withdrawn catch blocks both ends, wherever in the stroke it seemed to be
   expect ends([[caught(50_000)], [withdrawn(each(-90_000, 20_000, 499_000))]]) == (faulty, faulty)
   expect ends([[caught(50_000)], [caught(10_000), withdrawn(20_000)]]) == (faulty, faulty)
   expect ends([[], [withdrawn(20_000)]]) == (faulty, faulty)
+}
+
+test "a call ends with the rowers whom it left out" {
+  var boat = Boat()
+  for oar in [8, 4, 3, 2, 1] { boat.join(oar) }
+  boat.restart(4, 1200)
+  boat.row_together(1300, [600, 30, -40, 90])
+  boat.row_together(3300, [60, 30, -40, 90])
+  boat.row(8, 5300)
+
+  expect boat.ask(1950, "call 8") == [
+    "stroke of oar 8, 0 back, 0.650 s ago",
+    "first in: oar 3",
+    "last in: oar 2",
+    "left out: oar 1, oar 4",
+  ]
+  expect boat.ask(3000, "call 8")[1..] == ["first in: oar 3", "last in: oar 4", "left out: oar 1"]
+  expect boat.ask(4000, "call 8")[1..] == ["first in: oar 3", "last in: oar 4"]
+  expect boat.ask(6000, "call 8")[1..] == [
+    "first in: refused: no other catch in this stroke",
+    "last in: refused: no other catch in this stroke",
+    "left out: oar 1, oar 2, oar 3, oar 4",
+  ]
 }
