@@ -77,7 +77,17 @@ test "once a jump of any size is known, nobody is blamed for it or said to be mi
 }
 
 test "a withdrawn catch that lands in a good stroke gets nobody named there" {
-  var rng = random.new(2_130_062_190), boat = with_any_jump(edit rng)
+  var boat = Boat()
+  for oar in [8, 1, 2] { boat.join(oar) }
+  for at in 300..40_000 by 2000 {
+    boat.row(8, at)
+    boat.row(2, at + 30)
+    boat.row(1, at + 90, delay: if at == 32_300 { 5744 } else { 2 })
+  }
+
+  // Oar 1's catch at 32.39 s is held up until a probe has shown this jump. The new clock times it
+  // at 14.663 s, beside the catch at 14.39 s, which is too old to be withdrawn.
+  boat.jump(1, 34_753, 17_727)
   expect boat.ask(80_000, "report 8 12")[1] == "oar 1 refused: several catches in this stroke"
   expect boat.ask(80_000, "call 8 12")[1..]
     == [spoiled_call[0], "last in: refused: oar 1 has several catches in this stroke"]
