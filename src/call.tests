@@ -1,19 +1,5 @@
 import ./boat { Boat }
-import ./clock { Reading, Sync }
-
-// A catch that was measured to be `offset` after the lead's.
-fn caught(offset: Int, uncertainty: Int = 2000) -> Catch {
-  reading = Reading { boot: 1, micros: 10_000_000 + offset }
-  sync = Sync { sent_at: 0, reading, received_at: 0 }
-  Catch {
-    reading,
-    sync,
-    time: Estimate { at: reading.micros, uncertainty },
-    arrived_at: 20_000_000,
-  }
-}
-
-fn withdrawn(offset: Int) -> Catch { Catch { ..caught(offset), is_discredited: true } }
+import ./samples { caught, withdrawn }
 
 // Who was first and last in, where oar 8 leads and `rowers` has the catches of oars 1, 2 and so on.
 fn ends(rowers: [List<Catch>], lead_uncertainty: Int = 2000) -> (Pick, Pick) {

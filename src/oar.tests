@@ -4,12 +4,22 @@ const second = 1_000_000
 
 fn reading(micros: Int, boot: Int = 1) -> Reading { Reading { boot, micros } }
 
-// Probes a sensor whose clock is 100 s ahead of the server's.
-fn Oar.synchronize(edit self, sent_at: ServerTime, round_trip: Int, boot: Int = 1) {
+// Probes a sensor whose clock began 100 s ahead of the server's, and has jumped by `jump` in all.
+fn Oar.synchronize(
+  edit self,
+  sent_at: ServerTime,
+  round_trip: Int = 2000,
+  boot: Int = 1,
+  jump: Int = 0,
+) {
   @record_probe(Probe { token: sent_at, sent_at })
-  answer = reading(100 * second + sent_at + round_trip / 2, boot)
+  answer = reading(100 * second + sent_at + round_trip / 2 + jump, boot)
   expect @record_echo(sent_at, answer, sent_at + round_trip)
 }
+
+fn Oar.catch_times(self) -> List<Int> { @catches.map(caught => caught.time.at) }
+
+fn Oar.withdrawals(self) -> List<Bool> { @catches.map(caught => caught.is_discredited) }
 
 test "only the newest probes and syncs are kept" {
   var oar = Oar(100)
@@ -46,8 +56,6 @@ test "a sync is no use to another boot" {
   oar.synchronize(0, 2000, boot: 1)
   expect oar.best_sync(reading(101 * second, boot: 2)) is none
 }
-
-fn Oar.catch_times(self) -> List<Int> { @catches.map(caught => caught.time.at) }
 
 test "catches are kept in order of time, and once each, however they arrive" {
   var oar = Oar(100)
@@ -125,15 +133,6 @@ test "a clock that jumps loses its recent syncs, and the catches that they timed
   expect oar.catches.map(caught => caught.is_discredited) == [false, true, false]
 }
 
-// Answers a probe at `sent_at`, as a sensor whose clock has jumped by `jump` in all.
-fn Oar.synchronize_jumped(edit self, sent_at: ServerTime, jump: Int, round_trip: Int = 2000) {
-  @record_probe(Probe { token: sent_at, sent_at })
-  answer = reading(100 * second + sent_at + round_trip / 2 + jump)
-  expect @record_echo(sent_at, answer, sent_at + round_trip)
-}
-
-fn Oar.withdrawals(self) -> List<Bool> { @catches.map(caught => caught.is_discredited) }
-
 test "a wild reading from the future casts no doubt on the sensor's other catches" {
   var oar = Oar(100)
   oar.synchronize(0, 2000)
@@ -147,13 +146,13 @@ test "a withdrawn catch stays withdrawn, whatever the clock does next" {
   var oar = Oar(100)
   oar.synchronize(0, 2000)
   expect oar.record_catch(reading(101 * second), second) == :counted
-  oar.synchronize_jumped(2 * second, 50_000)
+  oar.synchronize(2 * second, jump: 50_000)
   expect oar.record_catch(reading(103 * second + 50_000), 3 * second) == :counted
   expect oar.withdrawals() == [true, false]
 
   // It jumps back to where it was, keeps time, or jumps on.
   jump = each(0, 50_000, 100_000)
-  oar.synchronize_jumped(4 * second, jump)
+  oar.synchronize(4 * second, jump: jump)
   expect oar.withdrawals() == [true, jump != 50_000]
 }
 
@@ -164,7 +163,7 @@ test "a contradiction drops all of its own boot's syncs, and spares those of ano
   oar.synchronize(2 * second, 200_000)  // This is too slow to show a jump of 50 ms.
   expect oar.record_catch(reading(100 * second, boot: 2), 3 * second) == :counted
 
-  oar.synchronize_jumped(4 * second, 50_000)
+  oar.synchronize(4 * second, jump: 50_000)
   expect oar.syncs.map(sync => sync.sent_at) == [0, 4 * second]
   expect oar.record_catch(reading(100 * second + 500_000, boot: 2), 5 * second) == :counted
   expect oar.withdrawals() == [false, false]
@@ -176,7 +175,7 @@ test "a fault casts doubt from the oldest probe that it drops to the one that sh
   for round in 1..=3 { oar.synchronize(round * second, 2000) }
   expect oar.doubted.is_empty()
 
-  oar.synchronize_jumped(4 * second, 50_000)
+  oar.synchronize(4 * second, jump: 50_000)
   expect oar.doubted == [Span { from: second, to: 4 * second + 2000 }]
 }
 
@@ -186,13 +185,13 @@ test "a fault that has no probe left to drop casts doubt from the oldest that's 
   for round in 1..max_syncs { oar.synchronize(round * second, 2000, boot: 2) }
   expect oar.record_catch(reading(115 * second), 15 * second + 500_000) == :counted
   oar.synchronize(16 * second, 2000, boot: 2)
-  oar.synchronize_jumped(17 * second, 50_000)
+  oar.synchronize(17 * second, jump: 50_000)
   expect oar.doubted == [Span { from: second, to: 17 * second + 2000 }]
 }
 
 test "a clock that's at fault on every probe fills no more than the list, and stays doubted" {
   var oar = Oar(100)
-  for round in 0..=max_catches + 2 { oar.synchronize_jumped(round * second, round * 50_000) }
+  for round in 0..=max_catches + 2 { oar.synchronize(round * second, jump: round * 50_000) }
   expect oar.doubted.size == max_catches
   expect oar.doubted[0] == Span { from: 0, to: 3 * second + 2000 }
 }
@@ -208,9 +207,9 @@ test "a recent catch is withdrawn even if the sync that timed it has just been p
   expect oar.catches[0].sync.sent_at == 0
 
   // The next echo is too slow to show the jump, and takes that sync's place.
-  oar.synchronize_jumped(16 * second, 50_000, round_trip: 200_000)
+  oar.synchronize(16 * second, round_trip: 200_000, jump: 50_000)
   expect oar.withdrawals() == [false]
-  oar.synchronize_jumped(17 * second, 50_000)
+  oar.synchronize(17 * second, jump: 50_000)
   expect oar.withdrawals() == [true]
 }
 
@@ -221,7 +220,7 @@ test "a catch that seems old is recent if it first arrived since the oldest kept
   expect oar.record_catch(reading(101 * second), arrived_at) == :counted
   for round in 2..2 + max_syncs { oar.synchronize(round * second, 2000) }
   expect oar.record_catch(reading(101 * second), 18 * second) == :counted
-  oar.synchronize_jumped(18 * second, 50_000)
+  oar.synchronize(18 * second, jump: 50_000)
   expect oar.withdrawals() == [is_withdrawn]
 }
 
@@ -231,15 +230,15 @@ test "the probe that timed such a catch can show a fault that the kept ones are 
   for round in 1..max_syncs { oar.synchronize(round * second, 200_000) }
   expect oar.record_catch(reading(100 * second + 500_000), 16 * second) == :counted
   oar.synchronize(16 * second, 200_000)
-  oar.synchronize_jumped(17 * second, 50_000)
+  oar.synchronize(17 * second, jump: 50_000)
   expect oar.withdrawals() == [true]
 }
 
 test "a catch that arrives after a contradiction is withdrawn only if it was read before it" {
   var oar = Oar(100)
   oar.synchronize(0, 2000)
-  oar.synchronize_jumped(2 * second, 50_000)
-  oar.synchronize_jumped(3 * second, 50_000)
+  oar.synchronize(2 * second, jump: 50_000)
+  oar.synchronize(3 * second, jump: 50_000)
   oar.synchronize(4 * second, 2000, boot: 2)
 
   (micros, boot, is_withdrawn) = each(
@@ -254,7 +253,7 @@ test "a catch that arrives after a contradiction is withdrawn only if it was rea
 test "a later fault doesn't clear the doubt that an earlier one left" {
   var oar = Oar(100)
   oar.synchronize(0, 2000)
-  oar.synchronize_jumped(2 * second, 50_000)
+  oar.synchronize(2 * second, jump: 50_000)
 
   // The sensor restarts, and its new clock jumps too.
   oar.synchronize(3 * second, 2000, boot: 2)
@@ -270,7 +269,7 @@ test "a clock that's set back is doubted until it shows new times, or for a minu
   (jump, first_trusted) = each((-1_500_000, 102_003_201), (-100 * second, 62_001_000))
   var oar = Oar(100)
   oar.synchronize(0, 2000)
-  for round in 2..70 { oar.synchronize_jumped(round * second, jump) }
+  for round in 2..70 { oar.synchronize(round * second, jump: jump) }
   for micros in [first_trusted - 1, first_trusted] {
     expect oar.record_catch(reading(micros), 70 * second) == :counted
   }
@@ -281,8 +280,8 @@ test "a clock that's set back is doubted until it shows new times, or for a minu
 test "a second jump doesn't shorten the doubt that the first one left" {
   var oar = Oar(100)
   oar.synchronize(0, 2000)
-  oar.synchronize_jumped(2 * second, -5 * second)
-  oar.synchronize_jumped(3 * second, -5 * second + each(-50_000, 50_000))
+  oar.synchronize(2 * second, jump: -5 * second)
+  oar.synchronize(3 * second, jump: -5 * second + each(-50_000, 50_000))
   expect oar.record_catch(reading(101 * second), 10 * second) == :counted
   expect oar.withdrawals() == [true]
 }
@@ -295,13 +294,13 @@ fn row_with_jumps(seed: Int) -> Int {
   for round in 0..120 {
     start = round * second
     if round % 3 == 0 or rng.below(2) == 0 {
-      oar.synchronize_jumped(start, jump, round_trip: 1000 + rng.below(20_000))
+      oar.synchronize(start, round_trip: 1000 + rng.below(20_000), jump: jump)
       for caught in oar.catches {
         error = (caught.time.at - true_times[caught.reading]).abs()
         expect caught.is_discredited or error <= caught.time.uncertainty
       }
     } else {
-      oar.synchronize_jumped(start, jump, round_trip: 400_000)
+      oar.synchronize(start, round_trip: 400_000, jump: jump)
     }
 
     if rng.below(20) == 0 { jump += 50_000 }

@@ -1,18 +1,6 @@
-import ./clock { Reading, Sync }
+import ./samples { caught, withdrawn }
 
-const lead: Estimate = Estimate { at: 10_000_000, uncertainty: 1000 }
-
-// A catch that was measured to be `difference` after the lead's.
-fn caught(difference: Int, uncertainty: Int = 2000) -> Catch {
-  reading = Reading { boot: 1, micros: lead.at + difference }
-  sync = Sync { sent_at: 0, reading, received_at: 0 }
-  Catch {
-    reading,
-    sync,
-    time: Estimate { at: lead.at + difference, uncertainty },
-    arrived_at: 20_000_000,
-  }
-}
+const lead: Estimate = caught(0, uncertainty: 1000).time
 
 fn gap(difference: Int) -> Gap { Gap { difference, uncertainty: 3000 } }
 
@@ -68,5 +56,5 @@ test "across a restart or a fault, they have to be a second apart as far as can 
 }
 
 test "a discredited catch isn't judged" {
-  expect compare(lead, [Catch { ..caught(50_000), is_discredited: true }]) == :refused(:clock_fault)
+  expect compare(lead, [withdrawn(50_000)]) == :refused(:clock_fault)
 }
