@@ -1,6 +1,7 @@
 // Rows a crew over a network that loses, repeats and reorders frames, with sensors that drift and
 // restart, and checks every report, call and summary against what really happened.
 import random { Rng }
+import ./boat { Arrival, BadNetwork, Boat, Sensor }
 import ./protocol
 import ./stroke { Gap, Refusal }
 import ./tally { Average, Counts }
@@ -10,81 +11,47 @@ const oars = 4
 const lead = oars
 const strokes = 20
 
-type Event =
-  | send_probe
-  | probe_arrives(Token)
-  | echo_arrives(Token, Reading)
-  | blade_enters(index: Int)
-  | catch_arrives(Reading)
-  | restart
-
-// `gain` is in microseconds each millisecond, so a clock's reading is always exact.
-data Sensor { boot: Int, started_ms: Int, gain: Int }
-
-fn Sensor.read(self, ms: Int) -> Reading {
-  Reading { boot: @boot, micros: (ms - @started_ms) * (1000 + @gain) }
-}
-
+// A boat, and what really happened in it.
 type Outing {
-  rng: Rng,
-  delays: [Int; 4],  // in milliseconds, and each frame's is less than one of them
-  crew: Crew = Crew(drift),
-  agenda: Map<Int, List<(OarNumber, Event)>> = Map(),  // by millisecond
-  sensors: Map<OarNumber, Sensor> = Map(),
+  boat: Boat,
   true_times: Map<(OarNumber, Int), Int> = Map(),    // by oar and stroke
-  readings: Map<(OarNumber, Int), Reading> = Map(),  // likewise
+  readings: Map<(OarNumber, Int), Reading> = Map(),  // likewise, once the catch has arrived
+  stroke_at: Map<(OarNumber, Int), Int> = Map(),     // by oar and the millisecond of its catch
   lead_strokes: Map<Reading, Int> = Map(),
   counted_at: Map<Reading, Int> = Map(),
   verdicts: Int = 0,
   names: Int = 0,
 }
 
-fn Outing.plan(edit self, ms: Int, oar: OarNumber, event: Event) {
-  @agenda.get_or_insert(ms, []).push((oar, event))
+fn Outing.row(edit self, oar: OarNumber, index: Int, ms: Int) {
+  @boat.row(oar, ms, delay: 1)
+  @true_times[(oar, index)] = ms * 1000
+  @stroke_at[(oar, ms)] = index
 }
 
-// Delivers up to three copies.
-fn Outing.transmit(edit self, ms: Int, oar: OarNumber, event: Event) {
-  for _ in 0..@rng.below(4) {
-    longest = @delays[@rng.below(4)]
-    @plan(ms + 1 + @rng.below(longest), oar, event)
-  }
+// The sensor's new clock starts from zero, and may drift as much as the coach allows.
+fn Outing.start_sensor(edit self, edit rng: Rng, oar: OarNumber, ms: Int) {
+  gain = rng.below(5) - 2
+  @boat.restart_as(oar, ms, Sensor { boot: rng.below(1 << 60), offset: -ms * (1000 + gain), gain })
 }
 
-fn Outing.start_sensor(edit self, ms: Int, oar: OarNumber) {
-  @sensors[oar] = Sensor { boot: @rng.below(1 << 60), started_ms: ms, gain: @rng.below(5) - 2 }
-}
+fn Outing.check_arrival(edit self, arrival: Arrival) {
+  Arrival { oar, reading, rowed_at, at, receipt } = arrival
+  index = @stroke_at[(oar, rowed_at)]
+  @readings[(oar, index)] = reading
+  if oar == lead { @lead_strokes[reading] = index }
+  if receipt == :counted { _ = @counted_at.get_or_insert(reading, at * 1000) }
 
-fn Outing.handle(edit self, ms: Int, oar: OarNumber, event: Event) {
-  now = ms * 1000
-  reading = @sensors[oar].read(ms)
-  match event {
-    :send_probe => {
-      token = @rng.below(1 << 60)
-      @crew.record_probe(oar, Probe { token, sent_at: now })
-      @transmit(ms, oar, :probe_arrives(token))
-    }
-    :probe_arrives(token) => @transmit(ms, oar, :echo_arrives(token, reading))
-    :echo_arrives(token, answer) => _ = @crew.record_echo(oar, token, answer, now)
-    :blade_enters(index) => {
-      @true_times[(oar, index)] = now
-      @readings[(oar, index)] = reading
-      if oar == lead { @lead_strokes[reading] = index }
-      @transmit(ms, oar, :catch_arrives(reading))
-    }
-    :catch_arrives(caught) => {
-      receipt = @crew.record_catch(oar, caught, now)
-      expect receipt != :in_future
-      if receipt == :counted { _ = @counted_at.get_or_insert(caught, now) }
-      @check_reports()
-    }
-    :restart => @start_sensor(ms, oar)
-  }
+  expect receipt != :in_future
+  @check_reports()
 }
 
 // The lead's catches as the coach counts them, latest first.
 fn Outing.counted_back(self) -> List<Catch> {
-  List.filled_by(@crew.oars.get(lead)?.catches.size else 0, back => @crew.lead_catch(lead, back))
+  List.filled_by(
+    @boat.crew.oars.get(lead)?.catches.size else 0,
+    back => @boat.crew.lead_catch(lead, back),
+  )
 }
 
 // A stroke is counted as later than one that followed it only if there was a restart between them,
@@ -107,7 +74,7 @@ fn Outing.check_reports(edit self) {
   for back, caught in @counted_back() {
     index = @lead_strokes[caught.reading]
     @check_call(back, index)
-    for row in @crew.report(lead, back).rows {
+    for row in @boat.crew.report(lead, back).rows {
       match row.verdict {
         :early(gap) | :late(gap) | :refused(:too_close(gap)) => {
           lag = @true_times[(row.oar, index)] - @true_times[(lead, index)]
@@ -124,12 +91,12 @@ fn Outing.check_reports(edit self) {
 
 // Whoever is named really beat every other rower whose catch in that stroke has been counted.
 fn Outing.check_call(edit self, back: Size, index: Int) {
-  found = @crew.call(lead, back)
+  found = @boat.crew.call(lead, back)
   for (pick, sign) in [(found.first, 1), (found.last, -1)] {
     :named(named) = pick else continue
     @names += 1
-    for number, oar in @crew.oars {
-      reading = @readings.get((number, index)) else continue
+    for number, oar in @boat.crew.oars {
+      reading = @readings.get((number, index))
       is_counted = oar.catches.any(caught => caught.reading == reading)
       if number == named {
         expect is_counted
@@ -143,14 +110,14 @@ fn Outing.check_call(edit self, back: Size, index: Int) {
 // Checks the summary of a piece against the true lags, and returns how many rowers it called early
 // or late.
 fn Outing.check_summary(self, piece: Piece) -> Int {
-  summary = @crew.summary(lead, piece) else panic("the history isn't full")
-  expect summary == summary_by_hand(@crew, lead, piece)
+  summary = @boat.crew.summary(lead, piece) else panic("the history isn't full")
+  expect summary == summary_by_hand(@boat.crew, lead, piece)
   for row in summary.rows {
     var lags = List<Int>()
     for back, caught in @counted_back() {
       if not piece.holds(caught.time.at) { continue }
       index = @lead_strokes[caught.reading]
-      if @crew.report(lead, back).rows
+      if @boat.crew.report(lead, back).rows
           .any(it => it.oar == row.oar and it.verdict.gap() is not none) {
         lags.push(@true_times[(row.oar, index)] - @true_times[(lead, index)])
       }
@@ -169,32 +136,33 @@ fn Outing.check_summary(self, piece: Piece) -> Int {
 
 // Most frames are usually quick, but some take longer than a stroke.
 fn row_outing(seed: Int, delays: [Int; 4] = [3, 30, 300, 3000]) -> Outing {
-  var outing = Outing { rng: random.new(seed), delays }
+  var rng = random.new(seed)
+  network = BadNetwork { rng: random.new(rng.below(1 << 60)), delays }
+  var outing = Outing { boat: Boat(drift, network) }
 
   // The rate is up to 60 a minute, and a rower is anything from perfect to nearly half a second
   // off.
   var start = 1000
   for index in 0..strokes {
-    outing.plan(start, lead, :blade_enters(index))
+    outing.row(lead, index, start)
     for oar in 1..lead {
-      worst = [0, 10, 100, 499][outing.rng.below(4)]
-      outing.plan(start - worst + outing.rng.below(2 * worst + 1), oar, :blade_enters(index))
+      worst = [0, 10, 100, 499][rng.below(4)]
+      outing.row(oar, index, start - worst + rng.below(2 * worst + 1))
     }
 
-    start += 1000 + 250 * outing.rng.below(3)
+    start += 1000 + 250 * rng.below(3)
   }
 
   for oar in 1..=oars {
-    outing.start_sensor(0, oar)
-    for ms in 0..start by 1000 { outing.plan(ms, oar, :send_probe) }
-    for _ in 0..outing.rng.below(4) { outing.plan(outing.rng.below(start), oar, :restart) }
+    outing.start_sensor(edit rng, oar, 0)
+    for ms in 0..start by 1000 { outing.boat.probe(oar, ms, outward: 1, back: 1) }
+    for _ in 0..rng.below(4) {
+      ms = rng.below(start)
+      outing.start_sensor(edit rng, oar, ms)
+    }
   }
 
-  for ms in 0..start + 6000 {
-    events = outing.agenda.swap_remove(ms) else continue
-    for (oar, event) in events { outing.handle(ms, oar, event) }
-  }
-
+  while outing.boat.next_arrival(start + 6000) is some(arrival) { outing.check_arrival(arrival) }
   outing
 }
 
