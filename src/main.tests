@@ -52,9 +52,50 @@ fn Sensor.row(self, time: Int) {
   expect @send_catch(time + @clock() - Clock.monotonic_micros()).starts_with("ack ")
 }
 
-// The lines of a report that follow its heading.
-fn report(query: Str) -> List<Text> {
-  lines = send("coach", query).lines().map(line => "{line}")
+// Reports a catch for each offset, that far behind the matching one of the lead's `times`.
+fn Sensor.follow(self, times: [Int], offsets_ms: [Int]) {
+  for index, offset in offsets_ms { @row(times[index] + offset * 1000) }
+}
+
+// Answers one probe, with a round trip of 4 ms.
+fn synchronized(oar: Int) -> Sensor {
+  sensor = Sensor { oar }
+  sensor.synchronize(outward: 1ms, back: 0s)
+  sensor
+}
+
+// Sets the oar's clock forward by 0.1 s, and answers a probe that shows it.
+fn show_jump(oar: Int) {
+  jumped = Sensor { oar, jump: 100_000 }
+
+  // The probes that have gone unanswered are discarded, so that the next reply is to the hello.
+  while jumped.send("") != "" {}
+  jumped.synchronize()
+}
+
+// Rows the given number of strokes, 2 s apart, with just the lead, and returns their times.
+fn row_strokes(lead: Sensor, count: Int) -> List<Int> {
+  first = Clock.monotonic_micros() + 1_000_000
+  times = List.filled_by(count, index => first + index * 2_000_000)
+  wait(2s * count)
+  for time in times { lead.row(time) }
+  times
+}
+
+fn start_piece() {
+  expect send("coach", "start a") == "piece a started 0.000 s ago\n"
+}
+
+fn stop_piece() {
+  expect send("coach", "stop a").starts_with("piece a stopped, ")
+}
+
+// Returns the lines of the reply to the coach.
+fn ask(query: Str) -> List<Text> { send("coach", query).lines().map(line => "{line}") }
+
+// Returns the lines of a report or a call that follow its heading.
+fn ask_stroke(query: Str) -> List<Text> {
+  lines = ask(query)
   expect lines[0].starts_with("stroke of ")
   copy lines[1..]
 }
@@ -69,7 +110,7 @@ test "the coach sees who was early or late, and why the others can't be judged" 
     wait(100ms)
     for (oar, lag) in [(1, -30_000), (2, 45_000), (3, 0), (4, 0)] { Sensor { oar }.row(time + lag) }
 
-    expect report("report 4") == [
+    expect ask_stroke("report 4") == [
       "oar 1 early by 30.000 ms, uncertainty 5.000 ms",
       "oar 2 late by 45.000 ms, uncertainty 5.000 ms",
       "oar 3 refused: difference 19.000 ms is within uncertainty 24.000 ms",
@@ -81,7 +122,8 @@ test "a report lists the oars by number, whichever was heard from first" {
   with_server(() => {
     for oar in [10, 3, 9, 1] { Sensor { oar }.synchronize() }
     Sensor { oar: 3 }.row(Clock.monotonic_micros())
-    expect report("report 3") == [1, 9, 10].map(oar => "oar {oar} refused: no catch in this stroke")
+    expect ask_stroke("report 3")
+      == [1, 9, 10].map(oar => "oar {oar} refused: no catch in this stroke")
   })
 }
 
@@ -98,7 +140,7 @@ test "the uncertainty grows with age at the coach's drift rate" {
     // Each clock may be 10 ms out by now, on top of half its 3 ms round trip.
     wait(100s)
     for index, sensor in sensors { sensor.row(synchronized_at[index] + 99_990_000) }
-    expect report("report 2")[0].ends_with("uncertainty 23.000 ms")
+    expect ask_stroke("report 2")[0].ends_with("uncertainty 23.000 ms")
   })
 }
 
@@ -115,9 +157,9 @@ test "lost, repeated and reordered catches stay with their own strokes" {
     for index in [3, 0, 2, 0] { lead.row(time + index * 1_200_000) }
     for index in [1, 3, 3, 0] { bow.row(time + 10_000 + index * 1_210_000) }
 
-    expect report("report 2")[0].starts_with("oar 1 late by 40.000 ms")
-    expect report("report 2 1") == ["oar 1 refused: no catch in this stroke"]
-    expect report("report 2 2")[0].starts_with("oar 1 late by 10.000 ms")
+    expect ask_stroke("report 2")[0].starts_with("oar 1 late by 40.000 ms")
+    expect ask_stroke("report 2 1") == ["oar 1 refused: no catch in this stroke"]
+    expect ask_stroke("report 2 2")[0].starts_with("oar 1 late by 10.000 ms")
     expect send("coach", "report 2 3") == "refused: oar 2 has no stroke 3 back\n"
   })
 }
@@ -136,12 +178,12 @@ test "a restarted sensor is left out until it's synchronized, and its earlier st
 
     reading = time + 1_470_000 + after.clock() - Clock.monotonic_micros()
     expect after.send_catch(reading).ends_with("unsynchronized\n")
-    expect report("report 2") == ["oar 1 refused: sensor isn't synchronized"]
+    expect ask_stroke("report 2") == ["oar 1 refused: sensor isn't synchronized"]
 
     after.synchronize()
     expect after.send_catch(reading).starts_with("ack ")
-    expect report("report 2")[0].starts_with("oar 1 early by 30.000 ms")
-    expect report("report 2 1")[0].starts_with("oar 1 late by 20.000 ms")
+    expect ask_stroke("report 2")[0].starts_with("oar 1 early by 30.000 ms")
+    expect ask_stroke("report 2 1")[0].starts_with("oar 1 late by 20.000 ms")
   })
 }
 
@@ -153,11 +195,11 @@ test "a verdict is withdrawn when the next probe shows that the clock had jumped
     jumped = Sensor { oar: 1, jump: -60_000 }
     lead.row(Clock.monotonic_micros())
     expect jumped.send_catch(jumped.clock()).starts_with("ack ")
-    expect report("report 2")[0].starts_with("oar 1 early by ")
+    expect ask_stroke("report 2")[0].starts_with("oar 1 early by ")
 
     jumped.synchronize()
     why = "clock moved by more than the drift rate allows"
-    expect report("report 2") == ["oar 1 refused: {why}"]
+    expect ask_stroke("report 2") == ["oar 1 refused: {why}"]
     expect send("coach", "report 1") == "refused: oar 1's {why}\n"
   })
 }
@@ -348,13 +390,14 @@ test "a catch from before a jump isn't judged by the clock after it, however lat
     jumped = Sensor { oar: 1, jump: each(-60_000, 60_000) }
     jumped.synchronize()
     bow.row(time)
-    expect report("report 2") == ["oar 1 refused: clock moved by more than the drift rate allows"]
+    expect ask_stroke("report 2")
+      == ["oar 1 refused: clock moved by more than the drift rate allows"]
 
     // Its next stroke is judged as usual.
     wait(2s)
     lead.row(time + 1_500_000)
     jumped.row(time + 1_530_000)
-    expect report("report 2")[0].starts_with("oar 1 late by 30.000 ms")
+    expect ask_stroke("report 2")[0].starts_with("oar 1 late by 30.000 ms")
   })
 }
 
@@ -374,7 +417,8 @@ test "a catch that was in the future isn't paired with a later stroke when it's 
     wait(2s)
     lead.row(time + 1_500_000)
     expect jumped.send_catch(reading).starts_with("ack ")
-    expect report("report 2") == ["oar 1 refused: clock moved by more than the drift rate allows"]
+    expect ask_stroke("report 2")
+      == ["oar 1 refused: clock moved by more than the drift rate allows"]
   })
 }
 
@@ -395,7 +439,7 @@ test "once a jump is seen, no probe from before it is believed, even one that is
     for sensor in [lead, jumped] { sensor.row(time) }
     if not is_seen_first { jumped.synchronize(outward: 90ms, back: 0s) }
 
-    expect report("report 2")[0].starts_with(
+    expect ask_stroke("report 2")[0].starts_with(
       if is_seen_first { "oar 1 refused: difference 45.000 ms" } else { "oar 1 refused: clock" }
     )
   })
@@ -416,12 +460,13 @@ test "a late catch from before a clock was set back isn't paired with a later st
     wait(4s)
     lead.row(time + 1_500_000)
     bow.row(time)
-    expect report("report 2") == ["oar 1 refused: clock moved by more than the drift rate allows"]
+    expect ask_stroke("report 2")
+      == ["oar 1 refused: clock moved by more than the drift rate allows"]
 
     // It's judged as usual once its clock shows times that it hasn't shown before.
     lead.row(time + 3_000_000)
     set_back.row(time + 3_030_000)
-    expect report("report 2")[0].starts_with("oar 1 late by 30.000 ms")
+    expect ask_stroke("report 2")[0].starts_with("oar 1 late by 30.000 ms")
   })
 }
 
@@ -477,44 +522,13 @@ test "coaches who mark one piece at the same time are all told of the same marks
   })
 }
 
-// Answers one probe, with a round trip of 4 ms.
-fn synchronized(oar: Int) -> Sensor {
-  sensor = Sensor { oar }
-  sensor.synchronize(outward: 1ms, back: 0s)
-  sensor
-}
-
-// Starts piece a, and returns the times of the four strokes that the lead then rows, 2 s apart.
-fn row_piece(lead: Sensor) -> List<Int> {
-  expect send("coach", "start a") == "piece a started 0.000 s ago\n"
-  first = Clock.monotonic_micros() + 1_000_000
-  times = List.filled_by(4, index => first + index * 2_000_000)
-  wait(8s)
-  for time in times { lead.row(time) }
-  times
-}
-
-fn Sensor.follow(self, times: [Int], offsets_ms: [Int]) {
-  for index, offset in offsets_ms { @row(times[index] + offset * 1000) }
-}
-
-fn stop_piece() {
-  expect send("coach", "stop a").starts_with("piece a stopped, ")
-}
-
-fn summary(query: Str) -> List<Text> { send("coach", query).lines().map(line => "{line}") }
-
-// Discards the probes that have gone unanswered, so that the next reply is to a new frame.
-fn Sensor.skip_probes(self) {
-  while @send("") != "" {}
-}
-
 test "a summary averages just the piece's strokes, until a clock is found to have jumped" {
   with_server(drift_ppm: "0", () => {
     crew = [8, 2, 1].map(oar => synchronized(oar))
     for sensor in crew { sensor.row(Clock.monotonic_micros()) }
     wait(1s)
-    times = row_piece(crew[0])
+    start_piece()
+    times = row_strokes(crew[0], 4)
     crew[2].follow(times, [10, 2, 3, 9])
     crew[1].follow(times, [-30, 30, -30, 14])
     stop_piece()
@@ -528,10 +542,8 @@ test "a summary averages just the piece's strokes, until a clock is found to hav
 
       """
 
-    jumped = Sensor { oar: 1, jump: 100_000 }
-    jumped.skip_probes()
-    jumped.synchronize()
-    expect summary("summary 8 a")[1]
+    show_jump(oar: 1)
+    expect ask("summary 8 a")[1]
       == "oar 1 refused: too few strokes measured, last reason: clock moved by more than the drift "
         + "rate allows (0 early, 0 late, 0 close, 4 unmeasured)"
   })
@@ -540,15 +552,16 @@ test "a summary averages just the piece's strokes, until a clock is found to hav
 test "a catch that arrives after the stop counts, and only once" {
   with_server(drift_ppm: "0", () => {
     rower = synchronized(4)
-    times = row_piece(synchronized(8))
+    start_piece()
+    times = row_strokes(synchronized(8), 4)
     rower.follow(times, [-50])
     stop_piece()
-    expect summary("summary 8 a")[1]
+    expect ask("summary 8 a")[1]
       == "oar 4 refused: too few strokes measured, last reason: no catch in this stroke "
         + "(1 early, 0 late, 0 close, 3 unmeasured)"
 
     for _ in 0..2 { rower.follow(times[1..], [-40]) }
-    expect summary("summary 8 a")[1]
+    expect ask("summary 8 a")[1]
       == "oar 4 early by 45.000 ms on average, uncertainty 4.000 ms "
         + "(2 early, 0 late, 0 close, 2 unmeasured)"
   })
@@ -557,13 +570,14 @@ test "a catch that arrives after the stop counts, and only once" {
 test "a summary spans a sensor's restart, with each stroke's own uncertainty" {
   with_server(drift_ppm: "0", () => {
     before = synchronized(5)
-    times = row_piece(synchronized(8))
+    start_piece()
+    times = row_strokes(synchronized(8), 4)
     before.follow(times, [10, 10])
     after = Sensor { oar: 5, boot: 2, address: 2 }
     after.synchronize(outward: 5ms, back: 4ms)
     after.follow(times[2..], [21])
     stop_piece()
-    expect summary("summary 8 a")[1]
+    expect ask("summary 8 a")[1]
       == "oar 5 late by 13.666 ms on average, uncertainty 5.335 ms "
         + "(0 early, 3 late, 0 close, 1 unmeasured)"
   })
@@ -573,36 +587,23 @@ test "a summary skips the catches that have no report" {
   with_server(drift_ppm: "0", () => {
     lead = synchronized(8)
     rower = synchronized(1)
-    times = row_piece(lead)
+    start_piece()
+    times = row_strokes(lead, 4)
     lead.follow(times[1..], [300])
     rower.follow(times, [10, 2, 3, 9])
-    expect summary("summary 8 a") == [
+    expect ask("summary 8 a") == [
       "piece a of oar 8, running, strokes 3, skipped 2",
       "oar 1 late by 7.333 ms on average, uncertainty 4.001 ms "
         + "(0 early, 2 late, 1 close, 0 unmeasured)",
     ]
 
     expect send("coach", "summary 9 a") == "piece a of oar 9, running, strokes 0, skipped 0\n"
-    expect report("report 8").size == 1
+    expect ask_stroke("report 8").size == 1
 
-    jumped = Sensor { oar: 8, jump: 100_000 }
-    jumped.skip_probes()
-    jumped.synchronize()
+    show_jump(oar: 8)
     expect send("coach", "summary 8 a") == "piece a of oar 8, running, strokes 0, skipped 5\n"
   })
 }
-
-// Rows the given number of strokes, 2 s apart, with just the lead, and returns their times.
-fn row_strokes(lead: Sensor, count: Int) -> List<Int> {
-  first = Clock.monotonic_micros() + 1_000_000
-  times = List.filled_by(count, index => first + index * 2_000_000)
-  wait(2s * count)
-  for time in times { lead.row(time) }
-  times
-}
-
-// The lines of a call that follow its heading.
-fn call(query: Str) -> List<Text> { report(query) }
 
 test "a call names who was first in and who was last, under the report's heading" {
   with_server(drift_ppm: "0", () => {
@@ -627,8 +628,8 @@ test "a call can name the lead, and be about an earlier stroke" {
     rowers = [1, 2, 3].map(oar => synchronized(oar))
     times = row_strokes(synchronized(8), 2)
     for index, offset in [30, 90, 60] { rowers[index].follow(times, [offset, -offset]) }
-    expect call("call 8") == ["first in: oar 2", "last in: oar 8"]
-    expect call("call 8 1") == ["first in: oar 8", "last in: oar 2"]
+    expect ask_stroke("call 8") == ["first in: oar 2", "last in: oar 8"]
+    expect ask_stroke("call 8 1") == ["first in: oar 8", "last in: oar 2"]
     expect send("coach", "call 8 1").starts_with("stroke of oar 8, 1 back, ")
   })
 }
@@ -639,10 +640,10 @@ test "a call uses the catches that have arrived by the time that it's asked" {
     times = row_strokes(synchronized(8), 1)
     rowers[1].follow(times, [35])
     rowers[2].follow(times, [-30])
-    expect call("call 8") == ["first in: oar 3", "last in: oar 2", "left out: oar 1"]
+    expect ask_stroke("call 8") == ["first in: oar 3", "last in: oar 2", "left out: oar 1"]
 
     for _ in 0..2 { rowers[0].follow(times, [-70]) }
-    expect call("call 8") == ["first in: oar 1", "last in: oar 2"]
+    expect ask_stroke("call 8") == ["first in: oar 1", "last in: oar 2"]
   })
 }
 
@@ -651,7 +652,7 @@ test "a call names nobody if only the lead has a catch" {
     rowers = [1, 2].map(oar => synchronized(oar))
     times = row_strokes(synchronized(8), 2)
     for rower in rowers { rower.follow(times, [30]) }
-    expect call("call 8") == [
+    expect ask_stroke("call 8") == [
       "first in: refused: no other catch in this stroke",
       "last in: refused: no other catch in this stroke",
       "left out: oar 1, oar 2",
@@ -669,9 +670,7 @@ test "a call is refused whole when its report would be, in the same words" {
     lead.follow(times, [300])
     expect send("coach", "call 8") == "refused: oar 8 has two catches less than a second apart\n"
 
-    jumped = Sensor { oar: 8, jump: 100_000 }
-    jumped.skip_probes()
-    jumped.synchronize()
+    show_jump(oar: 8)
     expect send("coach", "call 8")
       == "refused: oar 8's clock moved by more than the drift rate allows\n"
   })
@@ -691,20 +690,18 @@ test "a call says why it can't name a rower" {
     times = row_strokes(synchronized(8), 2)
     rowers[0].follow(times, [-40, -40])
     rowers[1].follow(times, [-44, 499])
-    expect call("call 8 1")
+    expect ask_stroke("call 8 1")
       == ["first in: refused: too close for the clocks to tell", "last in: oar 8"]
-    expect call("call 8")
+    expect ask_stroke("call 8")
       == ["first in: oar 1", "last in: refused: can't tell which stroke oar 2's catch is in"]
 
     rowers[1].follow(times, [-20])
-    expect call("call 8 1")
+    expect ask_stroke("call 8 1")
       == ["first in: refused: oar 2 has several catches in this stroke", "last in: oar 8"]
 
-    jumped = Sensor { oar: 1, jump: 100_000 }
-    jumped.skip_probes()
-    jumped.synchronize()
+    show_jump(oar: 1)
     why = "refused: oar 1's clock moved by more than the drift rate allows"
-    expect call("call 8") == ["first in: {why}", "last in: {why}"]
+    expect ask_stroke("call 8") == ["first in: {why}", "last in: {why}"]
   })
 }
 
@@ -716,11 +713,11 @@ test "a call leaves out a restarted sensor until it's synchronized" {
     restarted = Sensor { oar: 1, boot: 2, address: 2 }
     reading = times[0] - 70_000 + restarted.clock() - Clock.monotonic_micros()
     expect restarted.send_catch(reading).ends_with("unsynchronized\n")
-    expect call("call 8") == ["first in: oar 8", "last in: oar 2", "left out: oar 1"]
+    expect ask_stroke("call 8") == ["first in: oar 8", "last in: oar 2", "left out: oar 1"]
 
     restarted.synchronize()
     expect restarted.send_catch(reading).starts_with("ack ")
-    expect call("call 8") == ["first in: oar 1", "last in: oar 2"]
+    expect ask_stroke("call 8") == ["first in: oar 1", "last in: oar 2"]
   })
 }
 
@@ -728,10 +725,10 @@ test "coaches who call at the same time get the same names, and change no report
   with_server(drift_ppm: "0", () => {
     rower = synchronized(1)
     rower.follow(row_strokes(synchronized(8), 1), [30])
-    before = report("report 8")
+    before = ask_stroke("report 8")
     replies = tasks.map_index(4, index => send("coach-{index}", "call 8", 1s))
     expect replies.all(reply => reply.ends_with(" ago\nfirst in: oar 8\nlast in: oar 1\n"))
     expect send("coach", "call 9") == "refused: oar 9 has no stroke 0 back\n"
-    expect report("report 8") == before
+    expect ask_stroke("report 8") == before
   })
 }
