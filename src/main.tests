@@ -100,6 +100,8 @@ fn ask_stroke(query: Str) -> List<Text> {
   copy lines[1..]
 }
 
+// ---- Reports ----
+
 test "the coach sees who was early or late, and why the others can't be judged" {
   with_server(drift_ppm: "0", () => {
     for oar in [4, 1, 2] { Sensor { oar }.synchronize() }
@@ -164,6 +166,236 @@ test "lost, repeated and reordered catches stay with their own strokes" {
   })
 }
 
+test "the coach is told why there's no report" {
+  with_server(() => {
+    expect send("coach", "report 8") == "refused: oar 8 has no stroke 0 back\n"
+    expect send("coach", "report eight") == "error: usage: report OAR [STROKES_BACK]\n"
+
+    lead = Sensor { oar: 8 }
+    lead.synchronize()
+    for ago in [300_000, 0] { lead.row(Clock.monotonic_micros() - ago) }
+    expect send("coach", "report 8") == "refused: oar 8 has two catches less than a second apart\n"
+  })
+}
+
+// ---- Calls ----
+
+test "a call names who was first in and who was last, under the report's heading" {
+  with_server(drift_ppm: "0", () => {
+    crew = [8, 1, 2, 3].map(oar => synchronized(oar))
+    time = Clock.monotonic_micros()
+    wait(100ms)
+    for index, offset in [0, -40, 55, 20] { crew[index].follow([time], [offset]) }
+
+    // The request takes 2 ms to arrive.
+    wait(1us * (time + 410_000 - Clock.monotonic_micros()))
+    expect send("coach", "call 8") == """
+      stroke of oar 8, 0 back, 0.412 s ago
+      first in: oar 1
+      last in: oar 2
+
+      """
+  })
+}
+
+test "a call can name the lead, and be about an earlier stroke" {
+  with_server(drift_ppm: "0", () => {
+    rowers = [1, 2, 3].map(oar => synchronized(oar))
+    times = row_strokes(synchronized(8), 2)
+    for index, offset in [30, 90, 60] { rowers[index].follow(times, [offset, -offset]) }
+    expect ask_stroke("call 8") == ["first in: oar 2", "last in: oar 8"]
+    expect ask_stroke("call 8 1") == ["first in: oar 8", "last in: oar 2"]
+    expect send("coach", "call 8 1").starts_with("stroke of oar 8, 1 back, ")
+  })
+}
+
+test "a call uses the catches that have arrived by the time that it's asked" {
+  with_server(drift_ppm: "0", () => {
+    rowers = [1, 2, 3].map(oar => synchronized(oar))
+    times = row_strokes(synchronized(8), 1)
+    rowers[1].follow(times, [35])
+    rowers[2].follow(times, [-30])
+    expect ask_stroke("call 8") == ["first in: oar 3", "last in: oar 2", "left out: oar 1"]
+
+    for _ in 0..2 { rowers[0].follow(times, [-70]) }
+    expect ask_stroke("call 8") == ["first in: oar 1", "last in: oar 2"]
+  })
+}
+
+test "a call names nobody if only the lead has a catch" {
+  with_server(drift_ppm: "0", () => {
+    rowers = [1, 2].map(oar => synchronized(oar))
+    times = row_strokes(synchronized(8), 2)
+    for rower in rowers { rower.follow(times, [30]) }
+    expect ask_stroke("call 8") == [
+      "first in: refused: no other catch in this stroke",
+      "last in: refused: no other catch in this stroke",
+      "left out: oar 1, oar 2",
+    ]
+  })
+}
+
+test "a call is refused whole when its report would be, in the same words" {
+  with_server(drift_ppm: "0", () => {
+    lead = synchronized(8)
+    times = row_strokes(lead, 1)
+    expect send("coach", "call 8 1") == "refused: oar 8 has no stroke 1 back\n"
+    expect send("coach", "call 9") == "refused: oar 9 has no stroke 0 back\n"
+
+    lead.follow(times, [300])
+    expect send("coach", "call 8") == "refused: oar 8 has two catches less than a second apart\n"
+
+    show_jump(oar: 8)
+    expect send("coach", "call 8")
+      == "refused: oar 8's clock moved by more than the drift rate allows\n"
+  })
+}
+
+test "a call says why it can't name a rower" {
+  with_server(drift_ppm: "0", () => {
+    rowers = [1, 2].map(oar => synchronized(oar))
+    times = row_strokes(synchronized(8), 2)
+    rowers[0].follow(times, [-40, -40])
+    rowers[1].follow(times, [-44, 499])
+    expect ask_stroke("call 8 1")
+      == ["first in: refused: too close for the clocks to tell", "last in: oar 8"]
+    expect ask_stroke("call 8")
+      == ["first in: oar 1", "last in: refused: can't tell which stroke oar 2's catch is in"]
+
+    rowers[1].follow(times, [-20])
+    expect ask_stroke("call 8 1")
+      == ["first in: refused: oar 2 has several catches in this stroke", "last in: oar 8"]
+
+    show_jump(oar: 1)
+    why = "refused: oar 1's clock moved by more than the drift rate allows"
+    expect ask_stroke("call 8") == ["first in: {why}", "last in: {why}"]
+  })
+}
+
+test "coaches who call at the same time get the same names, and change no report" {
+  with_server(drift_ppm: "0", () => {
+    rower = synchronized(1)
+    rower.follow(row_strokes(synchronized(8), 1), [30])
+    before = ask_stroke("report 8")
+    replies = tasks.map_index(4, index => send("coach-{index}", "call 8", 1s))
+    expect replies.all(reply => reply.ends_with(" ago\nfirst in: oar 8\nlast in: oar 1\n"))
+    expect send("coach", "call 9") == "refused: oar 9 has no stroke 0 back\n"
+    expect ask_stroke("report 8") == before
+  })
+}
+
+// ---- Pieces and their summaries ----
+
+test "the coach marks a piece on a server that has only just started" {
+  with_server(() => {
+    started = Clock.monotonic()
+    expect send("coach", "start b 30") == "piece b started 30.000 s ago\n"
+    wait(started + 5s - Clock.monotonic())
+    expect send("coach", "stop b 40") == "refused: piece b would stop before it starts\n"
+    wait(started + 6s - Clock.monotonic())
+    expect send("coach", "start b") == "piece b started 36.000 s ago\n"
+    wait(started + 7s - Clock.monotonic())
+    for request in ["stop b 7", "stop b", "stop b 900"] {
+      expect send("coach", request) == "piece b stopped, 30.000 s long\n"
+    }
+
+    expect send("coach", "start b") == "refused: piece b has already stopped\n"
+  })
+}
+
+test "a 65th piece pushes out the first, even if its start was repeated" {
+  with_server(() => {
+    for number in 1..=64 {
+      expect send("coach", "start p{number}") == "piece p{number} started 0.000 s ago\n"
+    }
+
+    for request in ["start p1", "start p65"] { expect send("coach", request).starts_with("piece ") }
+    for request in ["summary 8 p1", "stop p1"] {
+      expect send("coach", request) == "refused: no piece p1\n"
+    }
+
+    expect send("coach", "stop p2").starts_with("piece p2 stopped, ")
+  })
+}
+
+test "coaches who mark one piece at the same time are all told of the same marks" {
+  with_server(() => {
+    starts = tasks.map_index(4, index => send("coach-{index}", "start a {10 * index + 10}", 1s))
+    expect Set.of(starts.map(reply => reply.cut('.').0)).size == 1
+    stops = tasks.map_index(4, index => send("coach-{index}", "stop a {index}", 1s))
+    expect stops[0].starts_with("piece a stopped, ") and stops.all(reply => reply == stops[0])
+  })
+}
+
+test "a summary averages just the piece's strokes, until a clock is found to have jumped" {
+  with_server(drift_ppm: "0", () => {
+    crew = [8, 2, 1].map(oar => synchronized(oar))
+    for sensor in crew { sensor.row(Clock.monotonic_micros()) }
+    wait(1s)
+    start_piece()
+    times = row_strokes(crew[0], 4)
+    crew[2].follow(times, [10, 2, 3, 9])
+    crew[1].follow(times, [-30, 30, -30, 14])
+    stop_piece()
+    wait(1s)
+    for sensor in crew { sensor.row(Clock.monotonic_micros()) }
+
+    expect send("coach", "summary 8 a") == """
+      piece a of oar 8, stopped, strokes 4, skipped 0
+      oar 1 late by 6.000 ms on average, uncertainty 4.000 ms (0 early, 2 late, 2 close, 0 unmeasured)
+      oar 2 refused: average difference 4.000 ms is within uncertainty 4.000 ms (2 early, 2 late, 0 close, 0 unmeasured)
+
+      """
+
+    show_jump(oar: 1)
+    expect ask("summary 8 a")[1]
+      == "oar 1 refused: too few strokes measured, last reason: clock moved by more than the drift "
+        + "rate allows (0 early, 0 late, 0 close, 4 unmeasured)"
+  })
+}
+
+test "a catch that arrives after the stop counts, and only once" {
+  with_server(drift_ppm: "0", () => {
+    rower = synchronized(4)
+    start_piece()
+    times = row_strokes(synchronized(8), 4)
+    rower.follow(times, [-50])
+    stop_piece()
+    expect ask("summary 8 a")[1]
+      == "oar 4 refused: too few strokes measured, last reason: no catch in this stroke "
+        + "(1 early, 0 late, 0 close, 3 unmeasured)"
+
+    for _ in 0..2 { rower.follow(times[1..], [-40]) }
+    expect ask("summary 8 a")[1]
+      == "oar 4 early by 45.000 ms on average, uncertainty 4.000 ms "
+        + "(2 early, 0 late, 0 close, 2 unmeasured)"
+  })
+}
+
+test "a summary skips the catches that have no report" {
+  with_server(drift_ppm: "0", () => {
+    lead = synchronized(8)
+    rower = synchronized(1)
+    start_piece()
+    times = row_strokes(lead, 4)
+    lead.follow(times[1..], [300])
+    rower.follow(times, [10, 2, 3, 9])
+    expect ask("summary 8 a") == [
+      "piece a of oar 8, running, strokes 3, skipped 2",
+      "oar 1 late by 7.333 ms on average, uncertainty 4.001 ms "
+        + "(0 early, 2 late, 1 close, 0 unmeasured)",
+    ]
+
+    expect send("coach", "summary 9 a") == "piece a of oar 9, running, strokes 0, skipped 0\n"
+    expect ask_stroke("report 8").size == 1
+
+    show_jump(oar: 8)
+    expect send("coach", "summary 8 a") == "piece a of oar 8, running, strokes 0, skipped 5\n"
+  })
+}
+
+// ---- Restarts ----
+
 test "a restarted sensor is left out until it's synchronized, and its earlier strokes stand" {
   with_server(() => {
     lead = Sensor { oar: 2 }
@@ -184,35 +416,6 @@ test "a restarted sensor is left out until it's synchronized, and its earlier st
     expect after.send_catch(reading).starts_with("ack ")
     expect ask_stroke("report 2")[0].starts_with("oar 1 early by 30.000 ms")
     expect ask_stroke("report 2 1")[0].starts_with("oar 1 late by 20.000 ms")
-  })
-}
-
-test "a verdict is withdrawn when the next probe shows that the clock had jumped" {
-  with_server(() => {
-    lead = Sensor { oar: 2 }
-    lead.synchronize()
-    Sensor { oar: 1 }.synchronize()
-    jumped = Sensor { oar: 1, jump: -60_000 }
-    lead.row(Clock.monotonic_micros())
-    expect jumped.send_catch(jumped.clock()).starts_with("ack ")
-    expect ask_stroke("report 2")[0].starts_with("oar 1 early by ")
-
-    jumped.synchronize()
-    why = "clock moved by more than the drift rate allows"
-    expect ask_stroke("report 2") == ["oar 1 refused: {why}"]
-    expect send("coach", "report 1") == "refused: oar 1's {why}\n"
-  })
-}
-
-test "the coach is told why there's no report" {
-  with_server(() => {
-    expect send("coach", "report 8") == "refused: oar 8 has no stroke 0 back\n"
-    expect send("coach", "report eight") == "error: usage: report OAR [STROKES_BACK]\n"
-
-    lead = Sensor { oar: 8 }
-    lead.synchronize()
-    for ago in [300_000, 0] { lead.row(Clock.monotonic_micros() - ago) }
-    expect send("coach", "report 8") == "refused: oar 8 has two catches less than a second apart\n"
   })
 }
 
@@ -244,135 +447,54 @@ test "an echo of a probe from before the server restarted synchronizes nothing" 
   })
 }
 
-test "a sensor is probed every second, until it has been silent for ten" {
+test "a call leaves out a restarted sensor until it's synchronized" {
+  with_server(drift_ppm: "0", () => {
+    rowers = [1, 2].map(oar => synchronized(oar))
+    times = row_strokes(synchronized(8), 1)
+    rowers[1].follow(times, [35])
+    restarted = Sensor { oar: 1, boot: 2, address: 2 }
+    reading = times[0] - 70_000 + restarted.clock() - Clock.monotonic_micros()
+    expect restarted.send_catch(reading).ends_with("unsynchronized\n")
+    expect ask_stroke("call 8") == ["first in: oar 8", "last in: oar 2", "left out: oar 1"]
+
+    restarted.synchronize()
+    expect restarted.send_catch(reading).starts_with("ack ")
+    expect ask_stroke("call 8") == ["first in: oar 1", "last in: oar 2"]
+  })
+}
+
+test "a summary spans a sensor's restart, with each stroke's own uncertainty" {
+  with_server(drift_ppm: "0", () => {
+    before = synchronized(5)
+    start_piece()
+    times = row_strokes(synchronized(8), 4)
+    before.follow(times, [10, 10])
+    after = Sensor { oar: 5, boot: 2, address: 2 }
+    after.synchronize(outward: 5ms, back: 4ms)
+    after.follow(times[2..], [21])
+    stop_piece()
+    expect ask("summary 8 a")[1]
+      == "oar 5 late by 13.666 ms on average, uncertainty 5.335 ms "
+        + "(0 early, 3 late, 0 close, 1 unmeasured)"
+  })
+}
+
+// ---- Clocks that jump ----
+
+test "a verdict is withdrawn when the next probe shows that the clock had jumped" {
   with_server(() => {
-    sensor = Sensor { oar: 1 }
-    sensor.synchronize()
-    since = checkpoint()
-    for _ in 0..15 { sensor.answer(sensor.send("", limit: 2s)) }
-    expect 14_500 < checkpoint().at - since.at < 15_500
+    lead = Sensor { oar: 2 }
+    lead.synchronize()
+    Sensor { oar: 1 }.synchronize()
+    jumped = Sensor { oar: 1, jump: -60_000 }
+    lead.row(Clock.monotonic_micros())
+    expect jumped.send_catch(jumped.clock()).starts_with("ack ")
+    expect ask_stroke("report 2")[0].starts_with("oar 1 early by ")
 
-    // The last echo came just after a probe, so ten more are sent before it's ten seconds old.
-    for _ in 0..10 { expect sensor.send("", limit: 2s).starts_with("probe ") }
-    expect sensor.send("", limit: 5s) == ""
-  })
-}
-
-test "a sensor that restarts at a new address is probed there, and no longer at the old one" {
-  with_server(() => {
-    before = Sensor { oar: 1 }
-    after = Sensor { oar: 1, boot: 2, address: 2 }
-    before.synchronize()
-    after.synchronize()
-    for _ in 0..15 { after.answer(after.send("", limit: 2s)) }
-    expect before.send("") == ""
-  })
-}
-
-test "another address can't take a sensor's probes away without answering one" {
-  with_server(() => {
-    sensor = Sensor { oar: 1 }
-    sensor.synchronize()
-    _ = send("stranger", each("hello 1", "echo 1 1 0 12345", "echo 2 1 0 12345", "catch 1 2 0"))
-    for _ in 0..3 { sensor.answer(sensor.send("", limit: 2s)) }
-    expect send("stranger", "") == ""
-  })
-}
-
-test "a sensor that fell silent is probed again once it says hello and echoes" {
-  with_server(() => {
-    sensor = Sensor { oar: 1 }
-    sensor.synchronize()
-    while sensor.send("", limit: 2s) != "" {}
-    sensor.synchronize()
-    for _ in 0..15 { sensor.answer(sensor.send("", limit: 2s)) }
-  })
-}
-
-test "every sensor is probed each second, while the coach keeps the server busy" {
-  with_server(() => {
-    sensors = [Sensor { oar: 1 }, Sensor { oar: 7 }, Sensor { oar: 16 }]
-    for sensor in sensors { sensor.synchronize() }
-    until = Clock.monotonic() + 5s
-    tasks.all(
-      () => {
-        while Clock.monotonic() < until { expect send("coach", "report 1") != "" }
-      },
-      () => {
-        _ = tasks.map(sensors, sensor => {
-          for _ in 0..5 { sensor.answer(sensor.send("", limit: 1100ms)) }
-        })
-      },
-    )
-  })
-}
-
-test "each oar's echo of a scheduled probe synchronizes that oar" {
-  with_server(() => {
-    for oar in 1..=16 { Sensor { oar }.synchronize() }
-    _ = tasks.map_index(16, index => {
-      restarted = Sensor { oar: index + 1, boot: 2 }
-      restarted.answer(restarted.send("", limit: 2s))
-      expect restarted.send_catch(restarted.clock()).starts_with("ack ")
-    })
-  })
-}
-
-test "an address that hasn't echoed gets just the one probe" {
-  with_server(() => {
-    expect send("victim", "hello 1").starts_with("probe ")
-    expect send("victim", "echo 1 1 0 12345", limit: 5s) == ""
-  })
-}
-
-test "each hello gets a new probe" {
-  with_server(() => {
-    first = send("bow", "hello 1")
-    second = send("bow", "hello 1")
-    expect first.starts_with("probe ") and second.starts_with("probe ") and first != second
-  })
-}
-
-test "tokens come from so wide a range that a stale echo won't match a new probe" {
-  with_server(() => {
-    tokens = List.filled_by(8, _ => send("bow", "hello 1").trim_prefix("probe ").trim().to_int())
-    expect tokens.any(token => token is some(number) and number > 1 << 60)
-  })
-}
-
-test "a datagram that isn't a request gets no reply" {
-  with_server(() => {
-    expect send("stranger", "probe 1") == ""
-    expect send("stranger", "hello 1".pad_end(257)) == ""
-    expect send("bow", "hello 1".pad_end(256)).starts_with("probe ")
-  })
-}
-
-test "the server stops promptly when it's told to" {
-  with_server(() => {
-    since = checkpoint()
-    send_sigterm()
-    expect since.exit_codes() == [0] and checkpoint().at - since.at < 1000
-  })
-}
-
-test "a bad option exits with 2" {
-  scenarios.run(main, autostart: false, () => {
-    drift = each("", "--drift-ppm=-1", "--drift-ppm 100001", "--drift-ppm fast")
-    expect run_command("--listen 127.0.0.1:8090 {drift}").exit_code == 2
-  })
-}
-
-test "a port that's taken exits with 1" {
-  with_server(() => {
-    expect run_command("--listen 127.0.0.1:8090 --drift-ppm 100").exit_code == 1
-  })
-}
-
-test "a socket that fails once the server has started exits with 1" {
-  scenarios.run(main, autostart: false, () => {
-    Udp.receive.answer_next(each(:closed, :malformed))
-    expect run_command("--listen 127.0.0.1:8090 --drift-ppm 100").exit_code == 1
+    jumped.synchronize()
+    why = "clock moved by more than the drift rate allows"
+    expect ask_stroke("report 2") == ["oar 1 refused: {why}"]
+    expect send("coach", "report 1") == "refused: oar 1's {why}\n"
   })
 }
 
@@ -470,35 +592,111 @@ test "a late catch from before a clock was set back isn't paired with a later st
   })
 }
 
-test "the coach marks a piece on a server that has only just started" {
-  with_server(() => {
-    started = Clock.monotonic()
-    expect send("coach", "start b 30") == "piece b started 30.000 s ago\n"
-    wait(started + 5s - Clock.monotonic())
-    expect send("coach", "stop b 40") == "refused: piece b would stop before it starts\n"
-    wait(started + 6s - Clock.monotonic())
-    expect send("coach", "start b") == "piece b started 36.000 s ago\n"
-    wait(started + 7s - Clock.monotonic())
-    for request in ["stop b 7", "stop b", "stop b 900"] {
-      expect send("coach", request) == "piece b stopped, 30.000 s long\n"
-    }
+// ---- Probing ----
 
-    expect send("coach", "start b") == "refused: piece b has already stopped\n"
+test "a sensor is probed every second, until it has been silent for ten" {
+  with_server(() => {
+    sensor = Sensor { oar: 1 }
+    sensor.synchronize()
+    since = checkpoint()
+    for _ in 0..15 { sensor.answer(sensor.send("", limit: 2s)) }
+    expect 14_500 < checkpoint().at - since.at < 15_500
+
+    // The last echo came just after a probe, so ten more are sent before it's ten seconds old.
+    for _ in 0..10 { expect sensor.send("", limit: 2s).starts_with("probe ") }
+    expect sensor.send("", limit: 5s) == ""
   })
 }
 
-test "a 65th piece pushes out the first, even if its start was repeated" {
+test "a sensor that restarts at a new address is probed there, and no longer at the old one" {
   with_server(() => {
-    for number in 1..=64 {
-      expect send("coach", "start p{number}") == "piece p{number} started 0.000 s ago\n"
-    }
+    before = Sensor { oar: 1 }
+    after = Sensor { oar: 1, boot: 2, address: 2 }
+    before.synchronize()
+    after.synchronize()
+    for _ in 0..15 { after.answer(after.send("", limit: 2s)) }
+    expect before.send("") == ""
+  })
+}
 
-    for request in ["start p1", "start p65"] { expect send("coach", request).starts_with("piece ") }
-    for request in ["summary 8 p1", "stop p1"] {
-      expect send("coach", request) == "refused: no piece p1\n"
-    }
+test "another address can't take a sensor's probes away without answering one" {
+  with_server(() => {
+    sensor = Sensor { oar: 1 }
+    sensor.synchronize()
+    _ = send("stranger", each("hello 1", "echo 1 1 0 12345", "echo 2 1 0 12345", "catch 1 2 0"))
+    for _ in 0..3 { sensor.answer(sensor.send("", limit: 2s)) }
+    expect send("stranger", "") == ""
+  })
+}
 
-    expect send("coach", "stop p2").starts_with("piece p2 stopped, ")
+test "a sensor that fell silent is probed again once it says hello and echoes" {
+  with_server(() => {
+    sensor = Sensor { oar: 1 }
+    sensor.synchronize()
+    while sensor.send("", limit: 2s) != "" {}
+    sensor.synchronize()
+    for _ in 0..15 { sensor.answer(sensor.send("", limit: 2s)) }
+  })
+}
+
+test "every sensor is probed each second, while the coach keeps the server busy" {
+  with_server(() => {
+    sensors = [Sensor { oar: 1 }, Sensor { oar: 7 }, Sensor { oar: 16 }]
+    for sensor in sensors { sensor.synchronize() }
+    until = Clock.monotonic() + 5s
+    tasks.all(
+      () => {
+        while Clock.monotonic() < until { expect send("coach", "report 1") != "" }
+      },
+      () => {
+        _ = tasks.map(sensors, sensor => {
+          for _ in 0..5 { sensor.answer(sensor.send("", limit: 1100ms)) }
+        })
+      },
+    )
+  })
+}
+
+test "each oar's echo of a scheduled probe synchronizes that oar" {
+  with_server(() => {
+    for oar in 1..=16 { Sensor { oar }.synchronize() }
+    _ = tasks.map_index(16, index => {
+      restarted = Sensor { oar: index + 1, boot: 2 }
+      restarted.answer(restarted.send("", limit: 2s))
+      expect restarted.send_catch(restarted.clock()).starts_with("ack ")
+    })
+  })
+}
+
+test "an address that hasn't echoed gets just the one probe" {
+  with_server(() => {
+    expect send("victim", "hello 1").starts_with("probe ")
+    expect send("victim", "echo 1 1 0 12345", limit: 5s) == ""
+  })
+}
+
+test "each hello gets a new probe" {
+  with_server(() => {
+    first = send("bow", "hello 1")
+    second = send("bow", "hello 1")
+    expect first.starts_with("probe ") and second.starts_with("probe ") and first != second
+  })
+}
+
+test "tokens come from so wide a range that a stale echo won't match a new probe" {
+  with_server(() => {
+    tokens = List.filled_by(8, _ => send("bow", "hello 1").trim_prefix("probe ").trim().to_int())
+    expect tokens.any(token => token is some(number) and number > 1 << 60)
+  })
+}
+
+// ---- Malformed requests ----
+
+test "a datagram that isn't a request gets no reply" {
+  with_server(() => {
+    expect send("stranger", "probe 1") == ""
+    expect send("stranger", "hello 1".pad_end(257)) == ""
+    expect send("bow", "hello 1".pad_end(256)).starts_with("probe ")
   })
 }
 
@@ -513,169 +711,6 @@ test "the coach is shown the form of a request that's malformed" {
   })
 }
 
-test "coaches who mark one piece at the same time are all told of the same marks" {
-  with_server(() => {
-    starts = tasks.map_index(4, index => send("coach-{index}", "start a {10 * index + 10}", 1s))
-    expect Set.of(starts.map(reply => reply.cut('.').0)).size == 1
-    stops = tasks.map_index(4, index => send("coach-{index}", "stop a {index}", 1s))
-    expect stops[0].starts_with("piece a stopped, ") and stops.all(reply => reply == stops[0])
-  })
-}
-
-test "a summary averages just the piece's strokes, until a clock is found to have jumped" {
-  with_server(drift_ppm: "0", () => {
-    crew = [8, 2, 1].map(oar => synchronized(oar))
-    for sensor in crew { sensor.row(Clock.monotonic_micros()) }
-    wait(1s)
-    start_piece()
-    times = row_strokes(crew[0], 4)
-    crew[2].follow(times, [10, 2, 3, 9])
-    crew[1].follow(times, [-30, 30, -30, 14])
-    stop_piece()
-    wait(1s)
-    for sensor in crew { sensor.row(Clock.monotonic_micros()) }
-
-    expect send("coach", "summary 8 a") == """
-      piece a of oar 8, stopped, strokes 4, skipped 0
-      oar 1 late by 6.000 ms on average, uncertainty 4.000 ms (0 early, 2 late, 2 close, 0 unmeasured)
-      oar 2 refused: average difference 4.000 ms is within uncertainty 4.000 ms (2 early, 2 late, 0 close, 0 unmeasured)
-
-      """
-
-    show_jump(oar: 1)
-    expect ask("summary 8 a")[1]
-      == "oar 1 refused: too few strokes measured, last reason: clock moved by more than the drift "
-        + "rate allows (0 early, 0 late, 0 close, 4 unmeasured)"
-  })
-}
-
-test "a catch that arrives after the stop counts, and only once" {
-  with_server(drift_ppm: "0", () => {
-    rower = synchronized(4)
-    start_piece()
-    times = row_strokes(synchronized(8), 4)
-    rower.follow(times, [-50])
-    stop_piece()
-    expect ask("summary 8 a")[1]
-      == "oar 4 refused: too few strokes measured, last reason: no catch in this stroke "
-        + "(1 early, 0 late, 0 close, 3 unmeasured)"
-
-    for _ in 0..2 { rower.follow(times[1..], [-40]) }
-    expect ask("summary 8 a")[1]
-      == "oar 4 early by 45.000 ms on average, uncertainty 4.000 ms "
-        + "(2 early, 0 late, 0 close, 2 unmeasured)"
-  })
-}
-
-test "a summary spans a sensor's restart, with each stroke's own uncertainty" {
-  with_server(drift_ppm: "0", () => {
-    before = synchronized(5)
-    start_piece()
-    times = row_strokes(synchronized(8), 4)
-    before.follow(times, [10, 10])
-    after = Sensor { oar: 5, boot: 2, address: 2 }
-    after.synchronize(outward: 5ms, back: 4ms)
-    after.follow(times[2..], [21])
-    stop_piece()
-    expect ask("summary 8 a")[1]
-      == "oar 5 late by 13.666 ms on average, uncertainty 5.335 ms "
-        + "(0 early, 3 late, 0 close, 1 unmeasured)"
-  })
-}
-
-test "a summary skips the catches that have no report" {
-  with_server(drift_ppm: "0", () => {
-    lead = synchronized(8)
-    rower = synchronized(1)
-    start_piece()
-    times = row_strokes(lead, 4)
-    lead.follow(times[1..], [300])
-    rower.follow(times, [10, 2, 3, 9])
-    expect ask("summary 8 a") == [
-      "piece a of oar 8, running, strokes 3, skipped 2",
-      "oar 1 late by 7.333 ms on average, uncertainty 4.001 ms "
-        + "(0 early, 2 late, 1 close, 0 unmeasured)",
-    ]
-
-    expect send("coach", "summary 9 a") == "piece a of oar 9, running, strokes 0, skipped 0\n"
-    expect ask_stroke("report 8").size == 1
-
-    show_jump(oar: 8)
-    expect send("coach", "summary 8 a") == "piece a of oar 8, running, strokes 0, skipped 5\n"
-  })
-}
-
-test "a call names who was first in and who was last, under the report's heading" {
-  with_server(drift_ppm: "0", () => {
-    crew = [8, 1, 2, 3].map(oar => synchronized(oar))
-    time = Clock.monotonic_micros()
-    wait(100ms)
-    for index, offset in [0, -40, 55, 20] { crew[index].follow([time], [offset]) }
-
-    // The request takes 2 ms to arrive.
-    wait(1us * (time + 410_000 - Clock.monotonic_micros()))
-    expect send("coach", "call 8") == """
-      stroke of oar 8, 0 back, 0.412 s ago
-      first in: oar 1
-      last in: oar 2
-
-      """
-  })
-}
-
-test "a call can name the lead, and be about an earlier stroke" {
-  with_server(drift_ppm: "0", () => {
-    rowers = [1, 2, 3].map(oar => synchronized(oar))
-    times = row_strokes(synchronized(8), 2)
-    for index, offset in [30, 90, 60] { rowers[index].follow(times, [offset, -offset]) }
-    expect ask_stroke("call 8") == ["first in: oar 2", "last in: oar 8"]
-    expect ask_stroke("call 8 1") == ["first in: oar 8", "last in: oar 2"]
-    expect send("coach", "call 8 1").starts_with("stroke of oar 8, 1 back, ")
-  })
-}
-
-test "a call uses the catches that have arrived by the time that it's asked" {
-  with_server(drift_ppm: "0", () => {
-    rowers = [1, 2, 3].map(oar => synchronized(oar))
-    times = row_strokes(synchronized(8), 1)
-    rowers[1].follow(times, [35])
-    rowers[2].follow(times, [-30])
-    expect ask_stroke("call 8") == ["first in: oar 3", "last in: oar 2", "left out: oar 1"]
-
-    for _ in 0..2 { rowers[0].follow(times, [-70]) }
-    expect ask_stroke("call 8") == ["first in: oar 1", "last in: oar 2"]
-  })
-}
-
-test "a call names nobody if only the lead has a catch" {
-  with_server(drift_ppm: "0", () => {
-    rowers = [1, 2].map(oar => synchronized(oar))
-    times = row_strokes(synchronized(8), 2)
-    for rower in rowers { rower.follow(times, [30]) }
-    expect ask_stroke("call 8") == [
-      "first in: refused: no other catch in this stroke",
-      "last in: refused: no other catch in this stroke",
-      "left out: oar 1, oar 2",
-    ]
-  })
-}
-
-test "a call is refused whole when its report would be, in the same words" {
-  with_server(drift_ppm: "0", () => {
-    lead = synchronized(8)
-    times = row_strokes(lead, 1)
-    expect send("coach", "call 8 1") == "refused: oar 8 has no stroke 1 back\n"
-    expect send("coach", "call 9") == "refused: oar 9 has no stroke 0 back\n"
-
-    lead.follow(times, [300])
-    expect send("coach", "call 8") == "refused: oar 8 has two catches less than a second apart\n"
-
-    show_jump(oar: 8)
-    expect send("coach", "call 8")
-      == "refused: oar 8's clock moved by more than the drift rate allows\n"
-  })
-}
-
 test "a malformed call gets its usage line" {
   with_server(() => {
     for request in ["call", "call 17", "call 8 -1", "call 8 0 0"] {
@@ -684,51 +719,32 @@ test "a malformed call gets its usage line" {
   })
 }
 
-test "a call says why it can't name a rower" {
-  with_server(drift_ppm: "0", () => {
-    rowers = [1, 2].map(oar => synchronized(oar))
-    times = row_strokes(synchronized(8), 2)
-    rowers[0].follow(times, [-40, -40])
-    rowers[1].follow(times, [-44, 499])
-    expect ask_stroke("call 8 1")
-      == ["first in: refused: too close for the clocks to tell", "last in: oar 8"]
-    expect ask_stroke("call 8")
-      == ["first in: oar 1", "last in: refused: can't tell which stroke oar 2's catch is in"]
+// ---- Starting and stopping the server ----
 
-    rowers[1].follow(times, [-20])
-    expect ask_stroke("call 8 1")
-      == ["first in: refused: oar 2 has several catches in this stroke", "last in: oar 8"]
-
-    show_jump(oar: 1)
-    why = "refused: oar 1's clock moved by more than the drift rate allows"
-    expect ask_stroke("call 8") == ["first in: {why}", "last in: {why}"]
+test "the server stops promptly when it's told to" {
+  with_server(() => {
+    since = checkpoint()
+    send_sigterm()
+    expect since.exit_codes() == [0] and checkpoint().at - since.at < 1000
   })
 }
 
-test "a call leaves out a restarted sensor until it's synchronized" {
-  with_server(drift_ppm: "0", () => {
-    rowers = [1, 2].map(oar => synchronized(oar))
-    times = row_strokes(synchronized(8), 1)
-    rowers[1].follow(times, [35])
-    restarted = Sensor { oar: 1, boot: 2, address: 2 }
-    reading = times[0] - 70_000 + restarted.clock() - Clock.monotonic_micros()
-    expect restarted.send_catch(reading).ends_with("unsynchronized\n")
-    expect ask_stroke("call 8") == ["first in: oar 8", "last in: oar 2", "left out: oar 1"]
-
-    restarted.synchronize()
-    expect restarted.send_catch(reading).starts_with("ack ")
-    expect ask_stroke("call 8") == ["first in: oar 1", "last in: oar 2"]
+test "a bad option exits with 2" {
+  scenarios.run(main, autostart: false, () => {
+    drift = each("", "--drift-ppm=-1", "--drift-ppm 100001", "--drift-ppm fast")
+    expect run_command("--listen 127.0.0.1:8090 {drift}").exit_code == 2
   })
 }
 
-test "coaches who call at the same time get the same names, and change no report" {
-  with_server(drift_ppm: "0", () => {
-    rower = synchronized(1)
-    rower.follow(row_strokes(synchronized(8), 1), [30])
-    before = ask_stroke("report 8")
-    replies = tasks.map_index(4, index => send("coach-{index}", "call 8", 1s))
-    expect replies.all(reply => reply.ends_with(" ago\nfirst in: oar 8\nlast in: oar 1\n"))
-    expect send("coach", "call 9") == "refused: oar 9 has no stroke 0 back\n"
-    expect ask_stroke("report 8") == before
+test "a port that's taken exits with 1" {
+  with_server(() => {
+    expect run_command("--listen 127.0.0.1:8090 --drift-ppm 100").exit_code == 1
+  })
+}
+
+test "a socket that fails once the server has started exits with 1" {
+  scenarios.run(main, autostart: false, () => {
+    Udp.receive.answer_next(each(:closed, :malformed))
+    expect run_command("--listen 127.0.0.1:8090 --drift-ppm 100").exit_code == 1
   })
 }
