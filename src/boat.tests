@@ -1,5 +1,5 @@
 // A crew whose frames take as long as a test says, with the coach's requests answered as the server
-// answers them. Times are in milliseconds, and piece p starts at 0.
+// answers them. Times are in milliseconds.
 import random { Rng }
 import ./clock { Drift, Reading }
 import ./crew { Crew, OarNumber }
@@ -34,6 +34,7 @@ pub data Arrival { oar: OarNumber, reading: Reading, rowed_at: Int, at: Int, rec
 
 pub type Boat {
   pub readonly crew: Crew,
+  pieces: Pieces,
   network: BadNetwork?,
   tokens: Rng = random.new(0),
   now: Int = 0,
@@ -41,8 +42,11 @@ pub type Boat {
   sensors: Map<OarNumber, Sensor> = Map(),
 }
 
-pub fn Boat.new(drift: Drift = 50, take network: BadNetwork? = none) -> Boat {
-  Boat { crew: Crew(drift), network }
+// The coach has marked one piece, p, as starting at `piece_start`.
+pub fn Boat.new(drift: Drift = 50, take network: BadNetwork? = none, piece_start: Int = 0) -> Boat {
+  var pieces = Pieces()
+  _ = pieces.start("p", piece_start * 1000)
+  Boat { crew: Crew(drift), pieces, network }
 }
 
 // The probe takes `outward` to reach the sensor, and its echo takes `back`.
@@ -91,13 +95,12 @@ pub fn Boat.next_arrival(edit self, until: Int) -> Arrival? {
 pub fn Boat.ask(edit self, at: Int, request: Str) -> List<Text> {
   while @next_arrival(at) is not none {}
 
-  var pieces = Pieces()
-  _ = pieces.start("p", 0)
   reply = match protocol.parse(request) else panic("that isn't a request") {
     :report(lead, back) => protocol.answer(@crew, lead, back, at * 1000)
     :call(lead, back) => protocol.call_out(@crew, lead, back, at * 1000)
-    :summary(lead, name) => protocol.sum_up(@crew, pieces, lead, name)
-    else => panic("that isn't a question")
+    :summary(lead, name) => protocol.sum_up(@crew, @pieces, lead, name)
+    :stop(name, ago) => protocol.stop(edit @pieces, name, ago, at * 1000)
+    else => panic("a boat doesn't take that request")
   }
 
   reply.lines().map(line => "{line}")

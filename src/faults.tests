@@ -163,3 +163,23 @@ test "a rower who's in time isn't blamed for a set-back clock, once it's known" 
     expect boat.ask(60_000, "call 8 {back}")[1..3].all(line => line.contains(" in: refused: "))
   }
 }
+
+test "if several oars' faults spoil a stroke, a call gives the lowest, and whom it left out" {
+  var boat = Boat(drift: 0)
+  for oar in [8, 5, 3, 2, 1] { boat.join(oar) }
+  for (oar, offset) in [(8, 0), (2, 30), (3, -40), (5, 90)] { boat.row(oar, 1300 + offset) }
+  boat.jump(5, 1150, -100)
+  boat.jump(3, 2150, -100)
+
+  for (at, lowest) in [(2500, 5), (3500, 3)] {
+    why = "refused: oar {lowest}'s {clock_moved}"
+    expect boat.ask(at, "call 8")[1..] == ["first in: {why}", "last in: {why}", "left out: oar 1"]
+  }
+
+  expect boat.ask(3500, "report 8")[1..] == [
+    "oar 1 refused: no catch in this stroke",
+    "oar 2 late by 30.000 ms, uncertainty 4.000 ms",
+    "oar 3 refused: {clock_moved}",
+    "oar 5 refused: {clock_moved}",
+  ]
+}

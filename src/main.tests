@@ -15,6 +15,9 @@ fn send(peer: Str, frame: Str, limit: Duration = 1ms) -> Text {
   write_bytes_until(peer, frame, limit, reply => not reply.bytes().is_empty()).bytes().utf8_lossy()
 }
 
+// Waits until the server's clock shows `time`.
+fn wait_for(time: Int) { wait(1us * (time - Clock.monotonic_micros())) }
+
 // Each sensor's clock is ahead of the server's by an amount that depends on its oar and its boot.
 type Sensor { oar: Int, boot: Int = 1, jump: Int = 0, address: Int = 1 }
 
@@ -178,6 +181,33 @@ test "the coach is told why there's no report" {
   })
 }
 
+test "a hello gets an oar a line though its probe is lost, and a stray echo doesn't" {
+  with_server(drift_ppm: "0", () => {
+    began = Clock.monotonic_micros()
+    lead = synchronized(8)
+    rower = synchronized(2)
+    bow = Sensor { oar: 1 }
+    expect bow.send("hello 1").starts_with("probe ")
+    expect Sensor { oar: 3 }.send("echo 3 1 0 12345") == ""
+
+    wait_for(began + 1_400_000)
+    lead.row(began + 1_300_000)
+    rower.row(began + 1_330_000)
+    late = "oar 2 late by 30.000 ms, uncertainty 4.000 ms"
+    names: List<Text> = ["first in: oar 8", "last in: oar 2", "left out: oar 1"]
+
+    wait_for(began + 1_800_000)
+    expect ask_stroke("report 8") == ["oar 1 refused: sensor isn't synchronized", late]
+    expect ask_stroke("call 8") == names
+
+    wait_for(began + 2_000_000)
+    bow.synchronize()
+    wait_for(began + 2_500_000)
+    expect ask_stroke("report 8") == ["oar 1 refused: no catch in this stroke", late]
+    expect ask_stroke("call 8") == names
+  })
+}
+
 // ---- Calls ----
 
 test "a call names who was first in and who was last, under the report's heading" {
@@ -188,7 +218,7 @@ test "a call names who was first in and who was last, under the report's heading
     for index, offset in [0, -40, 55, 20] { crew[index].follow([time], [offset]) }
 
     // The request takes 2 ms to arrive.
-    wait(1us * (time + 410_000 - Clock.monotonic_micros()))
+    wait_for(time + 410_000)
     expect send("coach", "call 8") == """
       stroke of oar 8, 0 back, 0.412 s ago
       first in: oar 1

@@ -67,3 +67,16 @@ test "a summary's last reason is that of the stroke that was rowed last" {
   boat.row(8, 7000)
   expect boat.ask(7200, "summary 8 p")[1].contains("last reason: no catch in this stroke (")
 }
+
+test "the lead's catch after a restart isn't counted until its sensor is synchronized" {
+  var boat = Boat(drift: 0)
+  for oar in [8, 1, 2] { boat.join(oar) }
+  boat.row_together(1300, [50, -50])
+  boat.restart(8, 3200)
+  boat.row_together(3300, [-50, 50])
+
+  expect boat.ask(3700, "call 8")
+    == ["stroke of oar 8, 0 back, 2.400 s ago", "first in: oar 2", "last in: oar 1"]
+  expect boat.ask(5000, "call 8")
+    == ["stroke of oar 8, 0 back, 1.700 s ago", "first in: oar 1", "last in: oar 2"]
+}

@@ -1,3 +1,4 @@
+import ./boat { Boat }
 import ./clock { Estimate }
 import ./crew { Row }
 import ./stroke { Gap }
@@ -70,6 +71,15 @@ test "a report words each verdict" {
     "oar 5 refused: several catches in this stroke",
     "oar 6 refused: no catch in this stroke",
   ]
+}
+
+test "a heading's age can be below zero, and quicker probes don't correct it" {
+  var boat = Boat(drift: 0)
+  boat.probe(8, 0, back: 398)
+  for at in [1000, 2000] { boat.probe(8, at) }
+  boat.row(8, 500)
+  expect boat.ask(600, "report 8") == ["stroke of oar 8, 0 back, -0.098 s ago"]
+  expect boat.ask(2500, "report 8") == ["stroke of oar 8, 0 back, 1.802 s ago"]
 }
 
 test "any sensor's frame reads back as it was written" (
