@@ -6,11 +6,11 @@ import ./stroke
 
 pub type End = first | last
 
-// A rower's catch in the stroke or, if there's a doubt, one that may be it.
-pub data Entry { oar: OarNumber, time: Estimate, doubt: Doubt? = none }
-pub type Doubt = several_catches | unsure_of_stroke | clock_fault
+// A rower's catch in the stroke or, if it has a problem, one that may be it.
+pub data Entry { oar: OarNumber, time: Estimate, problem: Problem? = none }
+pub type Problem = several_catches | unsure_of_stroke | clock_fault
 
-pub type Pick = named(OarNumber) | no_other_catch | too_close | in_doubt(OarNumber, Doubt)
+pub type Pick = named(OarNumber) | no_other_catch | too_close | blocked_by(OarNumber, Problem)
 
 // Whether `caught` could be the catch in the lead's stroke of a rower who has these `catches`.
 pub spec fn is_in_running(lead: Estimate, catches: [Catch], caught: Catch) -> Bool {
@@ -31,7 +31,7 @@ pub fn entries(oar: OarNumber, lead: Estimate, catches: [Catch]) -> List<Entry> 
   claim every caught in catches {
     if is_in_running(lead, catches, caught) {
       any entry in result {
-        entry.time == caught.time and (entry.doubt == :clock_fault) == caught.is_discredited
+        entry.time == caught.time and (entry.problem == :clock_fault) == caught.is_withdrawn
       }
     }
   }
@@ -40,27 +40,31 @@ pub fn entries(oar: OarNumber, lead: Estimate, catches: [Catch]) -> List<Entry> 
     entry.oar == oar and any caught in catches {
       is_in_running(lead, catches, caught)
         and entry.time == caught.time
-        and (entry.doubt == :clock_fault) == caught.is_discredited
+        and (entry.problem == :clock_fault) == caught.is_withdrawn
     }
   }
 
-  // There's no doubt about just those rowers whom a report measures.
+  // An entry has no problem just when a report measures its rower.
   spec verdict = stroke.compare(lead, catches)
   claim result.is_empty() == (verdict == :refused(:no_catch))
-  claim every entry in result { (entry.doubt is none) == verdict.has_figures() }
+  claim every entry in result { (entry.problem is none) == verdict.has_figures() }
   claim if verdict.has_figures() { result.size == 1 }
   claim every entry in result {
-    entry.doubt == :clock_fault
-      or (entry.doubt == :unsure_of_stroke) == (verdict is :refused(:unsure_of_stroke(_)))
+    entry.problem == :clock_fault
+      or (entry.problem == :unsure_of_stroke) == (verdict is :refused(:unsure_of_stroke(_)))
   }
 
   paired = stroke.surely_paired(lead, catches)
   possible = if paired.is_empty() { stroke.possibly_paired(lead, catches) } else { copy paired }
-  possible.map(caught => Entry { oar, time: caught.time, doubt: doubt_about(caught, paired.size) })
+  possible.map(caught => Entry {
+    oar,
+    time: caught.time,
+    problem: problem_with(caught, paired.size),
+  })
 }
 
-fn doubt_about(caught: Catch, paired: Size) -> Doubt? {
-  if caught.is_discredited { return :clock_fault }
+fn problem_with(caught: Catch, paired: Size) -> Problem? {
+  if caught.is_withdrawn { return :clock_fault }
   match paired {
     0 => :unsure_of_stroke
     1 => none
@@ -76,7 +80,7 @@ fn End.rank(self, time: Estimate) -> Int {
 // Whether `rival` could be as near to this end as `time` is. A faulty clock's catch could be
 // anywhere.
 fn End.is_contested(self, time: Estimate, rival: Entry) -> Bool {
-  rival.doubt == :clock_fault
+  rival.problem == :clock_fault
     or @rank(rival.time) - @rank(time) <= rival.time.uncertainty + time.uncertainty
 }
 
@@ -94,18 +98,18 @@ pub spec fn End.surely_favors(self, time: Estimate, other: Estimate) -> Bool {
 }
 
 pub spec fn End.is_taken_by(self, entry: Entry, everyone: [Entry]) -> Bool {
-  entry.doubt is none and every rival in everyone {
+  entry.problem is none and every rival in everyone {
     rival.oar == entry.oar
-      or (rival.doubt != :clock_fault and @surely_favors(entry.time, rival.time))
+      or (rival.problem != :clock_fault and @surely_favors(entry.time, rival.time))
   }
 }
 
 // Picks the rower who was at this end of the stroke, given the other rowers' entries.
 pub fn pick(end: End, lead: OarNumber, lead_time: Estimate, others: [Entry]) -> Pick {
-  // A rower whose catch isn't in doubt has no other entry.
+  // A rower whose entry has no problem has no other entry.
   proved require every entry in others {
     entry.oar != lead and every other in others {
-      if entry.doubt is none and other.oar == entry.oar { other == entry }
+      if entry.problem is none and other.oar == entry.oar { other == entry }
     }
   }
 
@@ -115,32 +119,32 @@ pub fn pick(end: End, lead: OarNumber, lead_time: Estimate, others: [Entry]) -> 
   }
 
   // The coach is told whenever the clocks can tell, if the lead certainly had company.
-  spec has_company = others.any(entry => entry.doubt != :unsure_of_stroke)
+  spec has_company = others.any(entry => entry.problem != :unsure_of_stroke)
   claim if result is :named(_) { has_company }
   claim every entry in field {
     if has_company and end.is_taken_by(entry, field) { result == :named(entry.oar) }
   }
 
   claim (result == :no_other_catch) == others.is_empty()
-  claim if result is :in_doubt(oar, doubt) {
-    any entry in others { entry.oar == oar and entry.doubt == doubt }
+  claim if result is :blocked_by(oar, problem) {
+    any entry in others { entry.oar == oar and entry.problem == problem }
   }
 
   other = others.first() else return :no_other_catch
 
   // The lead may be alone in this stroke, and mustn't be ranked against another stroke's catches.
-  if others.all(entry => entry.doubt == :unsure_of_stroke) {
-    return :in_doubt(other.oar, :unsure_of_stroke)
+  if others.all(entry => entry.problem == :unsure_of_stroke) {
+    return :blocked_by(other.oar, :unsure_of_stroke)
   }
 
   everyone = [Entry { oar: lead, time: lead_time }] + others
   best =
-    everyone.filter(entry => entry.doubt is none).min_by(entry => end.rank(entry.time)) else never
+    everyone.filter(entry => entry.problem is none).min_by(entry => end.rank(entry.time)) else never
 
   // It isn't enough to beat the runner-up, since a rower further back may have a worse clock.
   rivals = everyone.filter(entry => entry.oar != best.oar and end.is_contested(best.time, entry))
   for rival in rivals {
-    if rival.doubt is some(doubt) { return :in_doubt(rival.oar, doubt) }
+    if rival.problem is some(problem) { return :blocked_by(rival.oar, problem) }
   }
 
   if rivals.is_empty() { :named(best.oar) } else { :too_close }

@@ -46,7 +46,7 @@ test "a rower with no catch in the stroke is left out" {
 }
 
 test "a rower with several catches isn't named, and blocks only an end that one could take" {
-  several = Pick.in_doubt(2, :several_catches)
+  several = Pick.blocked_by(2, :several_catches)
   expect ends([[caught(50_000)], [caught(10_000), caught(20_000)]]) == (:named(8), :named(1))
   expect ends([[caught(50_000)], [caught(10_000), caught(90_000)]]) == (:named(8), several)
   expect ends([[caught(50_000)], [caught(-90_000), caught(90_000)]]) == (several, several)
@@ -54,14 +54,14 @@ test "a rower with several catches isn't named, and blocks only an end that one 
 }
 
 test "a catch that may be from another stroke blocks only an end that it could take" {
-  unsure = Pick.in_doubt(2, :unsure_of_stroke)
+  unsure = Pick.blocked_by(2, :unsure_of_stroke)
   expect ends([[caught(50_000)], [caught(499_000)]]) == (:named(8), unsure)
   expect ends([[caught(50_000)], [caught(-503_999)]]) == (unsure, :named(1))
   expect ends([[caught(50_000)], [caught(20_000, 600_000)]]) == (unsure, unsure)
 }
 
 test "the lead isn't ranked against just a catch that may be from another stroke" {
-  unsure = Pick.in_doubt(1, :unsure_of_stroke)
+  unsure = Pick.blocked_by(1, :unsure_of_stroke)
   expect ends([[caught(each(-499_000, 499_000))]]) == (unsure, unsure)
 }
 
@@ -70,7 +70,7 @@ test "a rower's catch in the stroke rules out their others that only may be in i
 }
 
 test "a withdrawn catch blocks both ends, wherever in the stroke it seemed to be" {
-  faulty = Pick.in_doubt(2, :clock_fault)
+  faulty = Pick.blocked_by(2, :clock_fault)
   expect ends([[caught(50_000)], [withdrawn(each(-90_000, 20_000, 499_000))]]) == (faulty, faulty)
   expect ends([[caught(50_000)], [caught(10_000), withdrawn(20_000)]]) == (faulty, faulty)
   expect ends([[], [withdrawn(20_000)]]) == (faulty, faulty)

@@ -112,7 +112,7 @@ fn verdict_on(oar: Oar, lead: Estimate) -> Verdict {
 // Whether the verdict is true of the two catches, whenever they really happened. It doesn't rely
 // on the server's estimates.
 spec fn is_borne_out(verdict: Verdict, lead: Catch, rower: Catch, drift: Drift) -> Bool {
-  not lead.is_discredited and not rower.is_discredited and every lead_time: Int {
+  not lead.is_withdrawn and not rower.is_withdrawn and every lead_time: Int {
     every time: Int {
       if lead.allows(lead_time, drift) and rower.allows(time, drift) {
         verdict.is_true_of(lead_time, time)
@@ -174,7 +174,7 @@ pub fn Crew.report(self, lead: OarNumber, back: Size) -> Report fails NoReport {
 
   // It's about the stroke that was asked for, and is refused only for these three reasons.
   claim if @oars.get(lead) is some(oar) and oar.catch_back(back) is some(caught) {
-    if caught.is_discredited {
+    if caught.is_withdrawn {
       fails NoReport.clock_fault
     } else if stroke.is_crowded(caught, oar.catches, @drift) {
       fails NoReport.crowded
@@ -216,7 +216,7 @@ pub fn Crew.report(self, lead: OarNumber, back: Size) -> Report fails NoReport {
 }
 
 proof fn verdict_is_borne_out(leader: Oar, oar: Oar, lead: Catch) {
-  require leader.drift == oar.drift, leader.catches.has(lead), not lead.is_discredited
+  require leader.drift == oar.drift, leader.catches.has(lead), not lead.is_withdrawn
   claim if verdict_on(oar, lead.time).has_figures() {
     any caught in oar.catches {
       is_borne_out(verdict_on(oar, lead.time), lead, caught, oar.drift)
@@ -279,7 +279,7 @@ spec fn Crew.is_clearly_at(
   @is_sure_of(lead, asked, named, caught) and every number: OarNumber {
     every rival: Catch {
       if number != named and @is_in_running(lead, asked, number, rival) {
-        not rival.is_discredited and end.surely_favors(caught.time, rival.time)
+        not rival.is_withdrawn and end.surely_favors(caught.time, rival.time)
       }
     }
   }
@@ -303,7 +303,7 @@ spec fn Crew.is_due(self, end: End, pick: Pick, lead: OarNumber, asked: Catch) -
 // Whether `caught` really was nearer to this end than `rival`, whenever the two happened. It
 // doesn't rely on the server's estimates.
 spec fn really_beats(end: End, caught: Catch, rival: Catch, drift: Drift) -> Bool {
-  not caught.is_discredited and not rival.is_discredited and every time: Int {
+  not caught.is_withdrawn and not rival.is_withdrawn and every time: Int {
     every rival_time: Int {
       if caught.allows(time, drift) and rival.allows(rival_time, drift) {
         end.favors(time, rival_time)
@@ -351,7 +351,7 @@ pub fn Crew.call(self, lead: OarNumber, back: Size) -> Call fails NoReport {
 
   // Nobody is named if a fault may have hidden another rower's catch.
   claim if succeeds and @is_spoiled(lead, result.time) {
-    result.first is :in_doubt(number, :clock_fault)
+    result.first is :blocked_by(number, :clock_fault)
       and stroke.is_spoiled(result.time, @oar(number))
       and result.last == result.first
   }
@@ -385,7 +385,7 @@ pub fn Crew.call(self, lead: OarNumber, back: Size) -> Call fails NoReport {
   asked = @lead_catch(lead, back)
   left_out = @left_out(lead, asked.time)
   if @spoiler(lead, asked.time) is some(number) {
-    refusal = Pick.in_doubt(number, :clock_fault)
+    refusal = Pick.blocked_by(number, :clock_fault)
     return Call { time: asked.time, first: refusal, last: refusal, left_out }
   }
 
@@ -438,7 +438,7 @@ fn Crew.left_out(self, lead: OarNumber, time: Estimate) -> List<OarNumber> {
 }
 
 proof fn pick_is_borne_out(crew: Crew, end: End, pick: Pick, lead: OarNumber, asked: Catch) {
-  require crew.oars.has(lead), crew.oars[lead].catches.has(asked), not asked.is_discredited
+  require crew.oars.has(lead), crew.oars[lead].catches.has(asked), not asked.is_withdrawn
   require crew.is_due(end, pick, lead, asked)
   claim crew.bears_out_pick(end, pick, lead, asked)
 
@@ -455,14 +455,14 @@ proof fn pick_is_borne_out(crew: Crew, end: End, pick: Pick, lead: OarNumber, as
   prove every number: OarNumber {
     every caught: Catch {
       if crew.is_sure_of(lead, asked, number, caught) {
-        not caught.is_discredited and crew.is_in_running(lead, asked, number, caught)
+        not caught.is_withdrawn and crew.is_in_running(lead, asked, number, caught)
       }
     }
   }
 }
 
 fn Crew.pick(self, end: End, lead: OarNumber, asked: Catch, others: [Entry]) -> Pick {
-  proved require not asked.is_discredited, @has_entries(lead, asked.time, others)
+  proved require not asked.is_withdrawn, @has_entries(lead, asked.time, others)
   claim @is_due(end, result, lead, asked)
 
   spec field = [Entry { oar: lead, time: asked.time }] + others
@@ -470,8 +470,8 @@ fn Crew.pick(self, end: End, lead: OarNumber, asked: Catch, others: [Entry]) -> 
     any caught: Catch {
       @is_in_running(lead, asked, entry.oar, caught)
         and entry.time == caught.time
-        and (entry.doubt == :clock_fault) == caught.is_discredited
-        and (entry.doubt is none) == @is_sure_of(lead, asked, entry.oar, caught)
+        and (entry.problem == :clock_fault) == caught.is_withdrawn
+        and (entry.problem is none) == @is_sure_of(lead, asked, entry.oar, caught)
     }
   }
 
@@ -481,16 +481,16 @@ fn Crew.pick(self, end: End, lead: OarNumber, asked: Catch, others: [Entry]) -> 
         any entry in field {
           entry.oar == number
             and entry.time == caught.time
-            and (entry.doubt == :clock_fault) == caught.is_discredited
-            and (entry.doubt is none) == @is_sure_of(lead, asked, number, caught)
+            and (entry.problem == :clock_fault) == caught.is_withdrawn
+            and (entry.problem is none) == @is_sure_of(lead, asked, number, caught)
         }
       }
     }
   }
 
-  prove if @has_company(lead, asked) { others.any(entry => entry.doubt != :unsure_of_stroke) }
+  prove if @has_company(lead, asked) { others.any(entry => entry.problem != :unsure_of_stroke) }
   prove every entry in others {
-    entry.doubt == :unsure_of_stroke or entry.doubt == :clock_fault or @has_company(lead, asked)
+    entry.problem == :unsure_of_stroke or entry.problem == :clock_fault or @has_company(lead, asked)
   }
 
   prove every entry in field {
@@ -532,7 +532,7 @@ fn Crew.entries(self, lead: OarNumber, time: Estimate) -> List<Entry> {
 fn Crew.lead_catch(self, lead: OarNumber, back: Size) -> Catch fails NoReport {
   leader = @oars.get(lead) else fail NoReport.no_such_stroke
   caught = leader.catch_back(back) else fail NoReport.no_such_stroke
-  if caught.is_discredited { fail NoReport.clock_fault }
+  if caught.is_withdrawn { fail NoReport.clock_fault }
   if stroke.is_crowded(caught, leader.catches, @drift) { fail NoReport.crowded }
   caught
 }
@@ -564,7 +564,7 @@ spec fn Crew.held(self, lead: OarNumber, piece: Piece) -> [Catch] {
 // Those of them that have a report.
 spec fn Crew.strokes(self, lead: OarNumber, piece: Piece) -> [Catch] {
   @held(lead, piece).filter(caught => {
-    not caught.is_discredited and not stroke.is_crowded(caught, @oar(lead).catches, @drift)
+    not caught.is_withdrawn and not stroke.is_crowded(caught, @oar(lead).catches, @drift)
   })
 }
 

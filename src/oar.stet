@@ -1,12 +1,20 @@
 // What the server knows about one oar's sensor.
+//
+// A *fault* is an echo that contradicts an earlier one, so the sensor's clock must have jumped or
+// drifted too fast. It has three effects, and each has its own word:
+// - The recent catches are *withdrawn*, and get no verdict. Any other catch *stands*.
+// - The span of the server's time in which they may have happened is *doubted*.
+// - The readings that the clock may already have shown are *distrusted*, in catches yet to arrive.
 import ./clock { Boot, Drift, Estimate, EstimatedTime, Reading, ServerTime, Sync, Uncertainty }
 
 const max_probes = 32
 const max_syncs = 16
 pub const max_catches = 4096  // over two hours at 32 strokes a minute
+const max_premature = 4096
+const max_spans = 4096
 
-// The longest that a sensor's new catches are refused after its clock is set back, in microseconds.
-const max_doubt = 60_000_000
+// The longest that a clock's readings are distrusted after it's set back, in microseconds.
+const max_distrust = 60_000_000
 
 // A random number that ties an echo to its probe.
 pub type Token = Int where it >= 0
@@ -19,7 +27,7 @@ pub data Catch {
   sync: Sync,
   time: Estimate,
   arrived_at: ServerTime,
-  is_discredited: Bool = false,  // whether another probe showed that `time` can't be relied on
+  is_withdrawn: Bool = false,  // whether another probe showed that `time` can't be relied on
 }
 
 // Identifies the clock that read a catch. A restart begins a new one, and so does a fault, which
@@ -33,18 +41,23 @@ pub spec fn Catch.allows(self, time: Int, drift: Drift) -> Bool {
     and any answered_at: Int { @sync.allows(answered_at, @reading, time, drift) }
 }
 
-spec fn Catch.is_newer_than_oldest(self, kept: [Sync]) -> Bool {
-  kept.first() is some(oldest) and (@time.at > oldest.sent_at or @arrived_at >= oldest.sent_at)
+// A catch is recent if one of the `kept` syncs timed it, or if its estimated time or its arrival is
+// since the oldest was sent.
+spec fn Catch.is_recent(self, kept: [Sync]) -> Bool {
+  kept.has(@sync)
+    or (kept.first() is some(oldest)
+      and (@time.at > oldest.sent_at or @arrived_at >= oldest.sent_at))
 }
 
-// Whether the catch may have happened since `time`. A clock that's set back makes a new catch seem
-// old, so its estimate isn't enough to go by.
-fn Catch.may_follow(self, time: ServerTime) -> Bool { @time.at > time or @arrived_at >= time }
+// Whether the catch's times make it recent, if the oldest kept sync was sent at `since`. A clock
+// that's set back makes a new catch seem old, so its estimate isn't enough to go by.
+fn Catch.is_recent_by_time(self, since: ServerTime) -> Bool {
+  @time.at > since or @arrived_at >= since
+}
 
-// The catch as it stands after a fault in `boot`, where `kept` are the syncs from before that.
+// The catch after a fault in `boot`, where `kept` are the syncs from before that.
 spec fn Catch.after_fault(self, boot: Boot, kept: [Sync]) -> Catch {
-  is_doubted = @reading.boot == boot and (kept.has(@sync) or @is_newer_than_oldest(kept))
-  Catch { ..self, is_discredited: @is_discredited or is_doubted }
+  Catch { ..self, is_withdrawn: @is_withdrawn or (@reading.boot == boot and @is_recent(kept)) }
 }
 
 // A stretch of the server's time in which a clock may have mistimed its catches by any amount.
@@ -54,12 +67,12 @@ spec fn Span.holds(self, other: Span) -> Bool { @from <= other.from and other.to
 
 // Adds a span to a list. A full one makes room by joining its oldest two, so no doubt is forgotten.
 fn with_span(take spans: List<Span>, span: Span) -> List<Span> {
-  proved require spans.size <= max_catches
-  claim result.size <= max_catches, result.last() == span
+  proved require spans.size <= max_spans
+  claim result.size <= max_spans, result.last() == span
   claim if (old spans).size < 4096 { result == old spans + [span] }
   claim every earlier in old spans { result.any(kept => kept.holds(earlier)) }
 
-  if spans.size == max_catches {
+  if spans.size == max_spans {
     oldest = spans.remove(0)
     spans[0] = Span { from: min(oldest.from, spans[0].from), to: max(oldest.to, spans[0].to) }
   }
@@ -82,20 +95,20 @@ pub type Oar {
   pub readonly premature: List<Reading> = [],
 
   // The time on which each fault cast doubt, oldest first.
-  pub readonly doubted: List<Span> = [],
+  pub readonly doubted_spans: List<Span> = [],
 
   // True from an echo until a catch is turned away for want of one. It only explains a refusal.
   pub readonly is_synchronized: Bool = false,
 }
   claim @probes.size <= max_probes and @syncs.size <= max_syncs and @catches.size <= max_catches
-  claim @premature.size <= max_catches and @doubted.size <= max_catches
+  claim @premature.size <= max_premature and @doubted_spans.size <= max_spans
 
   // A catch that has been in the future isn't believed once its time has come.
-  claim every caught in @catches { caught.is_discredited or not @premature.has(caught.reading) }
+  claim every caught in @catches { caught.is_withdrawn or not @premature.has(caught.reading) }
 
   // Nor is one that may be from before a jump, if its probe is from after it.
   claim every caught in @catches {
-    caught.is_discredited or caught.reading.micros >= caught.sync.trusted_from
+    caught.is_withdrawn or caught.reading.micros >= caught.sync.trusted_from
   }
 
   // Each catch was timed by a probe that was answered in the same boot.
@@ -111,11 +124,11 @@ pub type Oar {
     every j in 0..i { @catches[i].reading != @catches[j].reading }
   }
 
-  // A catch that has been discredited never comes back, for as long as it's kept.
+  // A catch that has been withdrawn never comes back, for as long as it's kept.
   claim every method {
     every earlier in old @catches {
       every caught in @catches {
-        if earlier.is_discredited and caught.reading == earlier.reading { caught.is_discredited }
+        if earlier.is_withdrawn and caught.reading == earlier.reading { caught.is_withdrawn }
       }
     }
   }
@@ -123,7 +136,7 @@ pub type Oar {
 pub fn Oar.new(drift: Drift) -> Oar {
   claim result.drift == drift and not result.is_synchronized and result.premature.is_empty()
   claim result.probes.is_empty() and result.syncs.is_empty() and result.catches.is_empty()
-  claim result.doubted.is_empty()
+  claim result.doubted_spans.is_empty()
 
   Oar { drift }
 }
@@ -140,7 +153,7 @@ pub fn Oar.record_probe(edit self, probe: Probe) {
 // Whether the sync is kept, or timed a recent catch that stands.
 spec fn Oar.relies_on(self, sync: Sync) -> Bool {
   @syncs.has(sync) or any caught in @catches {
-    caught.sync == sync and not caught.is_discredited and caught.is_newer_than_oldest(@syncs)
+    caught.sync == sync and not caught.is_withdrawn and caught.is_recent(@syncs)
   }
 }
 
@@ -168,7 +181,7 @@ pub fn Oar.record_echo(edit self, token: Token, reading: Reading, now: ServerTim
       and (latest.reading, latest.received_at) == (reading, now)
   }
 
-  // It doubts the readings that may be from before a jump, and no others.
+  // It distrusts the readings that may be from before a jump, and no others.
   claim if result and @syncs.last() is some(latest) {
     latest.trusted_from == (old self).first_trusted(Sync { ..latest, trusted_from: 0 })
   }
@@ -184,7 +197,7 @@ pub fn Oar.record_echo(edit self, token: Token, reading: Reading, now: ServerTim
     @syncs == sound[max(sound.size - 15, 0)..] + [latest]
   }
 
-  // A fault discredits its boot's recent catches, and nothing else about any catch changes.
+  // A fault withdraws its boot's recent catches, and nothing else about any catch changes.
   claim if result and @syncs.last() is some(latest) and (old self).is_faulted_by(latest) {
     @catches == (old @catches).map(caught => caught.after_fault(reading.boot, old @syncs))
   } else {
@@ -193,10 +206,10 @@ pub fn Oar.record_echo(edit self, token: Token, reading: Reading, now: ServerTim
 
   // A fault casts doubt on the time from the oldest probe that it drops until this echo.
   claim if result and @syncs.last() is some(latest) and (old self).is_faulted_by(latest) {
-    @doubted
-      == with_span(old @doubted, Span { from: (old self).doubt_start(reading.boot), to: now })
+    @doubted_spans
+      == with_span(old @doubted_spans, Span { from: (old self).doubt_start(reading.boot), to: now })
   } else {
-    @doubted == old @doubted
+    @doubted_spans == old @doubted_spans
   }
 
   // Once a clock is shown to have jumped, nothing rests on the syncs that were kept for its boot,
@@ -207,7 +220,7 @@ pub fn Oar.record_echo(edit self, token: Token, reading: Reading, now: ServerTim
     (every sync in @syncs { sync.reading.boot != reading.boot or sync == latest })
       and every caught in @catches {
         if caught.reading.boot == reading.boot and (old @syncs).has(caught.sync) {
-          caught.is_discredited
+          caught.is_withdrawn
         }
       }
   }
@@ -216,7 +229,7 @@ pub fn Oar.record_echo(edit self, token: Token, reading: Reading, now: ServerTim
   // the server's clock alone, so no jump can make a new catch pass for an old one.
   claim if result and @syncs.last() is some(latest) and (old self).is_faulted_by(latest) {
     every caught in @catches {
-      if caught.reading.boot == reading.boot and not caught.is_discredited {
+      if caught.reading.boot == reading.boot and not caught.is_withdrawn {
         (old @syncs).first() is some(oldest) and caught.arrived_at < oldest.sent_at
       }
     }
@@ -240,8 +253,8 @@ pub fn Oar.record_echo(edit self, token: Token, reading: Reading, now: ServerTim
   prove is_fault == (old self).is_faulted_by(sync)
   prove is_fault == (old self).is_faulted_by(Sync { ..sync, trusted_from })
   if is_fault {
-    @doubted = with_span(@doubted, Span { from: @doubt_start(reading.boot), to: now })
-    @discredit(reading.boot)
+    @doubted_spans = with_span(@doubted_spans, Span { from: @doubt_start(reading.boot), to: now })
+    @withdraw_recent(reading.boot)
   }
 
   if @syncs.size == max_syncs { _ = @syncs.remove(0) }
@@ -259,7 +272,8 @@ fn Oar.contradicted_by(self, latest: Sync) -> List<Sync> {
   }
 
   recent_since = @syncs.first()?.sent_at else return []
-  recent = @catches.filter(caught => not caught.is_discredited and caught.may_follow(recent_since))
+  recent =
+    @catches.filter(caught => not caught.is_withdrawn and caught.is_recent_by_time(recent_since))
   in_use = @syncs + recent.map(caught => caught.sync)
   prove every sync in in_use { @relies_on(sync) }
   prove every caught in recent { in_use.has(caught.sync) }
@@ -271,12 +285,12 @@ fn Oar.contradicted_by(self, latest: Sync) -> List<Sync> {
 }
 
 // Returns the lowest reading that `latest` may time. A clock that's set back shows some times
-// twice, so those are doubted too, until the frames from before the jump have had time to arrive.
+// twice, so those are distrusted too, until frames from before the jump have had time to arrive.
 fn Oar.first_trusted(self, latest: Sync) -> Int {
   spec limit = latest.reading.micros + 60_000_000
   claim result <= limit
 
-  // All that a faulty clock can have shown so far is doubted, on either side of its jump.
+  // All that a faulty clock can have shown so far is distrusted, on either side of its jump.
   claim every sync in @contradicted_by(latest) {
     result >= latest.reading.micros
       and (result > sync.highest_reading(latest.received_at, @drift) or result == limit)
@@ -286,7 +300,7 @@ fn Oar.first_trusted(self, latest: Sync) -> Int {
   spec own = @syncs.filter(sync => sync.reading.boot == latest.reading.boot)
   claim every sync in own { result >= sync.trusted_from or result == limit }
 
-  // Nothing more is doubted.
+  // Nothing more is distrusted.
   claim result == 0
     or (any sync in own { result <= sync.trusted_from })
     or any sync in @contradicted_by(latest) {
@@ -300,7 +314,7 @@ fn Oar.first_trusted(self, latest: Sync) -> Int {
     max(latest.reading.micros, sync.highest_reading(latest.received_at, @drift) + 1)
   })
 
-  min(max(inherited.max() else 0, fresh.max() else 0), latest.reading.micros + max_doubt)
+  min(max(inherited.max() else 0, fresh.max() else 0), latest.reading.micros + max_distrust)
 }
 
 // Returns when the oldest probe that a fault would drop was sent. If another boot has pushed them
@@ -313,7 +327,7 @@ fn Oar.doubt_start(self, boot: Boot) -> ServerTime {
 
 // Gives up on the syncs and the recent catches of a clock that has jumped, or drifts faster than
 // the coach allowed for. Even a sync that isn't contradicted may be from before the jump.
-fn Oar.discredit(edit self, boot: Boot) {
+fn Oar.withdraw_recent(edit self, boot: Boot) {
   recent_since = @syncs.first()?.sent_at else return
   for at, edit caught in @catches {
     invariant every i in 0..@catches.size {
@@ -322,8 +336,8 @@ fn Oar.discredit(edit self, boot: Boot) {
     }
 
     if caught.reading.boot == boot
-        and (caught.may_follow(recent_since) or @syncs.has(caught.sync)) {
-      caught.is_discredited = true
+        and (caught.is_recent_by_time(recent_since) or @syncs.has(caught.sync)) {
+      caught.is_withdrawn = true
     }
   }
 
@@ -473,8 +487,8 @@ fn Oar.has_catch(self, reading: Reading) -> Bool {
 
 pub fn Oar.record_catch(edit self, reading: Reading, now: ServerTime) -> Receipt {
   spec is_repeat = (old @catches).any(caught => caught.reading == reading)
-  spec is_synchronized = (old @syncs).any(sync => sync.reading.boot == reading.boot)
-  claim (result == :unsynchronized) == (not is_repeat and not is_synchronized)
+  spec has_sync_for_boot = (old @syncs).any(sync => sync.reading.boot == reading.boot)
+  claim (result == :unsynchronized) == (not is_repeat and not has_sync_for_boot)
   claim if result == :in_future {
     any sync in @syncs {
       sync.reading.boot == reading.boot
@@ -502,14 +516,14 @@ pub fn Oar.record_catch(edit self, reading: Reading, now: ServerTime) -> Receipt
   // itself the oldest in a full history.
   claim if not is_repeat and (old self).best_sync(reading) is some(sync) {
     time = sync.estimate(reading, @drift)
-    is_discredited = @premature.has(reading) or reading.micros < sync.trusted_from
+    is_withdrawn = @premature.has(reading) or reading.micros < sync.trusted_from
     if time.at - time.uncertainty > now {
       result == :in_future
     } else if (old @catches).size == 4096 and time.at < (old @catches)[0].time.at {
       result == :counted and @catches == old @catches
     } else {
       result == :counted
-        and @catches.has(Catch { reading, sync, time, arrived_at: now, is_discredited })
+        and @catches.has(Catch { reading, sync, time, arrived_at: now, is_withdrawn })
     }
   }
 
@@ -540,13 +554,13 @@ pub fn Oar.record_catch(edit self, reading: Reading, now: ServerTime) -> Receipt
   // Only a clock that has jumped can report this, and it would be paired with a stroke to come.
   if time.at - time.uncertainty > now {
     if not @premature.has(reading) { @premature.push(reading) }
-    if @premature.size > max_catches { _ = @premature.remove(0) }
+    if @premature.size > max_premature { _ = @premature.remove(0) }
     return :in_future
   }
 
-  is_discredited = @premature.has(reading) or reading.micros < sync.trusted_from
+  is_withdrawn = @premature.has(reading) or reading.micros < sync.trusted_from
   index = @catches.find_where(caught => caught.time.at > time.at) else @catches.size
-  @catches.insert(index, Catch { reading, sync, time, arrived_at: now, is_discredited })
+  @catches.insert(index, Catch { reading, sync, time, arrived_at: now, is_withdrawn })
   if @catches.size > max_catches { _ = @catches.remove(0) }
   :counted
 }

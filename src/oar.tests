@@ -19,7 +19,7 @@ fn Oar.synchronize(
 
 fn Oar.catch_times(self) -> List<Int> { @catches.map(caught => caught.time.at) }
 
-fn Oar.withdrawals(self) -> List<Bool> { @catches.map(caught => caught.is_discredited) }
+fn Oar.withdrawals(self) -> List<Bool> { @catches.map(caught => caught.is_withdrawn) }
 
 test "only the newest probes and syncs are kept" {
   var oar = Oar(100)
@@ -118,7 +118,7 @@ test "a clock that jumps loses its recent syncs, and the catches that they timed
   expect oar.record_catch(reading(101 * second - 1), second - 1) == :counted
   for round in 1..=max_syncs { oar.synchronize(round * second, 2000) }
   expect oar.record_catch(reading(117 * second), 17 * second) == :counted
-  expect not oar.catches.any(caught => caught.is_discredited)
+  expect not oar.catches.any(caught => caught.is_withdrawn)
 
   // The clock is now 50 ms out, one way or the other.
   jump = each(-50_000, 50_000)
@@ -126,14 +126,14 @@ test "a clock that jumps loses its recent syncs, and the catches that they timed
   expect oar.record_echo(1, reading(118 * second + 1000 + jump), 18 * second + 2000)
   expect oar.record_catch(reading(119 * second + jump), 19 * second) == :counted
 
-  // A repeat doesn't bring a discredited catch back.
+  // A repeat doesn't bring a withdrawn catch back.
   expect oar.record_catch(reading(117 * second), 19 * second) == :counted
   expect oar.syncs.size == 1
   expect oar.catch_times() == [second - 1, 17 * second, 19 * second]
-  expect oar.catches.map(caught => caught.is_discredited) == [false, true, false]
+  expect oar.catches.map(caught => caught.is_withdrawn) == [false, true, false]
 }
 
-test "a wild reading from the future casts no doubt on the sensor's other catches" {
+test "a wild reading from the future withdraws none of the sensor's other catches" {
   var oar = Oar(100)
   oar.synchronize(0, 2000)
   expect oar.record_catch(reading(101 * second), second) == :counted
@@ -173,10 +173,10 @@ test "a fault casts doubt from the oldest probe that it drops to the one that sh
   var oar = Oar(100)
   oar.synchronize(0, 2000, boot: 2)
   for round in 1..=3 { oar.synchronize(round * second, 2000) }
-  expect oar.doubted.is_empty()
+  expect oar.doubted_spans.is_empty()
 
   oar.synchronize(4 * second, jump: 50_000)
-  expect oar.doubted == [Span { from: second, to: 4 * second + 2000 }]
+  expect oar.doubted_spans == [Span { from: second, to: 4 * second + 2000 }]
 }
 
 test "a fault that has no probe left to drop casts doubt from the oldest that's kept" {
@@ -186,14 +186,14 @@ test "a fault that has no probe left to drop casts doubt from the oldest that's 
   expect oar.record_catch(reading(115 * second), 15 * second + 500_000) == :counted
   oar.synchronize(16 * second, 2000, boot: 2)
   oar.synchronize(17 * second, jump: 50_000)
-  expect oar.doubted == [Span { from: second, to: 17 * second + 2000 }]
+  expect oar.doubted_spans == [Span { from: second, to: 17 * second + 2000 }]
 }
 
 test "a clock that's at fault on every probe fills no more than the list, and stays doubted" {
   var oar = Oar(100)
   for round in 0..=max_catches + 2 { oar.synchronize(round * second, jump: round * 50_000) }
-  expect oar.doubted.size == max_catches
-  expect oar.doubted[0] == Span { from: 0, to: 3 * second + 2000 }
+  expect oar.doubted_spans.size == max_catches
+  expect oar.doubted_spans[0] == Span { from: 0, to: 3 * second + 2000 }
 }
 
 test "a recent catch is withdrawn even if the sync that timed it has just been pushed out" {
@@ -250,7 +250,7 @@ test "a catch that arrives after a contradiction is withdrawn only if it was rea
   expect oar.withdrawals() == [is_withdrawn]
 }
 
-test "a later fault doesn't clear the doubt that an earlier one left" {
+test "a later fault doesn't clear the distrust that an earlier one left" {
   var oar = Oar(100)
   oar.synchronize(0, 2000)
   oar.synchronize(2 * second, jump: 50_000)
@@ -264,7 +264,7 @@ test "a later fault doesn't clear the doubt that an earlier one left" {
   expect oar.withdrawals() == [true]
 }
 
-test "a clock that's set back is doubted until it shows new times, or for a minute at most" {
+test "a clock that's set back is distrusted until it shows new times, or for a minute at most" {
   // By the second echo, the old clock could have shown 102.003_200 s.
   (jump, first_trusted) = each((-1_500_000, 102_003_201), (-100 * second, 62_001_000))
   var oar = Oar(100)
@@ -277,7 +277,7 @@ test "a clock that's set back is doubted until it shows new times, or for a minu
   expect oar.withdrawals() == [true, false]
 }
 
-test "a second jump doesn't shorten the doubt that the first one left" {
+test "a second jump doesn't shorten the distrust that the first one left" {
   var oar = Oar(100)
   oar.synchronize(0, 2000)
   oar.synchronize(2 * second, jump: -5 * second)
@@ -297,7 +297,7 @@ fn row_with_jumps(seed: Int) -> Int {
       oar.synchronize(start, round_trip: 1000 + rng.below(20_000), jump: jump)
       for caught in oar.catches {
         error = (caught.time.at - true_times[caught.reading]).abs()
-        expect caught.is_discredited or error <= caught.time.uncertainty
+        expect caught.is_withdrawn or error <= caught.time.uncertainty
       }
     } else {
       oar.synchronize(start, round_trip: 400_000, jump: jump)
@@ -312,7 +312,7 @@ fn row_with_jumps(seed: Int) -> Int {
     }
   }
 
-  oar.catches.count(caught => not caught.is_discredited)
+  oar.catches.count(caught => not caught.is_withdrawn)
 }
 
 test "after a quick probe, no catch that a jump mistimed is left standing" (seed: u32) {
@@ -359,7 +359,7 @@ fn FaultySensor.is_older(self, caught: Catch, since: ServerTime) -> Bool {
 
 fn FaultySensor.note_exposure(edit self, latest: Sync) {
   since = @oar.syncs.first()?.sent_at else return
-  recent = @oar.catches.filter(caught => not @is_older(caught, since) and not caught.is_discredited)
+  recent = @oar.catches.filter(caught => not @is_older(caught, since) and not caught.is_withdrawn)
   evidence = @oar.syncs + recent.map(caught => caught.sync)
   if evidence.any(sync => sync.contradicts(latest, @oar.drift)) and @exposed_boots.add(@boot) {
     for caught in @oar.catches {
@@ -418,13 +418,13 @@ fn row_with_faults(seed: Int, check: fn(FaultySensor, Catch)) {
 test "no catch stands that's timed after its first copy arrived" (seed: u32) {
   row_with_faults(seed, (sensor, caught) => {
     earliest = caught.time.at - caught.time.uncertainty
-    expect caught.is_discredited or earliest <= sensor.first_arrivals[caught.reading]
+    expect caught.is_withdrawn or earliest <= sensor.first_arrivals[caught.reading]
   })
 }
 
 // Whether the catch would blame its rower for a jump that the server has seen.
 fn FaultySensor.is_wronged_by(self, caught: Catch) -> Bool {
-  not caught.is_discredited
+  not caught.is_withdrawn
     and (caught.time.at - @true_times[caught.reading]).abs() > caught.time.uncertainty
     and @exposed_boots.has(caught.reading.boot)
     and not @out_of_reach.has(caught.reading)

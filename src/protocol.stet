@@ -270,9 +270,10 @@ fn describe_pick(pick: Pick) -> Text {
     :named(oar) => "oar {oar}"
     :no_other_catch => "refused: no other catch in this stroke"
     :too_close => "refused: too close for the clocks to tell"
-    :in_doubt(oar, :several_catches) => "refused: oar {oar} has several catches in this stroke"
-    :in_doubt(oar, :unsure_of_stroke) => "refused: can't tell which stroke oar {oar}'s catch is in"
-    :in_doubt(oar, :clock_fault) =>
+    :blocked_by(oar, :several_catches) => "refused: oar {oar} has several catches in this stroke"
+    :blocked_by(oar, :unsure_of_stroke) =>
+      "refused: can't tell which stroke oar {oar}'s catch is in"
+    :blocked_by(oar, :clock_fault) =>
       "refused: oar {oar}'s clock moved by more than the drift rate allows"
   }
 }

@@ -14,4 +14,4 @@ pub fn caught(offset: Int, uncertainty: Int = 2000) -> Catch {
   }
 }
 
-pub fn withdrawn(offset: Int) -> Catch { Catch { ..caught(offset), is_discredited: true } }
+pub fn withdrawn(offset: Int) -> Catch { Catch { ..caught(offset), is_withdrawn: true } }

@@ -94,7 +94,7 @@ pub fn compare(lead: Estimate, catches: [Catch]) -> Verdict {
   // Nobody is blamed for clock error, or measured against another stroke.
   claim if result.has_figures() {
     any caught in catches {
-      not caught.is_discredited and result.is_fair_to(lead, caught.time)
+      not caught.is_withdrawn and result.is_fair_to(lead, caught.time)
     }
   }
 
@@ -103,7 +103,7 @@ pub fn compare(lead: Estimate, catches: [Catch]) -> Verdict {
   // The coach gets figures whenever just one catch is clearly from this stroke and its clock is
   // sound, and a verdict whenever its difference is greater than the combined uncertainty.
   spec paired = catches.filter(caught => is_clearly_paired(lead, caught.time))
-  claim result.has_figures() == (paired.size == 1 and not paired[0].is_discredited)
+  claim result.has_figures() == (paired.size == 1 and not paired[0].is_withdrawn)
   claim every caught in catches {
     if result.has_figures() and is_clearly_paired(lead, caught.time) {
       difference = caught.time.at - lead.at
@@ -132,15 +132,15 @@ pub fn compare(lead: Estimate, catches: [Catch]) -> Verdict {
 
   reach = shortest_stroke / 2
   match catches.filter(caught => gap_between(lead, caught.time).is_surely_under(reach)) {
-    [only] if only.is_discredited => :refused(:clock_fault)
+    [only] if only.is_withdrawn => :refused(:clock_fault)
     [only] => judge(gap_between(lead, only.time))
     [_, _, ..] => :refused(:several_catches)
     [] => {
-      doubtful = catches
+      nearest = catches
         .map(caught => gap_between(lead, caught.time))
         .filter(gap => gap.may_be_under(reach))
         .min_by(gap => gap.difference.abs())
-      :refused(if doubtful is some(gap) { :unsure_of_stroke(gap.uncertainty) } else { :no_catch })
+      :refused(if nearest is some(gap) { :unsure_of_stroke(gap.uncertainty) } else { :no_catch })
     }
   }
 }
@@ -162,19 +162,19 @@ pub fn possibly_paired(lead: Estimate, catches: [Catch]) -> List<Catch> {
 // Whether a fault may have hidden the rower's catch in this stroke. A clock can jump by any amount,
 // so where its withdrawn catches seem to be says nothing about which strokes they were in.
 pub fn is_spoiled(lead: Estimate, rower: Oar) -> Bool {
-  spec overlaps = any span in rower.doubted {
+  spec overlaps = any span in rower.doubted_spans {
     span.from - (lead.at + lead.uncertainty) < 500_000
       and (lead.at - lead.uncertainty) - span.to < 500_000
   }
 
   claim result
     == (overlaps and every caught in rower.catches {
-      caught.is_discredited or not is_clearly_paired(lead, caught.time)
+      caught.is_withdrawn or not is_clearly_paired(lead, caught.time)
     })
 
   reach = shortest_stroke / 2 + lead.uncertainty
-  rower.doubted.any(span => span.from < lead.at + reach and lead.at - reach < span.to)
-    and surely_paired(lead, rower.catches).all(caught => caught.is_discredited)
+  rower.doubted_spans.any(span => span.from < lead.at + reach and lead.at - reach < span.to)
+    and surely_paired(lead, rower.catches).all(caught => caught.is_withdrawn)
 }
 
 // Like `compare`, but only looks at the catches that could be paired with the lead's. So it
@@ -204,12 +204,12 @@ proof fn pairs_are_nearby(lead: Estimate, catches: [Catch], reach: Int) {
 // Returns those of the lead's `catches` that others can be compared with.
 pub fn reportable(catches: [Catch], leader: Oar) -> List<Catch> {
   claim result == catches.filter(caught => {
-    not caught.is_discredited and not is_crowded(caught, leader.catches, leader.drift)
+    not caught.is_withdrawn and not is_crowded(caught, leader.catches, leader.drift)
   })
 
   by_reading = leader.catches_by_reading()
   catches.filter(caught => {
-    not caught.is_discredited and not is_crowded_nearby(caught, leader, by_reading)
+    not caught.is_withdrawn and not is_crowded_nearby(caught, leader, by_reading)
   })
 }
 

@@ -28,13 +28,13 @@ test "a catch that may be half a second off isn't paired" {
   expect compare(lead, [caught(side * 503_000)]) == :refused(:no_catch)
 }
 
-test "a very uncertain clock leaves the stroke in doubt" {
+test "a very uncertain clock can't tell which stroke its catch is in" {
   expect compare(lead, [caught(0, 600_000)]) == :refused(:unsure_of_stroke(601_000))
 }
 
-test "of several doubtful catches, the nearest one's uncertainty is given" {
-  doubtful = [caught(-900_000, 700_000), caught(100_000, 600_000), caught(1_100_000, 800_000)]
-  expect compare(lead, doubtful) == :refused(:unsure_of_stroke(601_000))
+test "of several catches that may be in the stroke, the nearest one's uncertainty is given" {
+  possible = [caught(-900_000, 700_000), caught(100_000, 600_000), caught(1_100_000, 800_000)]
+  expect compare(lead, possible) == :refused(:unsure_of_stroke(601_000))
 }
 
 test "two catches in one stroke are refused" {
@@ -55,6 +55,6 @@ test "across a restart or a fault, they have to be a second apart as far as can 
   expect not is_crowded(first, [first, caught(side * 996_000)], 0)
 }
 
-test "a discredited catch isn't judged" {
+test "a withdrawn catch isn't judged" {
   expect compare(lead, [withdrawn(50_000)]) == :refused(:clock_fault)
 }
