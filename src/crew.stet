@@ -1,6 +1,7 @@
 // Every oar that the server has heard from.
 import ./call { End, Entry, Pick }
 import ./clock { Drift, Estimate, Reading, ServerTime }
+import ./history
 import ./oar { Catch, Oar, Probe, Receipt, Token, max_catches }
 import ./piece { Piece }
 import ./stroke { Verdict }
@@ -125,7 +126,7 @@ spec fn is_borne_out(verdict: Verdict, lead: Catch, rower: Catch, drift: Drift) 
 // catch that the coach asked about.
 pub spec fn Crew.bears_out(self, report: Report, lead: OarNumber, back: Size) -> Bool {
   @oars.get(lead) is some(leader)
-    and leader.catch_back(back) is some(asked)
+    and history.catch_back(leader, back) is some(asked)
     and every row in report.rows {
       if row.verdict.has_figures() {
         @oars.get(row.oar) is some(oar)
@@ -168,12 +169,12 @@ pub fn Crew.report(self, lead: OarNumber, back: Size) -> Report fails NoReport {
   // Nobody is measured against a catch that the lead's own clock shows to be crowded.
   claim if succeeds {
     @oars.get(lead) is some(leader)
-      and leader.catch_back(back) is some(asked)
+      and history.catch_back(leader, back) is some(asked)
       and has_room(asked, leader.catches, @drift)
   }
 
   // It's about the stroke that was asked for, and is refused only for these three reasons.
-  claim if @oars.get(lead) is some(oar) and oar.catch_back(back) is some(caught) {
+  claim if @oars.get(lead) is some(oar) and history.catch_back(oar, back) is some(caught) {
     if caught.is_withdrawn {
       fails NoReport.clock_fault
     } else if stroke.is_crowded(caught, oar.catches, @drift) {
@@ -329,7 +330,7 @@ spec fn Crew.bears_out_pick(self, end: End, pick: Pick, lead: OarNumber, asked: 
 
 pub spec fn Crew.bears_out_call(self, found: Call, lead: OarNumber, back: Size) -> Bool {
   @oars.get(lead) is some(leader)
-    and leader.catch_back(back) is some(asked)
+    and history.catch_back(leader, back) is some(asked)
     and @bears_out_pick(:first, found.first, lead, asked)
     and @bears_out_pick(:last, found.last, lead, asked)
 }
@@ -359,7 +360,7 @@ pub fn Crew.call(self, lead: OarNumber, back: Size) -> Call fails NoReport {
   // Otherwise the coach is told whenever the clocks can tell.
   claim if succeeds and not @is_spoiled(lead, result.time) {
     @oars.get(lead) is some(leader)
-      and leader.catch_back(back) is some(asked)
+      and history.catch_back(leader, back) is some(asked)
       and @is_due(:first, result.first, lead, asked)
       and @is_due(:last, result.last, lead, asked)
   }
@@ -531,7 +532,7 @@ fn Crew.entries(self, lead: OarNumber, time: Estimate) -> List<Entry> {
 // Returns the catch that's `back` before the lead's latest, if others can be compared with it.
 fn Crew.lead_catch(self, lead: OarNumber, back: Size) -> Catch fails NoReport {
   leader = @oars.get(lead) else fail NoReport.no_such_stroke
-  caught = leader.catch_back(back) else fail NoReport.no_such_stroke
+  caught = history.catch_back(leader, back) else fail NoReport.no_such_stroke
   if caught.is_withdrawn { fail NoReport.clock_fault }
   if stroke.is_crowded(caught, leader.catches, @drift) { fail NoReport.crowded }
   caught
@@ -556,7 +557,7 @@ fn Crew.others(self, lead: OarNumber) -> List<OarNumber> {
 
 // The lead's catches in a piece, as they were rowed.
 spec fn Crew.held(self, lead: OarNumber, piece: Piece) -> [Catch] {
-  @oar(lead).catches_as_rowed().filter(caught => {
+  history.as_rowed(@oar(lead)).filter(caught => {
     caught.time.at >= piece.start and (if piece.stop is some(stop) { caught.time.at < stop })
   })
 }
@@ -619,8 +620,8 @@ pub fn Crew.summary(self, lead: OarNumber, piece: Piece) -> Summary? {
   // A rower who's called early or late really was on average, by the amount that's given.
   claim if result is some(found) { @bears_out_averages(found, lead, piece) }
 
-  spec history = @oar(lead).catches
-  claim (result is none) == (history.size == 4096 and history[0].time.at > piece.start)
+  spec kept = @oar(lead).catches
+  claim (result is none) == (kept.size == 4096 and kept[0].time.at > piece.start)
 
   // Each catch in the piece is a stroke or is skipped, and every other oar is summed up over the
   // strokes, by its own catches.
@@ -640,7 +641,7 @@ pub fn Crew.summary(self, lead: OarNumber, piece: Piece) -> Summary? {
   catches = leader.catches
   if catches.size == max_catches and catches[0].time.at > piece.start { return none }
 
-  held = leader.catches_as_rowed().filter(caught => piece.holds(caught.time.at))
+  held = history.as_rowed(leader).filter(caught => piece.holds(caught.time.at))
   strokes = stroke.reportable(held, leader)
   prove held == @held(lead, piece)
   prove strokes == @strokes(lead, piece)

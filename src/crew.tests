@@ -199,7 +199,7 @@ test "on a bad network, summaries still call rowers early or late" {
 // Works out a summary as a coach would, from one report for each stroke. The history isn't full.
 fn summary_by_hand(crew: Crew, leader: OarNumber, piece: Piece) -> Summary {
   var reports = List<Report>(), skipped = 0
-  catches: List<Catch> = crew.oars.get(leader)?.catches_as_rowed() else []
+  catches: List<Catch> = crew.oars.get(leader).map(oar => history.as_rowed(oar)) else []
   for index, caught in catches {
     if caught.time.at < piece.start { continue }
     if piece.stop is some(stop) and caught.time.at >= stop { continue }

@@ -5,7 +5,7 @@
 // - The recent catches are *withdrawn*, and get no verdict. Any other catch *stands*.
 // - The span of the server's time in which they may have happened is *doubted*.
 // - The readings that the clock may already have shown are *distrusted*, in catches yet to arrive.
-import ./clock { Boot, Drift, Estimate, EstimatedTime, Reading, ServerTime, Sync, Uncertainty }
+import ./clock { Boot, Drift, Estimate, Reading, ServerTime, Sync }
 
 const max_probes = 32
 const max_syncs = 16
@@ -32,7 +32,13 @@ pub data Catch {
 
 // Identifies the clock that read a catch. A restart begins a new one, and so does a fault, which
 // moves `trusted_from`. Readings can only be compared with others from the same clock.
-pub fn Catch.clock(self) -> (Boot, Int) { (@reading.boot, @sync.trusted_from) }
+pub data ClockId { boot: Boot, trusted_from: Int }
+
+pub ClockId is Ordered
+
+pub fn Catch.clock(self) -> ClockId {
+  ClockId { boot: @reading.boot, trusted_from: @sync.trusted_from }
+}
 
 // Whether the blade could really have gone in at `time`, going only by the catch's reading, the
 // probe that was answered in the same boot, and a clock that keeps within `drift`.
@@ -357,128 +363,6 @@ fn Oar.best_sync(self, reading: Reading) -> Sync? {
   @syncs
     .filter(sync => sync.reading.boot == reading.boot)
     .min_by(sync => sync.estimate(reading, @drift).uncertainty)
-}
-
-// Returns the catches whose estimated time is less than `reach` from `at`.
-pub fn Oar.catches_near(self, at: EstimatedTime, reach: Uncertainty) -> [Catch] {
-  claim result == @catches.filter(caught => (caught.time.at - at).abs() < reach)
-
-  proof in_order(@catches)
-  from = @catches.partition_point(caught => caught.time.at <= at - reach)
-  to = from + @catches[from..].partition_point(caught => caught.time.at < at + reach)
-
-  // The history is in order of time, so the near catches are all in one run.
-  prove every i in 0..@catches.size {
-    ((@catches[i].time.at - at).abs() < reach) == (from <= i < to)
-  }
-
-  proof filter_is_run(@catches, from, to, caught => (caught.time.at - at).abs() < reach)
-  @catches[from..to]
-}
-
-// Where the catch comes when each clock's catches are listed in turn, by their readings.
-fn Catch.place(self) -> ((Boot, Int), Int) { (@clock(), @reading.micros) }
-
-pub spec fn is_by_reading(catches: [Catch]) -> Bool {
-  every i in 0..catches.size {
-    every j in 0..i { catches[j].place() <= catches[i].place() }
-  }
-}
-
-// Returns each clock's catches in turn, in the order that it read them.
-pub fn Oar.catches_by_reading(self) -> List<Catch> {
-  claim is_permutation(result, @catches), is_by_reading(result)
-
-  @catches.sorted_by(caught => caught.place())
-}
-
-// A catch, and the latest that it can have happened.
-data Bounded { caught: Catch, latest: Int }
-
-// A catch was no later than its estimate allows, its arrival, or the next that its clock read.
-fn bound_times(by_reading: [Catch]) -> List<Bounded> {
-  proved require is_by_reading(by_reading)
-  claim result.map(bounded => bounded.caught) == by_reading
-  claim every i in 0..result.size {
-    every j in 0..i {
-      if by_reading[j].clock() == by_reading[i].clock() { result[j].latest <= result[i].latest }
-    }
-  }
-
-  var times = by_reading.map(caught => {
-    Bounded { caught, latest: min(caught.time.at + caught.time.uncertainty, caught.arrived_at) }
-  })
-
-  for next in reverse 1..times.size {
-    if by_reading[next - 1].clock() == by_reading[next].clock() {
-      times[next - 1].latest = min(times[next - 1].latest, times[next].latest)
-    }
-  }
-
-  times
-}
-
-// Returns the catches in the order that they were rowed. A slow probe can put the estimates out of
-// order, but not one clock's readings. Those of different clocks go by the latest that they can
-// have happened, which is right wherever the order isn't in doubt.
-pub fn Oar.catches_as_rowed(self) -> List<Catch> {
-  claim never panics
-  claim terminates
-  claim is_permutation(result, @catches)
-  claim every i in 0..result.size {
-    every j in 0..i {
-      if result[j].clock() == result[i].clock() {
-        result[j].reading.micros < result[i].reading.micros
-      }
-    }
-  }
-
-  var times = bound_times(@catches_by_reading())
-  times.sort_by(bounded => (bounded.latest, bounded.caught.reading.micros))
-  times.map(bounded => bounded.caught)
-}
-
-// Returns the catch that was rowed `back` before the latest.
-pub fn Oar.catch_back(self, back: Size) -> Catch? {
-  claim (result is none) == (back >= @catches.size)
-  claim if result is some(caught) { @catches.has(caught) }
-
-  @catches_as_rowed().get(@catches.size - 1 - back)
-}
-
-// Returns the catches that the same clock read less than `reach` from `middle`.
-pub fn read_near(by_reading: [Catch], middle: Catch, reach: Uncertainty) -> [Catch] {
-  proved require is_by_reading(by_reading)
-  claim every caught in result { by_reading.has(caught) }
-  claim every caught in by_reading {
-    if caught.clock() == middle.clock()
-        and (caught.reading.micros - middle.reading.micros).abs() < reach {
-      result.has(caught)
-    }
-  }
-
-  (clock, micros) = middle.place()
-  from = by_reading.partition_point(caught => caught.place() <= (clock, micros - reach))
-  rest = by_reading[from..]
-  rest[..rest.partition_point(caught => caught.place() < (clock, micros + reach))]
-}
-
-proof fn in_order(catches: [Catch]) {
-  require every i in 1..catches.size { catches[i - 1].time.at <= catches[i].time.at }
-  claim every i in 0..catches.size {
-    every j in 0..i { catches[j].time.at <= catches[i].time.at }
-  }
-
-  if catches.size > 1 { in_order(catches[..catches.size - 1]) }
-}
-
-proof fn filter_is_run(catches: [Catch], from: Int, to: Int, is_kept: fn(Catch) -> Bool) {
-  require 0 <= from <= to <= catches.size
-  require every i in 0..catches.size { is_kept(catches[i]) == (from <= i < to) }
-  claim catches.filter(is_kept) == catches[from..to]
-
-  filter_none(catches[..from], is_kept)
-  filter_all(catches[from..to], is_kept)
 }
 
 fn Oar.has_catch(self, reading: Reading) -> Bool {

@@ -1,4 +1,5 @@
 import random
+import ./history
 
 const second = 1_000_000
 
@@ -441,5 +442,5 @@ test "two sensors with one number have their catches counted in turn, where the 
     expect oar.record_catch(reading((100 + at) * second, boot), 8 * second) == :counted
   }
 
-  expect oar.catches_as_rowed().map(caught => caught.reading.boot) == [2, 1, 2, 1]
+  expect history.as_rowed(oar).map(caught => caught.reading.boot) == [2, 1, 2, 1]
 }

@@ -1,6 +1,7 @@
 // Decides which catches belong to one stroke, and what may be said about their timing. The lead is
 // the rower who sets the rhythm.
 import ./clock { Drift, Estimate }
+import ./history
 import ./oar { Catch, Oar }
 
 const shortest_stroke = 1_000_000  // in microseconds, which is 60 strokes a minute
@@ -186,7 +187,7 @@ pub fn compare_nearby(lead: Estimate, rower: Oar) -> Verdict {
   claim if result.has_figures() { result == compare(lead, rower.catches) }
 
   reach = max(shortest_stroke / 2 - lead.uncertainty, 0)
-  nearby = rower.catches_near(lead.at, reach)
+  nearby = history.timed_near(rower, lead.at, reach)
   proof pairs_are_nearby(lead, rower.catches, reach)
   prove nearby.filter(caught => is_clearly_paired(lead, caught.time))
     == rower.catches.filter(caught => is_clearly_paired(lead, caught.time))
@@ -207,7 +208,7 @@ pub fn reportable(catches: [Catch], leader: Oar) -> List<Catch> {
     not caught.is_withdrawn and not is_crowded(caught, leader.catches, leader.drift)
   })
 
-  by_reading = leader.catches_by_reading()
+  by_reading = history.by_reading(leader)
   catches.filter(caught => {
     not caught.is_withdrawn and not is_crowded_nearby(caught, leader, by_reading)
   })
@@ -215,11 +216,11 @@ pub fn reportable(catches: [Catch], leader: Oar) -> List<Catch> {
 
 // Like `is_crowded`, but only looks at the catches that could crowd this one.
 fn is_crowded_nearby(lead: Catch, leader: Oar, by_reading: [Catch]) -> Bool {
-  proved require is_permutation(by_reading, leader.catches), oar.is_by_reading(by_reading)
+  proved require is_permutation(by_reading, leader.catches), history.is_by_reading(by_reading)
   claim result == is_crowded(lead, leader.catches, leader.drift)
 
-  is_crowded(lead, leader.catches_near(lead.time.at, shortest_stroke), leader.drift)
-    or is_crowded(lead, oar.read_near(by_reading, lead, shortest_stroke), leader.drift)
+  is_crowded(lead, history.timed_near(leader, lead.time.at, shortest_stroke), leader.drift)
+    or is_crowded(lead, history.read_near(by_reading, lead, shortest_stroke), leader.drift)
 }
 
 // Whether another of the lead's own `catches` is too near this one to be a separate stroke. Pairing
