@@ -167,62 +167,52 @@ spec fn Oar.is_faulted_by(self, latest: Sync) -> Bool {
   any sync: Sync { @relies_on(sync) and sync.contradicts(latest, @drift) }
 }
 
-// Returns false, and changes nothing, unless the echo answers a probe that's still open.
+// The position of the open probe that an echo answers, if there is one.
+spec fn Oar.answered_probe(self, token: Token, now: ServerTime) -> Int? {
+  @probes.find_where(probe => probe.token == token and probe.sent_at <= now)
+}
+
+// The sync that the echo makes. Its round trip is timed from the very probe that was answered.
+spec fn Oar.sync_from(self, token: Token, reading: Reading, now: ServerTime) -> Sync? {
+  at = try @answered_probe(token, now)
+  timed = Sync { sent_at: @probes[at].sent_at, reading, received_at: now }
+  Sync { ..timed, trusted_from: @first_trusted(timed) }
+}
+
+// An echo that answers an open probe becomes the latest sync, and may show a fault. Returns false,
+// and changes nothing, for any other.
 pub fn Oar.record_echo(edit self, token: Token, reading: Reading, now: ServerTime) -> Bool {
-  claim result == (old @probes).any(probe => probe.token == token and probe.sent_at <= now)
-  claim result or identical(self, old self)
-  claim if result { @is_synchronized }
-  claim @premature == old @premature
+  spec added = (old self).sync_from(token, reading, now)
+  spec shows_fault = added is some(latest) and (old self).is_faulted_by(latest)
+  claim result == (added is not none)
 
   // That probe and the earlier ones are closed, and the later ones stay open.
-  claim if (old @probes).find_where(probe => probe.token == token and probe.sent_at <= now)
-      is some(at) {
-    @probes == (old @probes)[at + 1..]
-  }
-
-  // The round trip is timed from the very probe that was answered.
-  claim if result {
-    @syncs.last() is some(latest)
-      and (old @probes).has(Probe { token, sent_at: latest.sent_at })
-      and (latest.reading, latest.received_at) == (reading, now)
-  }
-
-  // It distrusts the readings that may be from before a jump, and no others.
-  claim if result and @syncs.last() is some(latest) {
-    latest.trusted_from == (old self).first_trusted(Sync { ..latest, trusted_from: 0 })
-  }
-
-  // The latest 16 syncs are kept. A fault leaves out those of its own boot, and no others.
-  claim if result and @syncs.last() is some(latest) {
-    sound = if (old self).is_faulted_by(latest) {
-      (old @syncs).filter(sync => sync.reading.boot != reading.boot)
-    } else {
-      old @syncs
-    }
-
-    @syncs == sound[max(sound.size - 15, 0)..] + [latest]
-  }
-
-  // A fault withdraws its boot's recent catches, and nothing else about any catch changes.
-  claim if result and @syncs.last() is some(latest) and (old self).is_faulted_by(latest) {
-    @catches == (old @catches).map(caught => caught.after_fault(reading.boot, old @syncs))
+  claim if (old self).answered_probe(token, now) is some(at) {
+    @probes == (old @probes)[at + 1..] and @is_synchronized and @premature == old @premature
   } else {
-    @catches == old @catches
+    identical(self, old self)
   }
 
-  // A fault casts doubt on the time from the oldest probe that it drops until this echo.
-  claim if result and @syncs.last() is some(latest) and (old self).is_faulted_by(latest) {
-    @doubted_spans
-      == with_span(old @doubted_spans, Span { from: (old self).doubt_start(reading.boot), to: now })
-  } else {
-    @doubted_spans == old @doubted_spans
+  // Without a fault, the latest 16 syncs are kept, and no catch is affected.
+  claim if added is some(latest) and not shows_fault {
+    @syncs == (old @syncs).last_items(15) + [latest]
+      and @catches == old @catches
+      and @doubted_spans == old @doubted_spans
+  }
+
+  // A fault also drops its own boot's syncs, withdraws that boot's recent catches, and casts doubt
+  // on the time until this echo.
+  claim if added is some(latest) and shows_fault {
+    spared = (old @syncs).filter(sync => sync.reading.boot != reading.boot)
+    span = Span { from: (old self).doubt_start(reading.boot), to: now }
+    @syncs == spared[max(spared.size - 15, 0)..] + [latest]
+      and @catches == (old @catches).map(caught => caught.after_fault(reading.boot, old @syncs))
+      and @doubted_spans == with_span(old @doubted_spans, span)
   }
 
   // Once a clock is shown to have jumped, nothing rests on the syncs that were kept for its boot,
   // since any of them may be from before the jump.
-  claim if result
-      and @syncs.last() is some(latest)
-      and (old @syncs).any(sync => sync.contradicts(latest, @drift)) {
+  claim if added is some(latest) and (old @syncs).any(sync => sync.contradicts(latest, @drift)) {
     (every sync in @syncs { sync.reading.boot != reading.boot or sync == latest })
       and every caught in @catches {
         if caught.reading.boot == reading.boot and (old @syncs).has(caught.sync) {
@@ -233,19 +223,12 @@ pub fn Oar.record_echo(edit self, token: Token, reading: Reading, now: ServerTim
 
   // A catch of that boot's stands only if it was here before any kept probe was sent. That goes by
   // the server's clock alone, so no jump can make a new catch pass for an old one.
-  claim if result and @syncs.last() is some(latest) and (old self).is_faulted_by(latest) {
+  claim if shows_fault {
     every caught in @catches {
       if caught.reading.boot == reading.boot and not caught.is_withdrawn {
         (old @syncs).first() is some(oldest) and caught.arrived_at < oldest.sent_at
       }
     }
-  }
-
-  // No other sync is made up, and no catch is lost or retimed.
-  claim every sync in @syncs { (old @syncs).has(sync) or @syncs.last() == sync }
-  claim @catches.size == (old @catches).size
-  claim every i in 0..@catches.size {
-    @catches[i].reading == (old @catches)[i].reading and @catches[i].time == (old @catches)[i].time
   }
 
   index =
