@@ -1,7 +1,7 @@
 // Names the rower who was first in on a stroke, and the one who was last.
 import ./clock { Estimate }
 import ./crew { OarNumber }
-import ./oar { Catch }
+import ./oar { Catch, Oar }
 import ./stroke
 
 pub type End = first | last
@@ -19,10 +19,11 @@ pub spec fn is_in_running(lead: Estimate, catches: [Catch], caught: Catch) -> Bo
       and not catches.any(other => stroke.is_clearly_paired(lead, other.time)))
 }
 
-// A rower has such a catch unless a report finds none.
-pub proof fn has_runner(lead: Estimate, catches: [Catch]) {
-  claim stroke.compare(lead, catches) == :refused(:no_catch)
-    or any caught in catches { is_in_running(lead, catches, caught) }
+// A rower has such a catch unless a fault may have hidden it, or a report finds none.
+pub proof fn has_runner(lead: Estimate, rower: Oar) {
+  claim stroke.is_spoiled(lead, rower)
+    or stroke.verdict_on(rower, lead) is :refused(:no_catch | :unsynchronized)
+    or any caught in rower.catches { is_in_running(lead, rower.catches, caught) }
 }
 
 // Returns an entry for each of a rower's `catches` that could be their catch in the lead's stroke.
@@ -45,13 +46,16 @@ pub fn entries(oar: OarNumber, lead: Estimate, catches: [Catch]) -> List<Entry> 
   }
 
   // An entry has no problem just when a report measures its rower.
-  spec verdict = stroke.compare(lead, catches)
-  claim result.is_empty() == (verdict == :refused(:no_catch))
-  claim every entry in result { (entry.problem is none) == verdict.has_figures() }
-  claim if verdict.has_figures() { result.size == 1 }
+  claim result.is_empty() == not catches.any(caught => stroke.may_be_paired(lead, caught.time))
+  claim every entry in result {
+    (entry.problem is none) == stroke.is_measurable(lead, catches)
+  }
+
+  claim if stroke.is_measurable(lead, catches) { result.size == 1 }
   claim every entry in result {
     entry.problem == :clock_fault
-      or (entry.problem == :unsure_of_stroke) == (verdict is :refused(:unsure_of_stroke(_)))
+      or (entry.problem == :unsure_of_stroke)
+        == not catches.any(caught => stroke.is_clearly_paired(lead, caught.time))
   }
 
   paired = stroke.surely_paired(lead, catches)

@@ -4,7 +4,7 @@ import ./clock { Drift, Estimate, Reading, ServerTime }
 import ./history
 import ./oar { Catch, Oar, Probe, Receipt, Token, max_catches }
 import ./piece { Piece }
-import ./stroke { Verdict }
+import ./stroke { Verdict, verdict_on }
 import ./tally { Tally }
 
 pub const max_oars = 16  // as many as an eight would have if everyone sculled
@@ -87,27 +87,6 @@ fn after_echo(take oar: Oar, token: Token, reading: Reading, now: ServerTime) ->
 fn after_catch(take oar: Oar, reading: Reading, now: ServerTime) -> (Oar, Receipt) {
   receipt = oar.record_catch(reading, now)
   (oar, receipt)
-}
-
-fn verdict_on(oar: Oar, lead: Estimate) -> Verdict {
-  // This only ever changes the reason for a refusal.
-  spec compared = stroke.compare(lead, oar.catches)
-  claim if stroke.is_spoiled(lead, oar) {
-    result == :refused(:clock_fault) and not compared.has_figures()
-  } else if compared is :refused(:no_catch) and not oar.is_synchronized {
-    result == :refused(:unsynchronized)
-  } else {
-    result == compared
-  }
-
-  // Only the reason for an unmeasured stroke takes a search of the whole history.
-  nearby = stroke.compare_nearby(lead, oar)
-  if nearby.gap() is not none { return nearby }
-
-  if stroke.is_spoiled(lead, oar) { return :refused(:clock_fault) }
-  verdict = stroke.compare(lead, oar.catches)
-  if verdict is :refused(:no_catch) and not oar.is_synchronized { return :refused(:unsynchronized) }
-  verdict
 }
 
 // Whether the verdict is true of the two catches, whenever they really happened. It doesn't rely
@@ -243,7 +222,7 @@ spec fn Crew.is_sure_of(
   @oars.get(number) is some(oar)
     and oar.catches.has(caught)
     and stroke.is_clearly_paired(asked.time, caught.time)
-    and stroke.compare(asked.time, oar.catches).has_figures()
+    and stroke.is_measurable(asked.time, oar.catches)
 }
 
 // Whether it could be.
@@ -427,10 +406,11 @@ fn Crew.left_out(self, lead: OarNumber, time: Estimate) -> List<OarNumber> {
   }
 
   prove every _, oar in @oars {
-    stroke.compare(time, oar.catches) == :refused(:no_catch)
+    stroke.is_spoiled(time, oar)
+      or verdict_on(oar, time) is :refused(:no_catch | :unsynchronized)
       or any caught in oar.catches { call.is_in_running(time, oar.catches, caught) }
   } by {
-    call.has_runner(time, oar.catches)
+    call.has_runner(time, oar)
   }
 
   @others(lead).filter(number => {
@@ -665,12 +645,13 @@ pub fn Crew.summary(self, lead: OarNumber, piece: Piece) -> Summary? {
 }
 
 // Searching the whole history for every stroke would hold up the server for seconds. That search
-// only finds the reason why a stroke is unmeasured, and a tally gives just the latest reason.
+// only finds the reason why a stroke is unmeasured, and a tally gives just the latest reason. So
+// `no_catch` stands in for the others.
 fn tally_on(oar: Oar, strokes: [Catch]) -> Tally {
   proved require 1 <= strokes.size <= max_catches
   claim result.sums_up(verdicts_on(oar, strokes))
 
-  var verdicts = strokes.map(lead => stroke.compare_nearby(lead.time, oar))
+  var verdicts = strokes.map(lead => stroke.measure(oar, lead.time) else Verdict.refused(:no_catch))
   if verdicts.find_last_where(verdict => verdict.gap() is none) is some(latest) {
     verdicts[latest] = verdict_on(oar, strokes[latest].time)
   }

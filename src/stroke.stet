@@ -1,10 +1,13 @@
 // Decides which catches belong to one stroke, and what may be said about their timing. The lead is
 // the rower who sets the rhythm.
+part proofs/stroke
+
 import ./clock { Drift, Estimate }
 import ./history
 import ./oar { Catch, Oar }
 
-const shortest_stroke = 1_000_000  // in microseconds, which is 60 strokes a minute
+const shortest_stroke = 1_000_000        // in microseconds, which is 60 strokes a minute
+const half_stroke = shortest_stroke / 2  // a catch nearer than this to the lead's is in its stroke
 
 // How much later than the lead a rower was measured to be, and the two clocks' combined
 // uncertainty.
@@ -85,27 +88,27 @@ pub spec fn may_be_paired(lead: Estimate, rower: Estimate) -> Bool {
   (rower.at - lead.at).abs() - lead.uncertainty - rower.uncertainty < 500_000
 }
 
-fn judge(gap: Gap) -> Verdict {
-  if gap.difference.abs() <= gap.uncertainty { return :refused(:too_close(gap)) }
-  if gap.difference < 0 { :early(gap) } else { :late(gap) }
+// Whether just one of a rower's `catches` is clearly from the lead's stroke, and it stands.
+pub spec fn is_measurable(lead: Estimate, catches: [Catch]) -> Bool {
+  paired = catches.filter(caught => is_clearly_paired(lead, caught.time))
+  paired.size == 1 and not paired[0].is_withdrawn
 }
 
-// Compares the lead's catch with the one among a rower's `catches` that belongs to the same stroke.
-pub fn compare(lead: Estimate, catches: [Catch]) -> Verdict {
+// Compares the lead's catch with the rower's catch in the same stroke.
+pub fn verdict_on(rower: Oar, lead: Estimate) -> Verdict {
   // Nobody is blamed for clock error, or measured against another stroke.
   claim if result.has_figures() {
-    any caught in catches {
+    any caught in rower.catches {
       not caught.is_withdrawn and result.is_fair_to(lead, caught.time)
     }
   }
 
   claim result.is_within_stroke()
 
-  // The coach gets figures whenever just one catch is clearly from this stroke and its clock is
-  // sound, and a verdict whenever its difference is greater than the combined uncertainty.
-  spec paired = catches.filter(caught => is_clearly_paired(lead, caught.time))
-  claim result.has_figures() == (paired.size == 1 and not paired[0].is_withdrawn)
-  claim every caught in catches {
+  // The coach gets figures whenever the stroke is measurable, and a verdict whenever the difference
+  // is greater than the combined uncertainty.
+  claim result.has_figures() == is_measurable(lead, rower.catches)
+  claim every caught in rower.catches {
     if result.has_figures() and is_clearly_paired(lead, caught.time) {
       difference = caught.time.at - lead.at
       uncertainty = caught.time.uncertainty + lead.uncertainty
@@ -120,44 +123,75 @@ pub fn compare(lead: Estimate, catches: [Catch]) -> Verdict {
     }
   }
 
-  // Otherwise the coach is told why not.
-  claim if paired.size > 1 {
+  // Otherwise the coach is told why not. A fault only ever changes the reason.
+  spec paired = rower.catches.filter(caught => is_clearly_paired(lead, caught.time))
+  claim if is_spoiled(lead, rower) {
+    result == :refused(:clock_fault)
+  } else if paired.size > 1 {
     result == :refused(:several_catches)
   } else if paired.size == 1 {
     result.has_figures() or result == :refused(:clock_fault)
-  } else if catches.any(caught => may_be_paired(lead, caught.time)) {
+  } else if rower.catches.any(caught => may_be_paired(lead, caught.time)) {
     result is :refused(:unsure_of_stroke(_))
   } else {
-    result == :refused(:no_catch)
+    result == :refused(if rower.is_synchronized { :no_catch } else { :unsynchronized })
   }
 
-  reach = shortest_stroke / 2
-  match catches.filter(caught => gap_between(lead, caught.time).is_surely_under(reach)) {
-    [only] if only.is_withdrawn => :refused(:clock_fault)
-    [only] => judge(gap_between(lead, only.time))
-    [_, _, ..] => :refused(:several_catches)
-    [] => {
-      nearest = catches
-        .map(caught => gap_between(lead, caught.time))
-        .filter(gap => gap.may_be_under(reach))
-        .min_by(gap => gap.difference.abs())
-      :refused(if nearest is some(gap) { :unsure_of_stroke(gap.uncertainty) } else { :no_catch })
-    }
+  measure(rower, lead) else :refused(why_unmeasured(rower, lead))
+}
+
+// Returns the verdict if it has figures. That takes only the catches near the lead's, so it's
+// quick.
+pub fn measure(rower: Oar, lead: Estimate) -> Verdict? {
+  spec paired = rower.catches.filter(caught => is_clearly_paired(lead, caught.time))
+  claim if is_measurable(lead, rower.catches) {
+    result == judge(gap_between(lead, paired[0].time))
+  } else {
+    result is none
   }
+
+  reach = max(half_stroke - lead.uncertainty, 0)
+  proof pairs_are_nearby(lead, rower.catches, reach)
+  match surely_paired(lead, history.timed_near(rower, lead.at, reach)) {
+    [only] if not only.is_withdrawn => judge(gap_between(lead, only.time))
+    else => none
+  }
+}
+
+fn judge(gap: Gap) -> Verdict {
+  if gap.difference.abs() <= gap.uncertainty { return :refused(:too_close(gap)) }
+  if gap.difference < 0 { :early(gap) } else { :late(gap) }
+}
+
+// Searches the whole history for the reason why `measure` gave no verdict. The first one here that
+// applies wins.
+fn why_unmeasured(rower: Oar, lead: Estimate) -> Refusal {
+  if is_spoiled(lead, rower) { return :clock_fault }
+
+  paired = surely_paired(lead, rower.catches)
+  if paired.size > 1 { return :several_catches }
+  if paired.any(caught => caught.is_withdrawn) { return :clock_fault }
+
+  gaps = possibly_paired(lead, rower.catches).map(caught => gap_between(lead, caught.time))
+  if gaps.min_by(gap => gap.difference.abs()) is some(nearest) {
+    return :unsure_of_stroke(nearest.uncertainty)
+  }
+
+  if rower.is_synchronized { :no_catch } else { :unsynchronized }
 }
 
 // Returns the catches that are certainly in the lead's stroke.
 pub fn surely_paired(lead: Estimate, catches: [Catch]) -> List<Catch> {
   claim result == catches.filter(caught => is_clearly_paired(lead, caught.time))
 
-  catches.filter(caught => gap_between(lead, caught.time).is_surely_under(shortest_stroke / 2))
+  catches.filter(caught => gap_between(lead, caught.time).is_surely_under(half_stroke))
 }
 
 // Returns the catches that aren't certainly outside it.
 pub fn possibly_paired(lead: Estimate, catches: [Catch]) -> List<Catch> {
   claim result == catches.filter(caught => may_be_paired(lead, caught.time))
 
-  catches.filter(caught => gap_between(lead, caught.time).may_be_under(shortest_stroke / 2))
+  catches.filter(caught => gap_between(lead, caught.time).may_be_under(half_stroke))
 }
 
 // Whether a fault may have hidden the rower's catch in this stroke. A clock can jump by any amount,
@@ -173,33 +207,9 @@ pub fn is_spoiled(lead: Estimate, rower: Oar) -> Bool {
       caught.is_withdrawn or not is_clearly_paired(lead, caught.time)
     })
 
-  reach = shortest_stroke / 2 + lead.uncertainty
+  reach = half_stroke + lead.uncertainty
   rower.doubted_spans.any(span => span.from < lead.at + reach and lead.at - reach < span.to)
     and surely_paired(lead, rower.catches).all(caught => caught.is_withdrawn)
-}
-
-// Like `compare`, but only looks at the catches that could be paired with the lead's. So it
-// measures the same strokes in the same way, but may give another reason for one that it can't
-// measure.
-pub fn compare_nearby(lead: Estimate, rower: Oar) -> Verdict {
-  claim result.is_within_stroke()
-  claim result.has_figures() == compare(lead, rower.catches).has_figures()
-  claim if result.has_figures() { result == compare(lead, rower.catches) }
-
-  reach = max(shortest_stroke / 2 - lead.uncertainty, 0)
-  nearby = history.timed_near(rower, lead.at, reach)
-  proof pairs_are_nearby(lead, rower.catches, reach)
-  prove nearby.filter(caught => is_clearly_paired(lead, caught.time))
-    == rower.catches.filter(caught => is_clearly_paired(lead, caught.time))
-  compare(lead, nearby)
-}
-
-proof fn pairs_are_nearby(lead: Estimate, catches: [Catch], reach: Int) {
-  require reach >= 500_000 - lead.uncertainty
-  claim catches
-      .filter(caught => (caught.time.at - lead.at).abs() < reach)
-      .filter(caught => is_clearly_paired(lead, caught.time))
-    == catches.filter(caught => is_clearly_paired(lead, caught.time))
 }
 
 // Returns those of the lead's `catches` that others can be compared with.
