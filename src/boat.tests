@@ -96,7 +96,7 @@ pub fn Boat.ask(edit self, at: Int, request: Str) -> List<Text> {
   while @next_arrival(at) is not none {}
 
   reply = match protocol.parse(request) else panic("that isn't a request") {
-    :report(lead, back) => protocol.answer(@crew, lead, back, at * 1000)
+    :report(lead, back) => protocol.answer_report(@crew, lead, back, at * 1000)
     :call(lead, back) => protocol.call_out(@crew, lead, back, at * 1000)
     :summary(lead, name) => protocol.sum_up(@crew, @pieces, lead, name)
     :stop(name, ago) => protocol.stop(edit @pieces, name, ago, at * 1000)

@@ -2,18 +2,15 @@
 import ./call { End, Entry, Pick }
 import ./clock { Drift, Estimate, Reading, ServerTime }
 import ./history
-import ./oar { Catch, Oar, Probe, Receipt, Token, max_catches }
+import ./oar { Catch, Oar, Probe, Receipt, Token, estimates_cover, max_catches }
 import ./piece { Piece }
+import ./report
 import ./stroke { Verdict, verdict_on }
 import ./tally { Tally }
 
 pub const max_oars = 16  // as many as an eight would have if everyone sculled
 
 pub type OarNumber = Int where 1 <= it <= max_oars
-
-// How each of the other oars did on the stroke that the lead began at `time`.
-pub data Report { time: Estimate, rows: List<Row> }
-pub data Row { oar: OarNumber, verdict: Verdict }
 
 pub type NoReport = no_such_stroke | clock_fault | crowded
 
@@ -25,7 +22,7 @@ pub data Call { time: Estimate, first: Pick, last: Pick, left_out: List<OarNumbe
 pub data Summary { strokes: Size, skipped: Size, rows: List<SummaryRow> }
 pub data SummaryRow { oar: OarNumber, tally: Tally }
 
-pub type Crew { drift: Drift, oars: Map<OarNumber, Oar> = Map() }
+pub type Crew { pub readonly drift: Drift, pub readonly oars: Map<OarNumber, Oar> = Map() }
   claim every _, oar in @oars { oar.drift == @drift }
 
 pub fn Crew.new(drift: Drift) -> Crew { Crew { drift } }
@@ -87,127 +84,6 @@ fn after_echo(take oar: Oar, token: Token, reading: Reading, now: ServerTime) ->
 fn after_catch(take oar: Oar, reading: Reading, now: ServerTime) -> (Oar, Receipt) {
   receipt = oar.record_catch(reading, now)
   (oar, receipt)
-}
-
-// Whether the verdict is true of the two catches, whenever they really happened. It doesn't rely
-// on the server's estimates.
-spec fn is_borne_out(verdict: Verdict, lead: Catch, rower: Catch, drift: Drift) -> Bool {
-  not lead.is_withdrawn and not rower.is_withdrawn and every lead_time: Int {
-    every time: Int {
-      if lead.allows(lead_time, drift) and rower.allows(time, drift) {
-        verdict.is_true_of(lead_time, time)
-      }
-    }
-  }
-}
-
-// Whether each row that has figures is true of one of that oar's own catches, and of the lead's
-// catch that the coach asked about.
-pub spec fn Crew.bears_out(self, report: Report, lead: OarNumber, back: Size) -> Bool {
-  @oars.get(lead) is some(leader)
-    and history.catch_back(leader, back) is some(asked)
-    and every row in report.rows {
-      if row.verdict.has_figures() {
-        @oars.get(row.oar) is some(oar)
-          and any caught in oar.catches { is_borne_out(row.verdict, asked, caught, @drift) }
-      }
-    }
-}
-
-// Whether each other catch that the same clock read could really be a second or more from `asked`.
-// It doesn't rely on the probes, so it's the same on any link.
-spec fn has_room(asked: Catch, catches: [Catch], drift: Drift) -> Bool {
-  every other in catches {
-    if other.clock() == asked.clock() and other.reading != asked.reading {
-      any elapsed: Int {
-        elapsed.abs() >= 1_000_000
-          and clock.keeps_time(other.reading.micros - asked.reading.micros, elapsed, drift)
-      }
-    }
-  }
-}
-
-proof fn uncrowded_has_room(asked: Catch, catches: [Catch], drift: Drift) {
-  require not stroke.is_crowded(asked, catches, drift)
-  claim has_room(asked, catches, drift)
-
-  prove every other in catches {
-    shown = other.reading.micros - asked.reading.micros
-    elapsed = if shown < 0 { min(shown, -1_000_000) } else { max(shown, 1_000_000) }
-    if other.clock() == asked.clock() and other.reading != asked.reading {
-      clock.keeps_time(shown, elapsed, drift)
-    }
-  }
-}
-
-// Reports on the stroke that's `back` strokes before the lead's latest.
-pub fn Crew.report(self, lead: OarNumber, back: Size) -> Report fails NoReport {
-  // A rower who's called early or late really was, in this stroke and by the amount that's given.
-  claim if succeeds { @bears_out(result, lead, back) }
-
-  // Nobody is measured against a catch that the lead's own clock shows to be crowded.
-  claim if succeeds {
-    @oars.get(lead) is some(leader)
-      and history.catch_back(leader, back) is some(asked)
-      and has_room(asked, leader.catches, @drift)
-  }
-
-  // It's about the stroke that was asked for, and is refused only for these three reasons.
-  claim if @oars.get(lead) is some(oar) and history.catch_back(oar, back) is some(caught) {
-    if caught.is_withdrawn {
-      fails NoReport.clock_fault
-    } else if stroke.is_crowded(caught, oar.catches, @drift) {
-      fails NoReport.crowded
-    } else {
-      succeeds and result.time == caught.time
-    }
-  } else {
-    fails NoReport.no_such_stroke
-  }
-
-  // Every other oar is reported on, by its own catches.
-  claim if succeeds {
-    every number, _ in @oars { number == lead or result.rows.any(row => row.oar == number) }
-  }
-
-  claim if succeeds {
-    every row in result.rows {
-      row.oar != lead
-        and @oars.has(row.oar)
-        and row.verdict == verdict_on(@oars[row.oar], result.time)
-    }
-  }
-
-  caught = @lead_catch(lead, back)
-  proof uncrowded_has_room(caught, @oars[lead].catches, @drift)
-  rows = @others(lead).map(number => {
-    Row { oar: number, verdict: verdict_on(@oars[number], caught.time) }
-  })
-
-  prove every row in rows {
-    if row.verdict.has_figures() {
-      any rower in @oars[row.oar].catches { is_borne_out(row.verdict, caught, rower, @drift) }
-    }
-  } by {
-    verdict_is_borne_out(@oars[lead], @oars[row.oar], caught)
-  }
-
-  Report { time: caught.time, rows }
-}
-
-proof fn verdict_is_borne_out(leader: Oar, oar: Oar, lead: Catch) {
-  require leader.drift == oar.drift, leader.catches.has(lead), not lead.is_withdrawn
-  claim if verdict_on(oar, lead.time).has_figures() {
-    any caught in oar.catches {
-      is_borne_out(verdict_on(oar, lead.time), lead, caught, oar.drift)
-    }
-  }
-
-  // Each estimate covers its catch's true time, so a verdict that's fair to the estimates is true.
-  estimates_cover(leader)
-
-  // The same goes for the rower's.
-  estimates_cover(oar)
 }
 
 // Whether `caught` is certainly this rower's catch in the stroke that the lead began with `asked`.
@@ -324,9 +200,9 @@ pub fn Crew.call(self, lead: OarNumber, back: Size) -> Call fails NoReport {
   claim if succeeds { @bears_out_call(result, lead, back) }
 
   // It's about the report's stroke, and is refused whole just when the report is.
-  claim if @report(lead, back) returns found { succeeds and result.time == found.time }
+  claim if report.make(self, lead, back) returns found { succeeds and result.time == found.time }
   claim every reason: NoReport {
-    if @report(lead, back) fails reason { fails reason }
+    if report.make(self, lead, back) fails reason { fails reason }
   }
 
   // Nobody is named if a fault may have hidden another rower's catch.
@@ -354,7 +230,7 @@ pub fn Crew.call(self, lead: OarNumber, back: Size) -> Call fails NoReport {
   }
 
   // It lists just the oars for which the report has no catch.
-  claim if @report(lead, back) returns found {
+  claim if report.make(self, lead, back) returns found {
     succeeds and every number: OarNumber {
       result.left_out.has(number) == any row in found.rows {
         row.oar == number and row.verdict is :refused(:no_catch | :unsynchronized)
@@ -510,7 +386,7 @@ fn Crew.entries(self, lead: OarNumber, time: Estimate) -> List<Entry> {
 }
 
 // Returns the catch that's `back` before the lead's latest, if others can be compared with it.
-fn Crew.lead_catch(self, lead: OarNumber, back: Size) -> Catch fails NoReport {
+pub fn Crew.lead_catch(self, lead: OarNumber, back: Size) -> Catch fails NoReport {
   leader = @oars.get(lead) else fail NoReport.no_such_stroke
   caught = history.catch_back(leader, back) else fail NoReport.no_such_stroke
   if caught.is_withdrawn { fail NoReport.clock_fault }
@@ -528,7 +404,7 @@ pub proof fn counts_back_in_order(crew: Crew, lead: OarNumber, back: Size, furth
   }
 }
 
-fn Crew.others(self, lead: OarNumber) -> List<OarNumber> {
+pub fn Crew.others(self, lead: OarNumber) -> List<OarNumber> {
   claim every number in result { number != lead and @oars.has(number) }
   claim every number, _ in @oars { number == lead or result.has(number) }
 
@@ -706,13 +582,5 @@ proof fn lag_is_covered(leader: Oar, oar: Oar, lead: Catch, lag: Int) {
 
     estimates_cover(leader)
     estimates_cover(oar)
-  }
-}
-
-proof fn estimates_cover(oar: Oar) {
-  claim every caught in oar.catches {
-    every time: Int {
-      if caught.allows(time, oar.drift) { caught.time.covers(time) }
-    }
   }
 }

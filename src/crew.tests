@@ -3,6 +3,7 @@
 import random { Rng }
 import ./boat { Arrival, BadNetwork, Boat, Sensor }
 import ./protocol
+import ./report { Report }
 import ./stroke { Gap, Refusal }
 import ./tally { Average, Counts }
 
@@ -74,7 +75,7 @@ fn Outing.check_reports(edit self) {
   for back, caught in @counted_back() {
     index = @lead_strokes[caught.reading]
     @check_call(back, index)
-    for row in @boat.crew.report(lead, back).rows {
+    for row in report.make(@boat.crew, lead, back).rows {
       match row.verdict {
         :early(gap) | :late(gap) | :refused(:too_close(gap)) => {
           lag = @true_times[(row.oar, index)] - @true_times[(lead, index)]
@@ -117,7 +118,7 @@ fn Outing.check_summary(self, piece: Piece) -> Int {
     for back, caught in @counted_back() {
       if not piece.holds(caught.time.at) { continue }
       index = @lead_strokes[caught.reading]
-      if @boat.crew.report(lead, back).rows
+      if report.make(@boat.crew, lead, back).rows
           .any(it => it.oar == row.oar and it.verdict.gap() is not none) {
         lags.push(@true_times[(row.oar, index)] - @true_times[(lead, index)])
       }
@@ -203,16 +204,16 @@ fn summary_by_hand(crew: Crew, leader: OarNumber, piece: Piece) -> Summary {
   for index, caught in catches {
     if caught.time.at < piece.start { continue }
     if piece.stop is some(stop) and caught.time.at >= stop { continue }
-    report = crew.report(leader, catches.size - 1 - index) catch _ {
+    reported = report.make(crew, leader, catches.size - 1 - index) catch _ {
       skipped += 1
       continue
     }
 
-    reports.push(report)
+    reports.push(reported)
   }
 
   rows = List.filled_by(reports.first()?.rows.size else 0, index => {
-    verdicts = reports.map(report => report.rows[index].verdict)
+    verdicts = reports.map(reported => reported.rows[index].verdict)
     SummaryRow { oar: reports[0].rows[index].oar, tally: tally_by_hand(verdicts) }
   })
 
@@ -298,25 +299,25 @@ test "whatever the sensors do, a call agrees with the report on its stroke" (see
   crew = faulty_crew(edit rng)
   for leader in 1..=oars {
     for back in 0..20 {
-      report = crew.report(leader, back) catch reason {
+      reported = report.make(crew, leader, back) catch reason {
         expect crew.call(leader, back) fails reason
         continue
       }
 
       found = crew.call(leader, back)
-      expect found.time == report.time
+      expect found.time == reported.time
 
-      is_alone = report.rows.all(row => row.verdict is :refused(:no_catch | :unsynchronized))
+      is_alone = reported.rows.all(row => row.verdict is :refused(:no_catch | :unsynchronized))
       for pick in [found.first, found.last] { expect (pick == :no_other_catch) == is_alone }
       if found.first is :named(named) and named != leader {
-        expect report.rows.any(row => row.oar == named and row.verdict is :early(_))
+        expect reported.rows.any(row => row.oar == named and row.verdict is :early(_))
       }
 
       if found.last is :named(named) and named != leader {
-        expect report.rows.any(row => row.oar == named and row.verdict is :late(_))
+        expect reported.rows.any(row => row.oar == named and row.verdict is :late(_))
       }
 
-      for row in report.rows {
+      for row in reported.rows {
         if row.verdict is :early(_) | :refused(:too_close(_) | :clock_fault) {
           expect found.first != :named(leader)
         }
@@ -335,7 +336,7 @@ test "whatever the sensors do, a call's text lists just whom the report's has mi
   reasons = ["no catch in this stroke", "sensor isn't synchronized"]
   for leader in 1..=oars {
     for back in 0..20 {
-      report = protocol.answer(crew, leader, back, 0)
+      report = protocol.answer_report(crew, leader, back, 0)
       missing = List.filled_by(oars, index => "oar {index + 1}").filter(oar => {
         reasons.any(reason => report.contains("\n{oar} refused: {reason}\n"))
       })

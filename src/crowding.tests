@@ -57,7 +57,7 @@ test "the lead's catches are crowded just when the slowest clock would still put
   }
 
   for back in 0..2 {
-    expect (protocol.answer(crew, 8, back, 3_000_000) == "{crowded[0]}\n") == is_under
+    expect (protocol.answer_report(crew, 8, back, 3_000_000) == "{crowded[0]}\n") == is_under
   }
 }
 

@@ -139,6 +139,15 @@ pub type Oar {
     }
   }
 
+// Each catch's estimate covers its true time.
+pub proof fn estimates_cover(oar: Oar) {
+  claim every caught in oar.catches {
+    every time: Int {
+      if caught.allows(time, oar.drift) { caught.time.covers(time) }
+    }
+  }
+}
+
 pub fn Oar.new(drift: Drift) -> Oar {
   claim result.drift == drift and not result.is_synchronized and result.premature.is_empty()
   claim result.probes.is_empty() and result.syncs.is_empty() and result.catches.is_empty()

@@ -1,9 +1,10 @@
 // The frames on the wire. Each is one datagram of text, and README.md lists them.
 import ./call { Pick }
 import ./clock { Estimate, Reading, SensorTime, ServerTime }
-import ./crew { Call, Crew, NoReport, OarNumber, Report, Row, Summary, SummaryRow }
+import ./crew { Call, Crew, NoReport, OarNumber, Summary, SummaryRow }
 import ./oar { Receipt, Token }
 import ./piece { Name, Piece, Pieces, SecondsAgo }
+import ./report { Report, Row }
 import ./stroke { Refusal, Verdict }
 import ./tally { Average, Counts }
 
@@ -112,28 +113,28 @@ fn refuse_piece(name: Name, reason: piece.Refusal) -> Text {
 }
 
 // The reply to the coach's `report LEAD BACK`.
-pub fn answer(crew: Crew, lead: OarNumber, back: Size, now: ServerTime) -> Text {
+pub fn answer_report(crew: Crew, lead: OarNumber, back: Size, now: ServerTime) -> Text {
   // What the coach reads is true of the real catch times, or else is one line of refusal.
-  claim if crew.report(lead, back) returns found {
-    crew.bears_out(found, lead, back) and shows_rows(result, found.rows)
+  claim if report.make(crew, lead, back) returns found {
+    report.is_borne_out(crew, found, lead, back) and shows_report(result, found.rows)
   } else {
     result.starts_with("refused: ") and result.bytes.count_of('\n') == 1
   }
 
-  found = crew.report(lead, back) catch reason { return no_report(lead, back, reason) }
-  report(lead, back, found, now)
+  found = report.make(crew, lead, back) catch reason { return no_report(lead, back, reason) }
+  report_text(lead, back, found, now)
 }
 
 // Whether the text is a heading, then a line for each row in turn, and nothing more.
-spec fn shows_rows(text: [u8], rows: [Row]) -> Bool {
+spec fn shows_report(text: [u8], rows: [Row]) -> Bool {
   lines = text.parts('\n')
   lines.size == rows.size + 2
     and lines[0].starts_with("stroke of oar ")
-    and (every i, row in rows { shows_row(lines[i + 1], row) })
+    and (every i, row in rows { shows_verdict(lines[i + 1], row) })
     and lines[rows.size + 1] == ""
 }
 
-spec fn shows_row(line: [u8], row: Row) -> Bool {
+spec fn shows_verdict(line: [u8], row: Row) -> Bool {
   oar = "oar " + signed_decimal(row.oar)
   match row.verdict {
     :early(gap) => line == oar + " early by " + figures(-gap.difference, gap.uncertainty)
@@ -146,15 +147,15 @@ spec fn figures(micros: Int, uncertainty: Int) -> [u8] {
   fixed_point_text(micros, 3) + " ms, uncertainty " + fixed_point_text(uncertainty, 3) + " ms"
 }
 
-fn report(lead: OarNumber, back: Size, found: Report, now: ServerTime) -> Text {
-  claim shows_rows(result, found.rows)
+fn report_text(lead: OarNumber, back: Size, found: Report, now: ServerTime) -> Text {
+  claim shows_report(result, found.rows)
   claim result.parts('\n')[0] == heading(lead, back, found.time, now)
 
   var text = "{heading(lead, back, found.time, now)}\n"
   for at, row in found.rows {
-    invariant shows_rows(text, found.rows[..at])
+    invariant shows_report(text, found.rows[..at])
 
-    line = row_line(row)
+    line = report_line(row)
     proof add_line(text, line)
     text.add("{line}\n")
   }
@@ -172,11 +173,11 @@ proof fn add_line(text: [u8], line: [u8]) {
     == text.parts('\n')[..text.parts('\n').size - 1] + [line, ""]
 }
 
-fn row_line(row: Row) -> Text {
-  claim shows_row(result, row)
+fn report_line(row: Row) -> Text {
+  claim shows_verdict(result, row)
   claim not result.has('\n')
 
-  "oar {row.oar} {describe(row.verdict)}"
+  "oar {row.oar} {describe_verdict(row.verdict)}"
 }
 
 fn no_report(lead: OarNumber, back: Size, reason: NoReport) -> Text {
@@ -193,11 +194,11 @@ pub fn call_out(crew: Crew, lead: OarNumber, back: Size, now: ServerTime) -> Tex
   claim if crew.call(lead, back) returns found {
     crew.bears_out_call(found, lead, back) and shows_call(result, found)
   } else {
-    result == answer(crew, lead, back, now)
+    result == answer_report(crew, lead, back, now)
   }
 
   // It has the report's heading.
-  claim result.parts('\n')[0] == answer(crew, lead, back, now).parts('\n')[0]
+  claim result.parts('\n')[0] == answer_report(crew, lead, back, now).parts('\n')[0]
 
   found = crew.call(lead, back) catch reason { return no_report(lead, back, reason) }
   call_text(lead, back, found, now)
@@ -363,7 +364,7 @@ fn seconds(micros: Int) -> Text { "{Seconds.units(micros / 1000)} s" }
 
 fn ms(micros: Int) -> Text { "{Milliseconds.units(micros)} ms" }
 
-fn describe(verdict: Verdict) -> Text {
+fn describe_verdict(verdict: Verdict) -> Text {
   match verdict {
     :early(gap) => "early by {ms(-gap.difference)}, uncertainty {ms(gap.uncertainty)}"
     :late(gap) => "late by {ms(gap.difference)}, uncertainty {ms(gap.uncertainty)}"

@@ -1,6 +1,5 @@
 import ./boat { Boat }
 import ./clock { Estimate }
-import ./crew { Row }
 import ./stroke { Gap }
 
 expect parse("hello 1") == :hello(1)
@@ -62,7 +61,7 @@ test "a report words each verdict" {
   ]
   rows = List.filled_by(verdicts.size, index => Row { oar: index + 1, verdict: verdicts[index] })
   found = Report { time: Estimate { at: 5_000_000, uncertainty: 40 }, rows }
-  expect report(16, 2, found, 9_250_000).lines() == [
+  expect report_text(16, 2, found, 9_250_000).lines() == [
     "stroke of oar 16, 2 back, 4.250 s ago",
     "oar 1 early by 42.005 ms, uncertainty 3.100 ms",
     "oar 2 late by 0.900 ms, uncertainty 0.080 ms",
@@ -105,7 +104,7 @@ test "the largest numbers are read exactly, and larger ones don't wrap into anot
 test "no reply is itself a request, so two servers can't keep each other talking" {
   reading = Reading { boot: 1, micros: 1 }
   found = Report { time: Estimate { at: 0, uncertainty: 0 }, rows: [] }
-  expect parse(each(probe(1), usage(each(Command.all)), report(1, 0, found, 0))) is none
+  expect parse(each(probe(1), usage(each(Command.all)), report_text(1, 0, found, 0))) is none
   expect parse(receipt(reading, each(Receipt.all))) is none
   expect parse(no_report(1, 0, each(NoReport.all))) is none
   expect parse(call_out(crew_after(1, 5_000_000), 8, 0, 5_000_000)) is none

@@ -68,7 +68,7 @@ fn Server.handle(edit self, datagram: [u8], sender: net.Peer) {
   // The coach is sent the answer to the question that was asked, and nothing else.
   claim before Udp.reply(_, to, frame) {
     if protocol.parse(datagram) is some(:report(lead, back)) {
-      any protocol.answer(asked, asked_lead, asked_back, _) returned text {
+      any protocol.answer_report(asked, asked_lead, asked_back, _) returned text {
         identical(asked, old @crew)
           and (asked_lead, asked_back) == (lead, back)
           and (to, frame) == (sender, text)
@@ -146,7 +146,7 @@ fn Server.handle(edit self, datagram: [u8], sender: net.Peer) {
       receipt = @crew.record_catch(number, reading, now)
       @send(sender, protocol.receipt(reading, receipt))
     }
-    :report(lead, back) => @send(sender, protocol.answer(@crew, lead, back, now))
+    :report(lead, back) => @send(sender, protocol.answer_report(@crew, lead, back, now))
     :call(lead, back) => @send(sender, protocol.call_out(@crew, lead, back, now))
     :start(name, ago) => {
       reply = protocol.start(edit @pieces, name, ago, now)
