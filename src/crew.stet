@@ -2,11 +2,9 @@
 import ./call { End, Entry, Pick }
 import ./clock { Drift, Estimate, Reading, ServerTime }
 import ./history
-import ./oar { Catch, Oar, Probe, Receipt, Token, estimates_cover, max_catches }
-import ./piece { Piece }
+import ./oar { Catch, Oar, Probe, Receipt, Token }
 import ./report
-import ./stroke { Verdict, verdict_on }
-import ./tally { Tally }
+import ./stroke { verdict_on }
 
 pub const max_oars = 16  // as many as an eight would have if everyone sculled
 
@@ -18,17 +16,13 @@ pub type NoReport = no_such_stroke | clock_fault | crowded
 // catch to compare.
 pub data Call { time: Estimate, first: Pick, last: Pick, left_out: List<OarNumber> }
 
-// How each of the other oars did over a piece. There are no rows if there were no strokes.
-pub data Summary { strokes: Size, skipped: Size, rows: List<SummaryRow> }
-pub data SummaryRow { oar: OarNumber, tally: Tally }
-
 pub type Crew { pub readonly drift: Drift, pub readonly oars: Map<OarNumber, Oar> = Map() }
   claim every _, oar in @oars { oar.drift == @drift }
 
 pub fn Crew.new(drift: Drift) -> Crew { Crew { drift } }
 
 // What's known about an oar, which is nothing if it hasn't been heard from.
-spec fn Crew.oar(self, number: OarNumber) -> Oar { @oars.get(number) else Oar(@drift) }
+pub spec fn Crew.oar(self, number: OarNumber) -> Oar { @oars.get(number) else Oar(@drift) }
 
 // Whether the crew is as it was `earlier`, apart from this oar.
 spec fn Crew.differs_only_in(self, number: OarNumber, earlier: Crew) -> Bool {
@@ -409,178 +403,4 @@ pub fn Crew.others(self, lead: OarNumber) -> List<OarNumber> {
   claim every number, _ in @oars { number == lead or result.has(number) }
 
   @oars.keys().filter(number => number != lead).sorted()
-}
-
-// The lead's catches in a piece, as they were rowed.
-spec fn Crew.held(self, lead: OarNumber, piece: Piece) -> [Catch] {
-  history.as_rowed(@oar(lead)).filter(caught => {
-    caught.time.at >= piece.start and (if piece.stop is some(stop) { caught.time.at < stop })
-  })
-}
-
-// Those of them that have a report.
-spec fn Crew.strokes(self, lead: OarNumber, piece: Piece) -> [Catch] {
-  @held(lead, piece).filter(caught => {
-    not caught.is_withdrawn and not stroke.is_crowded(caught, @oar(lead).catches, @drift)
-  })
-}
-
-// What those reports say of one oar.
-spec fn verdicts_on(oar: Oar, strokes: [Catch]) -> [Verdict] {
-  strokes.map(lead => verdict_on(oar, lead.time))
-}
-
-// Whether the rower could really have been `lag` behind the lead's catch, going by the readings and
-// the probes that timed them.
-spec fn allows_lag(oar: Oar, lead: Catch, lag: Int) -> Bool {
-  any caught in oar.catches {
-    stroke.is_clearly_paired(lead.time, caught.time) and any lead_time: Int {
-      any time: Int {
-        lead.allows(lead_time, oar.drift)
-          and caught.allows(time, oar.drift)
-          and lag == time - lead_time
-      }
-    }
-  }
-}
-
-// Whether these could be the real lags in the measured strokes. The others are left out, as zeros.
-spec fn allows_lags(oar: Oar, strokes: [Catch], lags: [Int]) -> Bool {
-  lags.size == strokes.size and every i in 0..lags.size {
-    if verdict_on(oar, strokes[i].time).has_figures() {
-      allows_lag(oar, strokes[i], lags[i])
-    } else {
-      lags[i] == 0
-    }
-  }
-}
-
-// Whether the average is true of the measured strokes, whenever their catches really were.
-spec fn is_borne_out_on_average(found: Tally, oar: Oar, strokes: [Catch]) -> Bool {
-  opaque
-  every lags: List<Int> {
-    if allows_lags(oar, strokes, lags) {
-      found.average.is_true_of(lags.sum(), strokes.size - found.counts.unmeasured)
-    }
-  }
-}
-
-pub spec fn Crew.bears_out_averages(self, found: Summary, lead: OarNumber, piece: Piece) -> Bool {
-  every row in found.rows {
-    @oars.has(row.oar) and is_borne_out_on_average(row.tally, @oars[row.oar], @strokes(lead, piece))
-  }
-}
-
-// Sums up the reports on the lead's catches in a piece. Returns none if the piece is too old.
-pub fn Crew.summary(self, lead: OarNumber, piece: Piece) -> Summary? {
-  // A rower who's called early or late really was on average, by the amount that's given.
-  claim if result is some(found) { @bears_out_averages(found, lead, piece) }
-
-  spec kept = @oar(lead).catches
-  claim (result is none) == (kept.size == 4096 and kept[0].time.at > piece.start)
-
-  // Each catch in the piece is a stroke or is skipped, and every other oar is summed up over the
-  // strokes, by its own catches.
-  claim if result is some(found) {
-    found.strokes == @strokes(lead, piece).size
-      and found.strokes + found.skipped == @held(lead, piece).size
-      and found.rows.map(row => row.oar) == if found.strokes == 0 { [] } else { @others(lead) }
-  }
-
-  claim if result is some(found) {
-    every row in found.rows {
-      @oars.has(row.oar) and row.tally.sums_up(verdicts_on(@oars[row.oar], @strokes(lead, piece)))
-    }
-  }
-
-  leader = @oars.get(lead) else return Summary { strokes: 0, skipped: 0, rows: [] }
-  catches = leader.catches
-  if catches.size == max_catches and catches[0].time.at > piece.start { return none }
-
-  held = history.as_rowed(leader).filter(caught => piece.holds(caught.time.at))
-  strokes = stroke.reportable(held, leader)
-  prove held == @held(lead, piece)
-  prove strokes == @strokes(lead, piece)
-  skipped = held.size - strokes.size
-  if strokes.is_empty() { return Summary { strokes: 0, skipped, rows: [] } }
-  rows = @others(lead).map(number => {
-    SummaryRow { oar: number, tally: tally_on(@oars[number], strokes) }
-  })
-
-  prove every caught in held { leader.catches.has(caught) }
-  prove every caught in strokes { leader.catches.has(caught) }
-  prove every row in rows {
-    @oars.has(row.oar) and row.tally.sums_up(verdicts_on(@oars[row.oar], strokes))
-  }
-
-  prove every row in rows { is_borne_out_on_average(row.tally, @oars[row.oar], strokes) } by {
-    average_is_borne_out(row.tally, leader, @oars[row.oar], strokes)
-  }
-
-  Summary { strokes: strokes.size, skipped, rows }
-}
-
-// Searching the whole history for every stroke would hold up the server for seconds. That search
-// only finds the reason why a stroke is unmeasured, and a tally gives just the latest reason. So
-// `no_catch` stands in for the others.
-fn tally_on(oar: Oar, strokes: [Catch]) -> Tally {
-  proved require 1 <= strokes.size <= max_catches
-  claim result.sums_up(verdicts_on(oar, strokes))
-
-  var verdicts = strokes.map(lead => stroke.measure(oar, lead.time) else Verdict.refused(:no_catch))
-  if verdicts.find_last_where(verdict => verdict.gap() is none) is some(latest) {
-    verdicts[latest] = verdict_on(oar, strokes[latest].time)
-  }
-
-  found = tally.sum_up(verdicts)
-
-  spec exact = verdicts_on(oar, strokes)
-
-  // These verdicts differ from the reports' only in why some strokes are unmeasured.
-  prove every i in 0..strokes.size {
-    verdicts[i] == exact[i] or not (verdicts[i].has_figures() or exact[i].has_figures())
-  }
-
-  proof tally.ignores_earlier_reasons(found, verdicts, exact)
-  found
-}
-
-proof fn average_is_borne_out(found: Tally, leader: Oar, oar: Oar, strokes: [Catch]) {
-  require leader.drift == oar.drift, every lead in strokes { leader.catches.has(lead) }
-  require found.sums_up(verdicts_on(oar, strokes))
-  claim is_borne_out_on_average(found, oar, strokes)
-
-  verdicts = verdicts_on(oar, strokes)
-  prove every lags: List<Int> {
-    if allows_lags(oar, strokes, lags) {
-      found.average.is_true_of(lags.sum(), strokes.size - found.counts.unmeasured)
-    }
-  } by {
-    prove every i in 0..lags.size {
-      if verdicts[i].gap() is some(gap) { (lags[i] - gap.difference).abs() <= gap.uncertainty }
-    } by {
-      lag_is_covered(leader, oar, strokes[i], lags[i])
-    }
-
-    tally.is_fair(found, verdicts, lags)
-  }
-}
-
-proof fn lag_is_covered(leader: Oar, oar: Oar, lead: Catch, lag: Int) {
-  require leader.drift == oar.drift, leader.catches.has(lead), allows_lag(oar, lead, lag)
-  claim if verdict_on(oar, lead.time).gap() is some(gap) {
-    (lag - gap.difference).abs() <= gap.uncertainty
-  }
-
-  if verdict_on(oar, lead.time).gap() is some(gap) {
-    prove every caught in oar.catches {
-      if stroke.is_clearly_paired(lead.time, caught.time) {
-        gap.difference == caught.time.at - lead.time.at
-          and gap.uncertainty == caught.time.uncertainty + lead.time.uncertainty
-      }
-    }
-
-    estimates_cover(leader)
-    estimates_cover(oar)
-  }
 }

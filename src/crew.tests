@@ -2,10 +2,12 @@
 // restart, and checks every report, call and summary against what really happened.
 import random { Rng }
 import ./boat { Arrival, BadNetwork, Boat, Sensor }
+import ./piece { Piece }
 import ./protocol
 import ./report { Report }
-import ./stroke { Gap, Refusal }
-import ./tally { Average, Counts }
+import ./stroke { Gap, Refusal, Verdict }
+import ./summary { Summary, SummaryRow }
+import ./tally { Average, Counts, Tally }
 
 const drift = 2000
 const oars = 4
@@ -111,9 +113,9 @@ fn Outing.check_call(edit self, back: Size, index: Int) {
 // Checks the summary of a piece against the true lags, and returns how many rowers it called early
 // or late.
 fn Outing.check_summary(self, piece: Piece) -> Int {
-  summary = @boat.crew.summary(lead, piece) else panic("the history isn't full")
-  expect summary == summary_by_hand(@boat.crew, lead, piece)
-  for row in summary.rows {
+  found = summary.make(@boat.crew, lead, piece) else panic("the history isn't full")
+  expect found == summary_by_hand(@boat.crew, lead, piece)
+  for row in found.rows {
     var lags = List<Int>()
     for back, caught in @counted_back() {
       if not piece.holds(caught.time.at) { continue }
@@ -132,7 +134,7 @@ fn Outing.check_summary(self, piece: Piece) -> Int {
     if row.tally.average is :late(_) { expect lags.sum() > 0 }
   }
 
-  summary.rows.count(row => row.tally.average is :early(_) | :late(_))
+  found.rows.count(row => row.tally.average is :early(_) | :late(_))
 }
 
 // Most frames are usually quick, but some take longer than a stroke.
@@ -289,7 +291,7 @@ test "whatever the sensors do, a summary agrees with the reports on its strokes"
     start = near_quarter(edit rng, 20)
     for stop in [none, some(start + near_quarter(edit rng, 20))] {
       piece = Piece { name: "a", start, stop }
-      expect crew.summary(leader, piece) == summary_by_hand(crew, leader, piece)
+      expect summary.make(crew, leader, piece) == summary_by_hand(crew, leader, piece)
     }
   }
 }
@@ -362,6 +364,7 @@ test "a summary's last reason may come from a catch that's far outside the strok
     expect crew.record_catch(oar, Reading { boot: 1, micros }, 10_000_000) == :counted
   }
 
-  summary = crew.summary(lead, Piece { name: "a", start: 0 }) else panic("the history isn't full")
-  expect summary.rows[0].tally.average == :too_few(:unsure_of_stroke(3_000_000))
+  found =
+    summary.make(crew, lead, Piece { name: "a", start: 0 }) else panic("the history isn't full")
+  expect found.rows[0].tally.average == :too_few(:unsure_of_stroke(3_000_000))
 }

@@ -1,11 +1,12 @@
 // The frames on the wire. Each is one datagram of text, and README.md lists them.
 import ./call { Pick }
 import ./clock { Estimate, Reading, SensorTime, ServerTime }
-import ./crew { Call, Crew, NoReport, OarNumber, Summary, SummaryRow }
+import ./crew { Call, Crew, NoReport, OarNumber }
 import ./oar { Receipt, Token }
 import ./piece { Name, Piece, Pieces, SecondsAgo }
 import ./report { Report, Row }
 import ./stroke { Refusal, Verdict }
+import ./summary { Summary, SummaryRow }
 import ./tally { Average, Counts }
 
 pub const max_request_size = 256
@@ -280,21 +281,21 @@ fn describe_pick(pick: Pick) -> Text {
 }
 
 // The reply to the coach's `summary LEAD NAME`.
-pub fn sum_up(crew: Crew, pieces: Pieces, lead: OarNumber, name: Name) -> Text {
+pub fn answer_summary(crew: Crew, pieces: Pieces, lead: OarNumber, name: Name) -> Text {
   // What the coach reads is true of the real catch times, or else is one line of refusal.
-  claim if pieces.get(name) is some(marked) and crew.summary(lead, marked) is some(found) {
-    crew.bears_out_averages(found, lead, marked) and shows_tallies(result, found.rows)
+  claim if pieces.get(name) is some(marked) and summary.make(crew, lead, marked) is some(found) {
+    summary.is_borne_out(crew, found, lead, marked) and shows_summary(result, found.rows)
   } else {
     result.starts_with("refused: ") and result.bytes.count_of('\n') == 1
   }
 
   marked = pieces.get(name) else return refuse_piece(name, :no_piece)
-  found = crew.summary(lead, marked) else return refuse_piece(name, :too_old)
-  summary(lead, marked, found)
+  found = summary.make(crew, lead, marked) else return refuse_piece(name, :too_old)
+  summary_text(lead, marked, found)
 }
 
 // Whether the text is a heading, then a line for each row in turn, and nothing more.
-spec fn shows_tallies(text: [u8], rows: [SummaryRow]) -> Bool {
+spec fn shows_summary(text: [u8], rows: [SummaryRow]) -> Bool {
   lines = text.parts('\n')
   lines.size == rows.size + 2
     and lines[0].starts_with("piece ")
@@ -331,14 +332,14 @@ spec fn counts_text(counts: Counts) -> [u8] {
     + " unmeasured)"
 }
 
-fn summary(lead: OarNumber, marked: Piece, found: Summary) -> Text {
-  claim shows_tallies(result, found.rows)
+fn summary_text(lead: OarNumber, marked: Piece, found: Summary) -> Text {
+  claim shows_summary(result, found.rows)
 
   state = if marked.stop is none { "running" } else { "stopped" }
   var text = "piece {marked.name} of oar {lead}, {state}, "
   text.add("strokes {found.strokes}, skipped {found.skipped}\n")
   for at, row in found.rows {
-    invariant shows_tallies(text, found.rows[..at])
+    invariant shows_summary(text, found.rows[..at])
 
     line = summary_line(row)
     proof add_line(text, line)

@@ -112,7 +112,7 @@ test "no reply is itself a request, so two servers can't keep each other talking
   var pieces = Pieces()
   expect parse(start(edit pieces, "a", 0, 0)) is none
   expect parse(stop(edit pieces, "a", 0, 0)) is none
-  expect parse(sum_up(Crew(0), pieces, 1, "a")) is none
+  expect parse(answer_summary(Crew(0), pieces, 1, "a")) is none
   expect parse(refuse_piece("a", each(piece.Refusal.all))) is none
 }
 
@@ -134,7 +134,7 @@ test "a piece is too old if it starts before the oldest catch in a full history"
   crew = crew_after(4097, now)
   var pieces = Pieces()
   for ago in [9000, 8192, 8191, 60] { _ = start(edit pieces, "p{ago}", ago, now) }
-  expect ["p9000", "p8192", "p8191", "p60"].map(name => sum_up(crew, pieces, 8, name)) == [
+  expect ["p9000", "p8192", "p8191", "p60"].map(name => answer_summary(crew, pieces, 8, name)) == [
     "refused: piece p9000 is too old\n",
     "refused: piece p8192 is too old\n",
     "piece p8191 of oar 8, running, strokes 4096, skipped 0\n",
@@ -147,6 +147,6 @@ test "a piece holds a catch at its start, but not one at its stop" {
   var pieces = Pieces()
   _ = start(edit pieces, "a", 5, now)
   _ = stop(edit pieces, "a", 1, now)
-  expect sum_up(crew_after(4, now), pieces, 8, "a")
+  expect answer_summary(crew_after(4, now), pieces, 8, "a")
     == "piece a of oar 8, stopped, strokes 2, skipped 0\n"
 }

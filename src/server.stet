@@ -88,7 +88,7 @@ fn Server.handle(edit self, datagram: [u8], sender: net.Peer) {
 
   claim before Udp.reply(_, to, frame) {
     if protocol.parse(datagram) is some(:summary(lead, name)) {
-      any protocol.sum_up(asked, pieces, asked_lead, asked_name) returned text {
+      any protocol.answer_summary(asked, pieces, asked_lead, asked_name) returned text {
         identical((asked, pieces), (old @crew, old @pieces))
           and (asked_lead, asked_name) == (lead, name)
           and (to, frame) == (sender, text)
@@ -156,7 +156,7 @@ fn Server.handle(edit self, datagram: [u8], sender: net.Peer) {
       reply = protocol.stop(edit @pieces, name, ago, now)
       @send(sender, reply)
     }
-    :summary(lead, name) => @send(sender, protocol.sum_up(@crew, @pieces, lead, name))
+    :summary(lead, name) => @send(sender, protocol.answer_summary(@crew, @pieces, lead, name))
     :malformed(command) => @send(sender, protocol.usage(command))
   }
 }
