@@ -97,7 +97,7 @@ pub fn Boat.ask(edit self, at: Int, request: Str) -> List<Text> {
 
   reply = match protocol.parse(request) else panic("that isn't a request") {
     :report(lead, back) => protocol.answer_report(@crew, lead, back, at * 1000)
-    :call(lead, back) => protocol.call_out(@crew, lead, back, at * 1000)
+    :call(lead, back) => protocol.answer_call(@crew, lead, back, at * 1000)
     :summary(lead, name) => protocol.answer_summary(@crew, @pieces, lead, name)
     :stop(name, ago) => protocol.stop(edit @pieces, name, ago, at * 1000)
     else => panic("a boat doesn't take that request")

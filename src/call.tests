@@ -5,7 +5,7 @@ import ./samples { caught, withdrawn }
 fn ends(rowers: [List<Catch>], lead_uncertainty: Int = 2000) -> (Pick, Pick) {
   lead = caught(0, lead_uncertainty).time
   var others = List<Entry>()
-  for index, catches in rowers { others += entries(index + 1, lead, catches) }
+  for index, catches in rowers { others += rower_entries(index + 1, lead, catches) }
   (pick(:first, 8, lead, others), pick(:last, 8, lead, others))
 }
 

@@ -2,6 +2,7 @@
 // restart, and checks every report, call and summary against what really happened.
 import random { Rng }
 import ./boat { Arrival, BadNetwork, Boat, Sensor }
+import ./call
 import ./piece { Piece }
 import ./protocol
 import ./report { Report }
@@ -94,7 +95,7 @@ fn Outing.check_reports(edit self) {
 
 // Whoever is named really beat every other rower whose catch in that stroke has been counted.
 fn Outing.check_call(edit self, back: Size, index: Int) {
-  found = @boat.crew.call(lead, back)
+  found = call.make(@boat.crew, lead, back)
   for (pick, sign) in [(found.first, 1), (found.last, -1)] {
     :named(named) = pick else continue
     @names += 1
@@ -302,11 +303,11 @@ test "whatever the sensors do, a call agrees with the report on its stroke" (see
   for leader in 1..=oars {
     for back in 0..20 {
       reported = report.make(crew, leader, back) catch reason {
-        expect crew.call(leader, back) fails reason
+        expect call.make(crew, leader, back) fails reason
         continue
       }
 
-      found = crew.call(leader, back)
+      found = call.make(crew, leader, back)
       expect found.time == reported.time
 
       is_alone = reported.rows.all(row => row.verdict is :refused(:no_catch | :unsynchronized))
@@ -343,7 +344,7 @@ test "whatever the sensors do, a call's text lists just whom the report's has mi
         reasons.any(reason => report.contains("\n{oar} refused: {reason}\n"))
       })
 
-      text = protocol.call_out(crew, leader, back, 0)
+      text = protocol.answer_call(crew, leader, back, 0)
       if missing.is_empty() {
         expect not text.contains("left out")
       } else {

@@ -1,7 +1,7 @@
 // The frames on the wire. Each is one datagram of text, and README.md lists them.
-import ./call { Pick }
+import ./call { Call, Pick }
 import ./clock { Estimate, Reading, SensorTime, ServerTime }
-import ./crew { Call, Crew, NoReport, OarNumber }
+import ./crew { Crew, NoReport, OarNumber }
 import ./oar { Receipt, Token }
 import ./piece { Name, Piece, Pieces, SecondsAgo }
 import ./report { Report, Row }
@@ -190,10 +190,10 @@ fn no_report(lead: OarNumber, back: Size, reason: NoReport) -> Text {
 }
 
 // The reply to the coach's `call LEAD BACK`.
-pub fn call_out(crew: Crew, lead: OarNumber, back: Size, now: ServerTime) -> Text {
+pub fn answer_call(crew: Crew, lead: OarNumber, back: Size, now: ServerTime) -> Text {
   // What the coach reads is true of the real catch times, or else is the report's refusal.
-  claim if crew.call(lead, back) returns found {
-    crew.bears_out_call(found, lead, back) and shows_call(result, found)
+  claim if call.make(crew, lead, back) returns found {
+    call.is_borne_out(crew, found, lead, back) and shows_call(result, found)
   } else {
     result == answer_report(crew, lead, back, now)
   }
@@ -201,7 +201,7 @@ pub fn call_out(crew: Crew, lead: OarNumber, back: Size, now: ServerTime) -> Tex
   // It has the report's heading.
   claim result.parts('\n')[0] == answer_report(crew, lead, back, now).parts('\n')[0]
 
-  found = crew.call(lead, back) catch reason { return no_report(lead, back, reason) }
+  found = call.make(crew, lead, back) catch reason { return no_report(lead, back, reason) }
   call_text(lead, back, found, now)
 }
 

@@ -107,7 +107,7 @@ test "no reply is itself a request, so two servers can't keep each other talking
   expect parse(each(probe(1), usage(each(Command.all)), report_text(1, 0, found, 0))) is none
   expect parse(receipt(reading, each(Receipt.all))) is none
   expect parse(no_report(1, 0, each(NoReport.all))) is none
-  expect parse(call_out(crew_after(1, 5_000_000), 8, 0, 5_000_000)) is none
+  expect parse(answer_call(crew_after(1, 5_000_000), 8, 0, 5_000_000)) is none
 
   var pieces = Pieces()
   expect parse(start(edit pieces, "a", 0, 0)) is none

@@ -78,7 +78,7 @@ fn Server.handle(edit self, datagram: [u8], sender: net.Peer) {
 
   claim before Udp.reply(_, to, frame) {
     if protocol.parse(datagram) is some(:call(lead, back)) {
-      any protocol.call_out(asked, asked_lead, asked_back, _) returned text {
+      any protocol.answer_call(asked, asked_lead, asked_back, _) returned text {
         identical(asked, old @crew)
           and (asked_lead, asked_back) == (lead, back)
           and (to, frame) == (sender, text)
@@ -147,7 +147,7 @@ fn Server.handle(edit self, datagram: [u8], sender: net.Peer) {
       @send(sender, protocol.receipt(reading, receipt))
     }
     :report(lead, back) => @send(sender, protocol.answer_report(@crew, lead, back, now))
-    :call(lead, back) => @send(sender, protocol.call_out(@crew, lead, back, now))
+    :call(lead, back) => @send(sender, protocol.answer_call(@crew, lead, back, now))
     :start(name, ago) => {
       reply = protocol.start(edit @pieces, name, ago, now)
       @send(sender, reply)
