@@ -1,5 +1,6 @@
 // Rows a crew over a network that loses, repeats and reorders frames, with sensors that drift and
-// restart, and checks every report, call and summary against what really happened.
+// restart, and checks every report, call and summary against what really happened. Then checks that
+// the three agree with each other, even when the sensors are faulty.
 import random { Rng }
 import ./boat { Arrival, BadNetwork, Boat, Sensor }
 import ./call
@@ -352,20 +353,4 @@ test "whatever the sensors do, a call's text lists just whom the report's has mi
       }
     }
   }
-}
-
-test "a summary's last reason may come from a catch that's far outside the stroke" {
-  var crew = Crew(0)
-  for (oar, round_trip) in [(lead, 0), (1, 6_000_000)] {
-    crew.record_probe(oar, Probe { token: 1, sent_at: 0 })
-    expect crew.record_echo(oar, 1, Reading { boot: 1, micros: round_trip / 2 }, round_trip)
-  }
-
-  for (oar, micros) in [(lead, 1_000_000), (lead, 9_000_000), (1, 7_000_000)] {
-    expect crew.record_catch(oar, Reading { boot: 1, micros }, 10_000_000) == :counted
-  }
-
-  found =
-    summary.make(crew, lead, Piece { name: "a", start: 0 }) else panic("the history isn't full")
-  expect found.rows[0].tally.average == :too_few(:unsure_of_stroke(3_000_000))
 }

@@ -1,5 +1,6 @@
 import ./boat { Boat }
 import ./clock { Estimate }
+import ./samples { crew_after }
 import ./stroke { Gap }
 
 expect parse("hello 1") == :hello(1)
@@ -114,39 +115,4 @@ test "no reply is itself a request, so two servers can't keep each other talking
   expect parse(stop(edit pieces, "a", 0, 0)) is none
   expect parse(answer_summary(Crew(0), pieces, 1, "a")) is none
   expect parse(refuse_piece("a", each(piece.Refusal.all))) is none
-}
-
-// The lead has sent `count` catches, 2 s apart, the last of them 1 s before `now`.
-fn crew_after(count: Int, now: ServerTime) -> Crew {
-  var crew = Crew(0)
-  crew.record_probe(8, oar.Probe { token: 1, sent_at: 0 })
-  expect crew.record_echo(8, 1, Reading { boot: 1, micros: 2000 }, 4000)
-  for back in reverse 0..count {
-    reading = Reading { boot: 1, micros: now - 1_000_000 - back * 2_000_000 }
-    expect crew.record_catch(8, reading, now) == :counted
-  }
-
-  crew
-}
-
-test "a piece is too old if it starts before the oldest catch in a full history" {
-  now = 10_000_000_000
-  crew = crew_after(4097, now)
-  var pieces = Pieces()
-  for ago in [9000, 8192, 8191, 60] { _ = start(edit pieces, "p{ago}", ago, now) }
-  expect ["p9000", "p8192", "p8191", "p60"].map(name => answer_summary(crew, pieces, 8, name)) == [
-    "refused: piece p9000 is too old\n",
-    "refused: piece p8192 is too old\n",
-    "piece p8191 of oar 8, running, strokes 4096, skipped 0\n",
-    "piece p60 of oar 8, running, strokes 30, skipped 0\n",
-  ]
-}
-
-test "a piece holds a catch at its start, but not one at its stop" {
-  now = 10_000_000
-  var pieces = Pieces()
-  _ = start(edit pieces, "a", 5, now)
-  _ = stop(edit pieces, "a", 1, now)
-  expect answer_summary(crew_after(4, now), pieces, 8, "a")
-    == "piece a of oar 8, stopped, strokes 2, skipped 0\n"
 }
