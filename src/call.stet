@@ -114,7 +114,7 @@ fn oars_left_out(crew: Crew, lead: OarNumber, time: Estimate) -> List<OarNumber>
       or verdict_on(oar, time) is :refused(:no_catch | :unsynchronized)
       or any caught in oar.catches { could_be_their_catch(time, oar.catches, caught) }
   } by {
-    has_runner(time, oar)
+    has_catch_to_compare(time, oar)
   }
 
   crew.others(lead).filter(number => {

@@ -192,8 +192,8 @@ test "a fault that has no probe left to drop casts doubt from the oldest that's 
 
 test "a clock that's at fault on every probe fills no more than the list, and stays doubted" {
   var oar = Oar(100)
-  for round in 0..=max_catches + 2 { oar.synchronize(round * second, jump: round * 50_000) }
-  expect oar.doubted_spans.size == max_catches
+  for round in 0..=max_spans + 2 { oar.synchronize(round * second, jump: round * 50_000) }
+  expect oar.doubted_spans.size == max_spans
   expect oar.doubted_spans[0] == Span { from: 0, to: 3 * second + 2000 }
 }
 

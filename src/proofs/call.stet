@@ -1,7 +1,8 @@
 part of call
 
-// A rower has such a catch unless a fault may have hidden it, or a report finds none.
-proof fn has_runner(lead: Estimate, rower: Oar) {
+// A rower has a catch for a call to compare, unless a fault may have hidden it or a report finds
+// none.
+proof fn has_catch_to_compare(lead: Estimate, rower: Oar) {
   claim stroke.is_spoiled(lead, rower)
     or stroke.verdict_on(rower, lead) is :refused(:no_catch | :unsynchronized)
     or any caught in rower.catches { could_be_their_catch(lead, rower.catches, caught) }
